@@ -1,0 +1,41 @@
+# Notes
+
+## Open questions about the spec
+- **What if the oldest pot can't be fired,** because it's damp, cracked or missing? Every load has to include it, so it would block the kiln. Here the technician can set a pot aside, with a reason that everyone sees. It then isn't waiting, and gets its old place back when it's returned.
+- **Does "a shelf is as tall as its tallest piece" leave room for the shelf itself?** Here the kiln has a spacing for that, which is counted once for each shelf. It can be 0.
+- **Does editing a pot send it to the back?** Not here, so that nobody is punished for correcting a measurement.
+- **Who is a member?** Here it's anyone who confirms an email address. share/joining.stet can require an invitation instead.
+
+## Rules that must always hold
+A load, whether it's proposed or confirmed:
+1. Includes the oldest waiting pot that fits the kiln.
+2. Never mixes temperatures.
+3. Is never taller than the kiln, where each shelf is as tall as its tallest pot.
+4. Never has more on a shelf than the shelf has area for.
+5. Has only pots that were waiting, each of them once, as their owners measured them.
+
+A pot:
+
+6. Can only be edited or removed by its owner, and only until its load is confirmed.
+7. Joins the back of the queue, in the name of whoever listed it. Nobody can change its owner or its place.
+8. Is only set aside by a technician, and only put back by a technician or its owner.
+9. Is fired once, and only collected by its owner, after the kiln has been unloaded.
+
+The kiln:
+
+10. Is only measured, loaded and unloaded by a technician.
+11. Holds one load at a time.
+12. Is loaded with just what the technician saw. If the proposal has changed, they're asked to look again.
+13. Keeps its record: a confirmed load never changes, except to be marked unloaded, once.
+
+## Who may see and do what
+- **A visitor** sees only the forms to join and sign in.
+- **A member** sees the shelf list, the kiln and past firings, with each pot's maker and note. They list, edit, remove and collect their own pots. They never see anyone's email address.
+- **A technician** is a member who also runs the kiln, sets pots aside, and invites and disables members. They can't edit anyone else's pot.
+- **An admin** is a technician who also gives out roles.
+
+## Other rules
+- Heights are whole centimeters, areas are square centimeters, and temperatures are °C, from 500 to 1400. Two temperatures that differ by one degree are different.
+- Each pot gets the next ticket number, and the lowest ticket is the oldest. A number is never used again.
+- Shelf area is added up, and not laid out, so the technician should enter the area that's really usable.
+- A pot that doesn't fit the empty kiln keeps its place, holds nobody up, and its owner is told why.
