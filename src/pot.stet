@@ -1,0 +1,19 @@
+// A pot, as it's saved under its ticket number.
+import server/store
+import ../share/measures { Area, Height, Temperature }
+
+pub type PotName = Text
+  where not it.is_blank() and it.char_count() <= 60, "Name the pot, in up to 60 characters."
+
+pub type Note = Text where it.char_count() <= 300, "Keep the note to 300 characters."
+
+// What a pot's owner says about it.
+pub data Details { name: PotName, height: Height, area: Area, temperature: Temperature, note: Note }
+
+pub data Pot { owner_id: Text, listed_at: Moment, details: Details }
+
+pub data PotIndexes { owner: store.Index<Text> }
+
+pub PotIndexes is store.Indexes<Int, Pot> {
+  fn add_keys(edit self, _ticket: Int, pot: Pot) { @owner.add(pot.owner_id) }
+}

@@ -1,0 +1,75 @@
+import test_tabs { BrowserTab, css }
+import server/scenarios { TestClient, anonymous, kill, start, wait }
+import ./account { joined }
+import ./main { play }
+
+with scenarios
+
+pub fn sized(name: Str, height: Int, area: Int, temperature: Int = 1222) -> Details {
+  Details { name, height, area, temperature, note: "" }
+}
+
+// Returns the pot's ticket.
+pub fn list_pot(
+  owner: TestClient,
+  name: Str,
+  height: Int,
+  area: Int,
+  temperature: Int = 1222,
+) -> Int {
+  owner.send(Server.pots.add(sized(name, height, area, temperature)))
+}
+
+fn fill_in_a_jug(tab: BrowserTab) {
+  tab.click("List a pot")
+  tab.type("Name", "Jug")
+  tab.type("Height (cm)", "18")
+  tab.type("Shelf area (cm²)", "150")
+  tab.type("Temperature (°C)", "1222")
+}
+
+test "a member lists a pot, gets the next ticket, and sees only their own" with test_tabs {
+  play(() => {
+    _ = list_pot(joined("bo"), "Bowl", 8, 200)
+    tab = joined("ann").open_tab("/")
+    expect tab.has_text(css(".empty"), "list it here")
+    fill_in_a_jug(tab)
+    tab.click("Add to the queue")
+    expect tab.is_visible("Listed. Put ticket #2 with your pot.")
+    expect tab.texts(css(".pot h3")) == ["Jug"]
+    expect tab.texts(css(".pot .measures")) == ["#2 · 18 cm tall · 150 cm² · 1222 °C"]
+  })
+}
+
+test "a wrong measurement is explained, and what was typed stays" with test_tabs {
+  play(() => {
+    tab = joined("ann").open_tab("/")
+    fill_in_a_jug(tab)
+    tab.type("Height (cm)", "0")
+    tab.type("Temperature (°C)", "6")
+    tab.click("Add to the queue")
+    expect tab.is_visible("Enter a height from 1 to 300, in whole centimeters.")
+    expect tab.is_visible("Enter a temperature from 500 to 1400 °C.")
+    expect tab.value("Name") == "Jug" and tab.count(css(".pot")) == 0
+  })
+}
+
+test "a pot is listed once, whatever the network does, and outlasts a restart" with test_tabs {
+  play(() => {
+    ann = joined("ann")
+    tab = ann.open_tab("/")
+    fill_in_a_jug(tab)
+    tab.set_network(each(:lost_request(1), :lost_reply(1), :repeat(5s)))
+    tab.click("Add to the queue")
+    wait(45s)
+    kill()
+    start([])
+    expect ann.send(Server.pots.mine()).size == 1
+  })
+}
+
+test "a visitor can't list a pot" {
+  play(() => {
+    expect list_pot(anonymous(), "Jug", 18, 150) fails e and e.kind is :signed_out
+  })
+}
