@@ -9,6 +9,11 @@
 }
 
 .short-form { max-width: 30rem }
+.pot-dialog { width: 35rem }
+.field-row { display: grid; grid-template-columns: repeat(auto-fit, minmax(7rem, 1fr)); gap: 0.75rem }
+
+.pot-picture { display: block; flex: none; width: var(--picture-size, 2.4rem); height: var(--picture-size, 2.4rem) }
+.pot-outline { fill-rule: evenodd; stroke: light-dark(#0006, #fff5); stroke-linejoin: round; vector-effect: non-scaling-stroke }
 
 .sign-in { width: 100%; max-width: 24rem; margin-inline: auto }
 .signed-out { visibility: hidden }

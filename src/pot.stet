@@ -1,5 +1,6 @@
 // A pot, as it's saved under its ticket number.
 import server/store
+import ../share/looks { Color, Shape }
 import ../share/measures { Area, Height, Temperature }
 
 pub type PotName = Text
@@ -8,7 +9,15 @@ pub type PotName = Text
 pub type Note = Text where it.char_count() <= 300, "Keep the note to 300 characters."
 
 // What a pot's owner says about it.
-pub data Details { name: PotName, height: Height, area: Area, temperature: Temperature, note: Note }
+pub data Details {
+  name: PotName,
+  height: Height,
+  area: Area,
+  temperature: Temperature,
+  note: Note,
+  shape: Shape = :mug,
+  color: Color = :clay,
+}
 
 pub data Pot { owner_id: Text, listed_at: Moment, details: Details }
 

@@ -5,7 +5,7 @@ import ./main { play }
 
 with scenarios
 
-pub fn sized(name: Str, height: Int, area: Int, temperature: Int = 1222) -> Details {
+pub fn sized(name: Str, height: Int, area: Int, temperature: Int = 1220) -> Details {
   Details { name, height, area, temperature, note: "" }
 }
 
@@ -15,7 +15,7 @@ pub fn list_pot(
   name: Str,
   height: Int,
   area: Int,
-  temperature: Int = 1222,
+  temperature: Int = 1220,
 ) -> Int {
   owner.send(Server.pots.add(sized(name, height, area, temperature)))
 }
@@ -25,7 +25,7 @@ fn fill_in_a_jug(tab: BrowserTab) {
   tab.type("Name", "Jug")
   tab.type("Height (cm)", "18")
   tab.type("Shelf area (cm²)", "150")
-  tab.type("Temperature (°C)", "1222")
+  tab.type("Temperature (°C)", "1220")
 }
 
 test "a member lists a pot, gets the next ticket, and sees only their own" with test_tabs {
@@ -37,7 +37,21 @@ test "a member lists a pot, gets the next ticket, and sees only their own" with 
     tab.click("Add to the queue")
     expect tab.is_visible("Listed. Put ticket #2 with your pot.")
     expect tab.texts(css(".pot h3")) == ["Jug"]
-    expect tab.texts(css(".pot .measures")) == ["#2 · 18 cm tall · 150 cm² · 1222 °C"]
+    expect tab.texts(css(".pot .measures")) == ["#2 · 18 cm tall · 150 cm² · 1220 °C"]
+  })
+}
+
+test "a ruler's measurements and a usual firing fill in the form" with test_tabs {
+  play(() => {
+    ann = joined("ann")
+    tab = ann.open_tab("/")
+    fill_in_a_jug(tab)
+    tab.type("Width (cm)", "12")
+    expect tab.value("Shelf area (cm²)") == "144"
+    tab.type("Depth (cm)", "9")
+    for choice in ["Jug", "Cobalt", "Bisque", "Add to the queue"] { tab.click(choice) }
+    expect ann.send(Server.pots.mine())[0].details
+      == Details { ..sized("Jug", 18, 108, 1000), shape: :jug, color: :cobalt }
   })
 }
 

@@ -3,6 +3,7 @@ import icons { Icon }
 import ../../src/pots { OwnPot }
 import ./layout { Studio }
 import ./pot_forms { NewPotDialog }
+import ./pot_picture { PotPicture }
 
 view MyPots() at "/" in Studio {
   live mine = await Server.pots.mine()
@@ -29,6 +30,7 @@ view PotCard(own: OwnPot) {
   live details = own.details
 
   <li class="pot">
+    <PotPicture shape={@details.shape} color={@details.color}/>
     <h3>{@details.name}</h3>
     <p class="measures muted">
       "#{own.ticket} · {@details.height} cm tall · {@details.area} cm² · {@details.temperature} °C"

@@ -4,7 +4,7 @@ import widgets/dialog
 import widgets/toasts
 import ../../src/pot { Details }
 import ../../src/pots
-import ./layout { Field }
+import ./pot_fields { PotFields }
 
 pub view NewPotDialog(on.close) {
   var draft = Draft<Details>.blank()
@@ -27,12 +27,4 @@ pub view NewPotDialog(on.close) {
       </footer>
     </form>
   </dialog.Dialog>
-}
-
-view PotFields(edit pot: Draft<Details>) {
-  <Field label="Name" value={edit @pot.name} placeholder="Breakfast bowl" required autofocus/>
-  <Field label="Height (cm)" value={edit @pot.height} inputmode="numeric" required/>
-  <Field label="Shelf area (cm²)" value={edit @pot.area} inputmode="numeric" required/>
-  <Field label="Temperature (°C)" value={edit @pot.temperature} inputmode="numeric" required/>
-  <Field label="Note for the technician" value={edit @pot.note} placeholder="The glaze may run"/>
 }

@@ -1,0 +1,79 @@
+// The fields that describe a pot.
+import editing { Draft }
+import ../../share/looks { Color, Shape }
+import ../../share/measures { Area, Firing, Temperature }
+import ../../src/pot { Details }
+import ./layout { Field }
+import ./pot_picture { PotPicture }
+
+pub view PotFields(edit pot: Draft<Details>) {
+  <Field label="Name" value={edit @pot.name} placeholder="Breakfast bowl" required autofocus/>
+  <LookFields shape={edit @pot.shape} color={edit @pot.color}/>
+  <div class="field-row">
+    <Field label="Height (cm)" value={edit @pot.height} inputmode="numeric" required/>
+    <AreaFields area={edit @pot.area}/>
+  </div>
+  <small class="muted">"Round up, and include any lid, handle or spout."</small>
+  <TemperatureFields temperature={edit @pot.temperature}/>
+  <Field label="Note (everyone sees it)" value={edit @pot.note} placeholder="The glaze may run"/>
+}
+
+view LookFields(edit shape: Draft<Shape>, edit color: Draft<Color>) {
+  <div class="choices" role="radiogroup" aria-label="Shape">
+    for choice in Shape.all {
+      <label title={choice.label}>
+        <input type="radio" aria-label={choice.label} value={choice} checked={edit @shape}/>
+        <PotPicture shape={choice} color={@color.value() else :clay}/>
+      </label>
+    }
+  </div>
+  <div class="choices" role="radiogroup" aria-label="Color">
+    for choice in Color.all {
+      <label title={choice.label}>
+        <input type="radio" aria-label={choice.label} value={choice} checked={edit @color}/>
+        <span class="swatch" style.background-color={choice.paint}></span>
+      </label>
+    }
+  </div>
+}
+
+// People have a ruler and not an area, so a width and a depth fill it in. Only the area is saved.
+pub view AreaFields(edit area: Draft<Area>) {
+  var width: Int? = none
+  var depth: Int? = none
+
+  fn multiply() {
+    across = @width else return
+    if Area.of(across.checked_mul(@depth else across) else 0) is some(product) {
+      @area.set(product)
+    }
+  }
+
+  <Field label="Width (cm)" value={edit @width} inputmode="numeric" on.input={multiply()}/>
+  <Field
+    label="Depth (cm)"
+    value={edit @depth}
+    placeholder={@width.map(across => "{across}")}
+    inputmode="numeric"
+    on.input={multiply()}
+  />
+  <Field label="Shelf area (cm²)" value={edit @area} inputmode="numeric" required/>
+}
+
+view TemperatureFields(edit temperature: Draft<Temperature>) {
+  <div class="temperature">
+    <Field label="Temperature (°C)" value={edit @temperature} inputmode="numeric" required/>
+    <div class="presets" role="group" aria-label="Usual temperatures">
+      for firing in Firing.all {
+        <button
+          type="button"
+          class="small"
+          aria-pressed={@temperature.value() == firing.temperature}
+          on.click={@temperature.set(firing.temperature)}
+        >
+          {firing.label}
+        </button>
+      }
+    </div>
+  </div>
+}
