@@ -1,5 +1,6 @@
 // Who may see and do what. Queries and mutations get their rows from these functions, and don't
 // test the user themselves.
+import calls
 import server/backend { User }
 import ./pot { Pot }
 import ./state { State }
@@ -7,4 +8,27 @@ import ./state { State }
 // The user's pots with their tickets, oldest first.
 pub fn own_pots(db: State, user: User) -> List<(Int, Pot)> {
   db.pots.all_with_key(it => it.owner, user.id).to_list()
+}
+
+pub type PotAction = change
+
+// Returns why `user` may not do `action` to this pot, or none if they may. The queries ask this
+// too, so the page offers only what the server would allow.
+pub fn pot_refusal(user: User, pot: Pot, action: PotAction) -> Str? {
+  claim if action is :change { (result is none) == (pot.owner_id == user.id) }
+
+  pot_rules(action, is_owner: pot.owner_id == user.id)
+}
+
+// The first row that matches wins.
+table pot_rules(action: PotAction, is_owner: Bool) -> Str? {
+  :change | false => "You can only change your own pots."
+  :change | true  => none
+}
+
+// Returns the pot if `user` may do `action` to it. Otherwise the page shows why they may not.
+pub fn pot_for(db: State, user: User, ticket: Int, action: PotAction) -> Pot {
+  saved = db.pots.get(ticket) else fail calls.not_found("That pot is no longer on the list.")
+  if pot_refusal(user, saved, action) is some(reason) { fail calls.forbidden(reason) }
+  saved
 }

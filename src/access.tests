@@ -1,9 +1,11 @@
+import calls { Edit }
 import server/access_test { Customer }
-import server/scenarios { anonymous }
+import server/scenarios { TestClient, anonymous }
 import server/two_worlds
 import ./account { joined, signed_in }
 import ./main { play }
 import ./people { invited }
+import ./pots { list_pot, seen_pot, sized }
 
 // This fails if a user can see or change what's another's, or use what's only for staff. It finds
 // each export by itself. What the studio is meant to share is listed here.
@@ -16,8 +18,7 @@ test "each route keeps users apart" with scenarios {
 }
 
 // The test above lets a `:shared` route send anything. This one plays a scene twice, changing only
-// a secret, and fails if any route then sends an outsider something different. Copy it for each
-// thing that your app hides, such as a private title or a bid.
+// a secret, and fails if any route then sends an outsider something different.
 test "only staff can tell what a member's email address is" with scenarios {
   set_time_limit(5m)
   two_worlds.run(play, worlds => {
@@ -28,6 +29,8 @@ test "only staff can tell what a member's email address is" with scenarios {
       () => admin.post_call(Server.people.invite("Ann", "ann@example.com", :member)),
       () => admin.post_call(Server.people.invite("Ann", "amy@example.com", :member)),
     )
+
+    use_each_pot_route(bo, "bo")
   })
 }
 
@@ -44,6 +47,8 @@ fn set_up_users(name: Str) -> Customer {
   expect signed_out.post("/_calls/sign_out", "").status() == 204
   ((clerk, _), (leaver, leaver_id)) =
     (invited("clerk-{name}", :staff), invited("left-{name}", :staff))
+  use_each_pot_route(user, name)
+  _ = list_pot(leaver, "Left by {name}", 10, 100)
   Customer {
     people: [user],
     staff: [copy admin, copy clerk],  // They may see every user's data.
@@ -51,4 +56,10 @@ fn set_up_users(name: Str) -> Customer {
     refused: [(signed_out, "/_calls/account/my_name"), (clerk, only_for_admins)],
     leavers: [(leaver, admin.new_call(Server.people.set_disabled(leaver_id, true)))],
   }
+}
+
+fn use_each_pot_route(owner: TestClient, name: Str) {
+  owner.send(Server.pots.remove(seen_pot(owner, list_pot(owner, "Cup of {name}", 10, 100))))
+  jug = seen_pot(owner, list_pot(owner, "Jug of {name}", 18, 150)).value
+  _ = owner.send(Server.pots.update(jug.ticket, Edit.of(jug.details, sized(name, 19, 150))))
 }

@@ -1,8 +1,12 @@
 // What a member does with their own pots.
+import calls { Edit, Seen }
 import server/backend { Tx, User }
 import ./access
 import ./pot { Details, Pot }
 import ./state { State }
+
+// What a person saw of a pot when they decided something about it.
+pub data SeenPot { ticket: Int, details: Details }
 
 pub data OwnPot { key ticket: Int, details: Details, listed_at: Moment }
 
@@ -16,4 +20,19 @@ export mutation add(user: User, edit db: State, edit tx: Tx, details: Details) -
   db.last_ticket += 1
   db.pots.insert(db.last_ticket, Pot { owner_id: user.id, listed_at: tx.now, details })
   db.last_ticket
+}
+
+// An edited pot keeps its place in the queue.
+export mutation update(user: User, edit db: State, ticket: Int, change: Edit<Details>) -> Details {
+  saved = access.pot_for(db, user, ticket, :change)
+  details = change.over(saved.details)
+  db.pots.put(ticket, Pot { ..saved, details })
+  details
+}
+
+export mutation remove(user: User, edit db: State, seen: Seen<SeenPot>) {
+  ticket = seen.value.ticket
+  saved = access.pot_for(db, user, ticket, :change)
+  seen.check_unchanged(SeenPot { ticket, details: saved.details })
+  db.pots.remove(ticket)
 }

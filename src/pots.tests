@@ -1,6 +1,6 @@
 import test_tabs { BrowserTab, css }
 import server/scenarios { TestClient, anonymous, kill, start, wait }
-import ./account { joined }
+import ./account { joined, signed_in }
 import ./main { play }
 
 with scenarios
@@ -85,5 +85,54 @@ test "a pot is listed once, whatever the network does, and outlasts a restart" w
 test "a visitor can't list a pot" {
   play(() => {
     expect list_pot(anonymous(), "Jug", 18, 150) fails e and e.kind is :signed_out
+  })
+}
+
+pub fn seen_pot(owner: TestClient, ticket: Int) -> Seen<SeenPot> {
+  own = owner.send(Server.pots.mine()).first_where(it => it.ticket == ticket) else panic("no pot")
+  Seen.of(SeenPot { ticket, details: own.details })
+}
+
+test "a member edits a pot and removes it, and its ticket isn't used again" with test_tabs {
+  play(() => {
+    ann = joined("ann")
+    _ = list_pot(ann, "Jug", 18, 150)
+    tab = ann.open_tab("/")
+    tab.click("Edit Jug #1")
+    tab.type("Height (cm)", "21")
+    tab.click("Save")
+    expect tab.texts(css(".pot .measures")) == ["#1 · 21 cm tall · 150 cm² · 1220 °C"]
+
+    tab.click("Remove Jug #1")
+    tab.click("Keep it")
+    expect tab.count(css(".pot")) == 1
+    tab.click("Remove Jug #1")
+    tab.click("Remove it")
+    expect tab.count(css(".pot")) == 0 and list_pot(ann, "Bowl", 8, 200) == 2
+  })
+}
+
+test "nobody edits or removes someone else's pot, not even an admin" {
+  play(() => {
+    ann = joined("ann")
+    jug = seen_pot(ann, list_pot(ann, "Jug", 18, 150))
+    other = if each(true, false) { joined("bo") } else { signed_in("admin") }
+    change = Edit.of(jug.value.details, sized("Mine now", 1, 1))
+    expect other.send(Server.pots.update(1, change)) fails e
+      and e.message == "You can only change your own pots."
+    expect other.send(Server.pots.remove(jug)) fails e and e.kind is :forbidden
+    expect other.send(Server.pots.update(2, change)) fails e
+      and e.message == "That pot is no longer on the list."
+  })
+}
+
+test "a screen that's behind can't overwrite or remove a pot that has been edited" {
+  play(() => {
+    ann = joined("ann")
+    jug = seen_pot(ann, list_pot(ann, "Jug", 18, 150))
+    _ = ann.send(Server.pots.update(1, Edit.of(jug.value.details, sized("Jug", 19, 150))))
+    late = Edit.of(jug.value.details, sized("Jug", 20, 150))
+    expect ann.send(Server.pots.update(1, late)) fails e and e.code == "changed_elsewhere"
+    expect ann.send(Server.pots.remove(jug)) fails e and e.code == "changed_elsewhere"
   })
 }

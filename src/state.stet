@@ -64,5 +64,12 @@ pub State is saved_state.Stored {
       })
 
     tx.guard_rule("a pot joins the back of the queue, and keeps its owner", keeps_its_place)
+
+    only_own_pots = pots.all_changes(before.pots, (_, old_pot, new_pot) => {
+      was = old_pot else return true
+      new_pot?.details == was.details or was.owner_id == tx.user_id
+    })
+
+    tx.guard_rule("only its owner can edit or remove a pot", only_own_pots)
   }
 }

@@ -44,3 +44,15 @@ test "a pot joins the back of the queue, and keeps its owner" {
   expect not is_allowed(studio(), "ann", db => list_as(edit db, each(2, 3), backdated))
   expect not is_allowed(studio(), "ann", db => { db.last_ticket = 0 })
 }
+
+fn stretch(edit db: State, ticket: Int) {
+  _ = db.pots.update(ticket, pot => { pot.details.height += 1 })
+}
+
+test "only its owner can edit or remove a pot" {
+  expect is_allowed(studio(), "ann", db => stretch(edit db, 2))
+  expect is_allowed(studio(), "ann", db => db.pots.remove(2))
+  role = each(Role.all)
+  expect not is_allowed(studio(), "bo", role, db => stretch(edit db, 2))
+  expect not is_allowed(studio(), "bo", role, db => db.pots.remove(2))
+}

@@ -1,9 +1,9 @@
 // A member's own pots, and where each of them is.
 import icons { Icon }
-import ../../src/pots { OwnPot }
+import ../../src/pots
 import ./layout { Studio }
+import ./pot_card { PotCard }
 import ./pot_forms { NewPotDialog }
-import ./pot_picture { PotPicture }
 
 view MyPots() at "/" in Studio {
   live mine = await Server.pots.mine()
@@ -20,20 +20,8 @@ view MyPots() at "/" in Studio {
   if @mine.is_empty() {
     <p class="empty">"When a pot is ready to fire, list it here to take its place in the queue."</p>
   }
-  <ul class="list">
+  <ul class="pot-cards">
     for own in @mine { <PotCard own={own}/> }
   </ul>
   if @is_adding { <NewPotDialog on.close={@is_adding = false}/> }
-}
-
-view PotCard(own: OwnPot) {
-  live details = own.details
-
-  <li class="pot">
-    <PotPicture shape={@details.shape} color={@details.color}/>
-    <h3>{@details.name}</h3>
-    <p class="measures muted">
-      "#{own.ticket} · {@details.height} cm tall · {@details.area} cm² · {@details.temperature} °C"
-    </p>
-  </li>
 }

@@ -1,5 +1,5 @@
 .choices { display: flex; flex-wrap: wrap; gap: 0.25rem }
-.choices label { position: relative; padding: 0.3rem; border: 2px solid transparent; border-radius: var(--radius) }
+.choices label { display: block; position: relative; padding: 0.3rem; border: 2px solid transparent; border-radius: var(--radius) }
 .choices label:hover { background: var(--muted) }
 .choices label:has(:checked) { border-color: var(--primary) }
 .choices label:has(:focus-visible) { outline: 2px solid var(--ring); outline-offset: 1px }
@@ -8,3 +8,4 @@
 
 .temperature { display: grid; gap: 0.5rem }
 .presets { display: flex; flex-wrap: wrap; gap: 0.35rem }
+.presets [aria-pressed=true] { background: var(--primary); color: var(--primary-foreground) }

@@ -1,4 +1,4 @@
-// The form that lists a pot.
+// The forms that list a pot and edit one.
 import editing { Draft }
 import widgets/dialog
 import widgets/toasts
@@ -24,6 +24,28 @@ pub view NewPotDialog(on.close) {
       <footer>
         <button type="button" on.click={on.close()}>"Cancel"</button>
         <button class="primary">"Add to the queue"</button>
+      </footer>
+    </form>
+  </dialog.Dialog>
+}
+
+pub view EditPotDialog(ticket: Int, details: Details, on.close) {
+  var draft = Draft.of(details)
+
+  <dialog.Dialog aria-label="Edit a pot" class="pot-dialog" on.close={on.close()}>
+    <form
+      edits={edit @draft}
+      key={ticket}
+      on.submit={
+        await Server.pots.update(ticket, form)
+        await on.close()
+      }
+    >
+      <hgroup><h2>"Edit #{ticket}"</h2><p>"It keeps its place in the queue."</p></hgroup>
+      <PotFields pot={edit @draft}/>
+      <footer>
+        <button type="button" on.click={on.close()}>"Cancel"</button>
+        <button class="primary">"Save"</button>
       </footer>
     </form>
   </dialog.Dialog>
