@@ -10,7 +10,7 @@
 
 .short-form { max-width: 30rem }
 .pot-cards { display: grid; grid-template-columns: repeat(auto-fill, minmax(min(21rem, 100%), 1fr)); gap: 1rem; padding: 0; list-style: none }
-.pot-dialog { width: 35rem }
+.form-dialog { width: 35rem }
 .field-row { display: grid; grid-template-columns: repeat(auto-fit, minmax(7rem, 1fr)); gap: 0.75rem }
 
 .pot-picture { display: block; flex: none; width: var(--picture-size, 2.4rem); height: var(--picture-size, 2.4rem) }

@@ -3,6 +3,7 @@
 import server/members
 import server/saved_state
 import server/store
+import ../share/measures { Kiln }
 import ./pot { Pot, PotIndexes }
 import ./roles { Role }
 
@@ -18,6 +19,7 @@ pub type State {
   // By ticket number, so the oldest comes first.
   pub pots: store.Table<Int, Pot, store.InMemory, PotIndexes> = store.Table(),
   pub last_ticket: Int = 0,
+  pub kiln: Kiln? = none,
 }
 
 pub State is store.Tables
@@ -38,18 +40,16 @@ pub const store_options: saved_state.Options = saved_state.Options {
 pub State is saved_state.Stored {
   keeps_members = true
   keeps_jobs = true
-  staff_role = Role.staff.rank()  // The lowest rank for an export that takes `Staff`.
+  staff_role = Role.technician.rank()  // The lowest rank for an export that takes `Staff`.
 
   // This runs after every change, whichever mutation, job or sign-up made it. If a rule is broken,
   // nothing is saved. state.tests breaks each of them on purpose.
   fn rules(before: State, after: State, edit tx: saved_state.Tx) {
-    State { names, pots, last_ticket } = after
+    State { names, pots, last_ticket, kiln } = after
+    is_technician = tx.role >= Role.technician.rank()
 
     only_own_name = names.all_changes(before.names, (member_id, _, _) => member_id == tx.user_id)
-    tx.guard_rule(
-      "only staff can set someone else's name",
-      only_own_name or tx.role >= Role.staff.rank(),
-    )
+    tx.guard_rule("only a technician can set someone else's name", only_own_name or is_technician)
 
     keeps_its_place = last_ticket >= before.last_ticket
       and pots.all_changes(before.pots, (ticket, old_pot, new_pot) => {
@@ -71,5 +71,7 @@ pub State is saved_state.Stored {
     })
 
     tx.guard_rule("only its owner can edit or remove a pot", only_own_pots)
+
+    tx.guard_rule("only a technician measures the kiln", kiln == before.kiln or is_technician)
   }
 }

@@ -25,10 +25,10 @@ fn is_allowed(
   tx.broken_rule is none
 }
 
-test "only staff can set someone else's name" {
+test "only a technician can set someone else's name" {
   expect is_allowed(studio(), "ann", db => db.names.put("ann", "Ann"))
   expect not is_allowed(studio(), "bo", db => db.names.put("ann", "Ann"))
-  expect is_allowed(studio(), "bo", :staff, db => db.names.put("ann", "Ann"))
+  expect is_allowed(studio(), "bo", :technician, db => db.names.put("ann", "Ann"))
 }
 
 fn list_as(edit db: State, ticket: Int, pot: Pot) {
@@ -55,4 +55,10 @@ test "only its owner can edit or remove a pot" {
   role = each(Role.all)
   expect not is_allowed(studio(), "bo", role, db => stretch(edit db, 2))
   expect not is_allowed(studio(), "bo", role, db => db.pots.remove(2))
+}
+
+test "only a technician measures the kiln" {
+  taller = Kiln { height: 90, shelf_area: 400 }
+  expect is_allowed(studio(), "tess", :technician, db => { db.kiln = taller })
+  expect not is_allowed(studio(), "ann", db => { db.kiln = taller })
 }

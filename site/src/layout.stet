@@ -29,7 +29,7 @@ pub view Doorway(children: view()) in Layout { <main class="flow narrow">childre
 // Goes around the screens for members.
 pub view Studio(children: view()) in Layout {
   live name = await Server.account.my_name()
-  live is_staff = await Server.account.is_staff()
+  live is_technician = await Server.account.is_technician()
 
   // Shows what the rest of the studio has done meanwhile.
   task live { await Server.follow_changes() }
@@ -39,7 +39,8 @@ pub view Studio(children: view()) in Layout {
       <a class="brand" href="/"><Icon name={icons.amphora}/>"Waiting for the Kiln"</a>
       <nav>
         <NavLink to="/" section="" icon={icons.coffee}>"My pots"</NavLink>
-        if @is_staff {
+        <NavLink to="/kiln" section="kiln" icon={icons.flame}>"Kiln"</NavLink>
+        if @is_technician {
           <NavLink to="/people" section="people" icon={icons.users}>"People"</NavLink>
         }
       </nav>

@@ -9,7 +9,7 @@ import ./pot_fields { PotFields }
 pub view NewPotDialog(on.close) {
   var draft = Draft<Details>.blank()
 
-  <dialog.Dialog aria-label="List a pot" class="pot-dialog" on.close={on.close()}>
+  <dialog.Dialog aria-label="List a pot" class="form-dialog" on.close={on.close()}>
     <form
       edits={edit @draft}
       key={1}
@@ -32,7 +32,7 @@ pub view NewPotDialog(on.close) {
 pub view EditPotDialog(ticket: Int, details: Details, on.close) {
   var draft = Draft.of(details)
 
-  <dialog.Dialog aria-label="Edit a pot" class="pot-dialog" on.close={on.close()}>
+  <dialog.Dialog aria-label="Edit a pot" class="form-dialog" on.close={on.close()}>
     <form
       edits={edit @draft}
       key={ticket}

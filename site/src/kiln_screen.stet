@@ -1,0 +1,38 @@
+// The kiln, and the load that's in it or is next.
+import icons { Icon }
+import ../../share/measures { Kiln }
+import ../../src/account
+import ../../src/kiln
+import ./kiln_form { KilnDialog }
+import ./layout { Studio }
+
+view KilnScreen() at "/kiln" in Studio {
+  live dimensions = await Server.kiln.dimensions()
+  live is_technician = await Server.account.is_technician()
+  var is_measuring = false
+
+  <title>"The kiln"</title>
+  <header>
+    <hgroup>
+      <h1>"The kiln"</h1>
+      if @dimensions is some(dimensions) { <p>{describe(dimensions)}</p> }
+    </hgroup>
+    if @is_technician {
+      <button class.primary={@dimensions is none} on.click={@is_measuring = true}>
+        <Icon name={icons.ruler}/>
+        "Measure the kiln"
+      </button>
+    }
+  </header>
+  if @dimensions is none {
+    <p class="empty">"Loads will be planned once a technician has measured the kiln."</p>
+  }
+  if @is_measuring {
+    <KilnDialog dimensions={@dimensions} on.close={@is_measuring = false}/>
+  }
+}
+
+fn describe(dimensions: Kiln) -> Text {
+  shelves = dimensions.shelf_count.with_noun("shelf", "shelves")
+  "{dimensions.height} cm tall inside, with {shelves} of {dimensions.shelf_area} cm²"
+}
