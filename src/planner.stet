@@ -1,0 +1,131 @@
+// Builds a kiln load in layers by height, starting with the pots that have waited longest.
+import ../share/measures { Kiln }
+import ./load_rules { fits_by_itself, includes_the_oldest, is_all_at, stays_within, times_loaded }
+import ./shelves { Piece, Shelf, pieces_on }
+
+pub type Misfit = too_tall | too_wide
+
+// Returns why a piece can't go in even an empty kiln, or none if it can.
+pub fn misfit(kiln: Kiln, piece: Piece) -> Misfit? {
+  claim (result is none) == fits_by_itself(kiln, piece)
+
+  if piece.height > kiln.tallest_pot() { return :too_tall }
+  if piece.area > kiln.shelf_area { :too_wide } else { none }
+}
+
+// Returns the shelves from the top down, or none at all if nothing fits. `waiting` has the oldest
+// first.
+pub fn propose(kiln: Kiln, waiting: [Piece]) -> List<Shelf> {
+  claim includes_the_oldest(kiln, waiting, result)
+  claim stays_within(kiln, result)
+  claim every shelf in result {
+    every piece in shelf.pieces { is_all_at(piece.temperature, result) }
+  }
+
+  claim every piece: Piece { times_loaded(result, piece) <= waiting.count_of(piece) }
+
+  fitting = waiting.filter(piece => misfit(kiln, piece) is none)
+  oldest = fitting.first() else return []
+  shelves = fill(kiln, fitting.filter(piece => piece.temperature == oldest.temperature))
+  prove every shelf in shelves {
+    every piece in shelf.pieces { times_loaded(shelves, piece) > 0 }
+  }
+
+  prove is_all_at(oldest.temperature, shelves)
+  shelves
+}
+
+// Offers each piece a place in turn. One that's in stays in, so a newer pot never pushes out an
+// older one.
+fn fill(kiln: Kiln, candidates: [Piece]) -> List<Shelf> {
+  proved require candidates.size > 0 and fits_by_itself(kiln, candidates[0])
+  claim stays_within(kiln, result) and times_loaded(result, candidates[0]) > 0
+  claim every it: Piece { times_loaded(result, it) <= candidates.count_of(it) }
+
+  var shelves = List<Shelf>(), left_out = List<Piece>()
+  for done, piece in candidates {
+    invariant stays_within(kiln, shelves)
+    invariant if done == 0 { shelves.is_empty() } else { times_loaded(shelves, candidates[0]) > 0 }
+    invariant every it: Piece {
+      times_loaded(shelves, it) + left_out.count_of(it) == candidates[..done].count_of(it)
+    }
+
+    if stack(kiln, pieces_on(shelves) + [piece]) is some(restacked) {
+      // Restacking moves the gaps, so a piece that was left out may fit now.
+      shelves = restacked
+      left_out = place_each(kiln, edit shelves, left_out)
+    } else if not place(kiln, edit shelves, piece) {
+      left_out.push(piece)
+    }
+  }
+
+  shelves
+}
+
+// Stacks the pieces tallest first, so that those of a similar height share a shelf. Returns none if
+// they don't all fit.
+fn stack(kiln: Kiln, pieces: [Piece]) -> List<Shelf>? {
+  claim if result is some(stacked) {
+    stays_within(kiln, stacked)
+      and every it: Piece { times_loaded(stacked, it) == pieces.count_of(it) }
+  }
+
+  var shelves = List<Shelf>()
+  left_out =
+    place_each(kiln, edit shelves, pieces.sorted_by(piece => (-piece.height, piece.ticket)))
+  if left_out.is_empty() { shelves } else { none }
+}
+
+// Returns the pieces that there was no room for.
+fn place_each(kiln: Kiln, edit shelves: List<Shelf>, pieces: [Piece]) -> List<Piece> {
+  proved require stays_within(kiln, shelves)
+  claim stays_within(kiln, shelves)
+  claim every it: Piece {
+    added = times_loaded(shelves, it) - times_loaded(old shelves, it)
+    added >= 0 and added + result.count_of(it) == pieces.count_of(it)
+  }
+
+  var left_out = List<Piece>()
+  for done, piece in pieces {
+    invariant stays_within(kiln, shelves)
+    invariant every it: Piece {
+      added = times_loaded(shelves, it) - times_loaded(old shelves, it)
+      added >= 0 and added + left_out.count_of(it) == pieces[..done].count_of(it)
+    }
+
+    if not place(kiln, edit shelves, piece) { left_out.push(piece) }
+  }
+
+  left_out
+}
+
+// Puts a piece on the first shelf that has room, or else on a new one, and moves nothing else.
+// Returns false if there's no room for it.
+fn place(kiln: Kiln, edit shelves: List<Shelf>, piece: Piece) -> Bool {
+  proved require stays_within(kiln, shelves)
+  claim stays_within(kiln, shelves)
+  claim if (old shelves).is_empty() and fits_by_itself(kiln, piece) { result }
+  claim every it: Piece {
+    times_loaded(shelves, it)
+      == times_loaded(old shelves, it) + (if result and it == piece { 1 } else { 0 })
+  }
+
+  spare_height = kiln.height - shelves.sum(shelf => shelf.height) - shelves.size * kiln.spacing
+  with_room = shelves.find_where(shelf => {
+    shelf.area_used() + piece.area <= kiln.shelf_area
+      and piece.height <= shelf.height + spare_height
+  })
+
+  if with_room is some(level) {
+    edit shelf = shelves[level]
+    shelf.height = max(shelf.height, piece.height)
+    shelf.pieces.push(piece)
+    return true
+  }
+
+  has_room_for_a_shelf =
+    shelves.size < kiln.shelf_count and piece.height + kiln.spacing <= spare_height
+  if not has_room_for_a_shelf or piece.area > kiln.shelf_area { return false }
+  shelves.push(Shelf { height: piece.height, pieces: [piece] })
+  true
+}

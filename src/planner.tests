@@ -1,0 +1,82 @@
+const kiln = Kiln { height: 40, shelf_area: 400, spacing: 2, shelf_count: 4 }
+
+// Numbers the pots from 1, each of which is a height, an area and a temperature.
+fn queue(pots: [(Int, Int, Int)]) -> List<Piece> {
+  List.filled_by(pots.size, i => {
+    Piece { ticket: i + 1, height: pots[i].0, area: pots[i].1, temperature: pots[i].2 }
+  })
+}
+
+// Describes each shelf by its height and its tickets, as in "20: 1 3 / 5: 2".
+fn planned(pots: [(Int, Int, Int)]) -> Text {
+  propose(kiln, queue(pots))
+    .map(shelf => "{shelf.height}: {shelf.pieces.map(piece => "{piece.ticket}").join(" ")}")
+    .join(" / ")
+}
+
+test "the oldest pot sets the temperature, however many others want another" {
+  expect planned([(5, 50, 1000), (5, 50, 1220), (5, 50, 1220), (5, 50, 1001), (6, 50, 1000)])
+    == "6: 5 1"
+}
+
+test "a pot that doesn't fit the empty kiln holds nobody up" {
+  expect planned([(39, 50, 1000), (5, 401, 1060), (5, 50, 1220)]) == "5: 3"
+  expect planned([(39, 50, 1000)]) == "" and planned([]) == ""
+}
+
+test "a load may use the last centimeter and the last of a shelf" {
+  expect planned([(38, 400, 1220), (1, 1, 1220)]) == "38: 1"
+  expect planned([(20, 400, 1220), (17, 400, 1220), (16, 399, 1220), (16, 1, 1220)])
+    == "20: 1 / 16: 3 4"
+}
+
+test "tall pots share a shelf, which leaves room for the short ones" {
+  expect planned([(25, 200, 1220), (4, 200, 1220), (24, 200, 1220), (5, 200, 1220)])
+    == "25: 1 3 / 5: 4 2"
+}
+
+test "an old pot goes in even where two newer ones would fill the kiln better" {
+  expect planned([(30, 210, 1220), (18, 400, 1220), (18, 400, 1220)]) == "30: 1"
+}
+
+test "a load has no more shelves than the studio owns" {
+  expect planned(List.filled(5, (2, 400, 1220))) == "2: 1 / 2: 2 / 2: 3 / 2: 4"
+}
+
+// ## Generated queues
+// The sizes are close to the kiln's, so that most loads are crowded and some pots are too big.
+
+type SampleHeight = Int where 1 <= it <= 41
+type SampleWidth = Int where 1 <= it <= 21
+data Sample { height: SampleHeight, width: SampleWidth, is_bisque: Bool }
+
+fn sample_queue(samples: [Sample]) -> List<Piece> {
+  queue(samples.map(it => (it.height, it.width * it.width, if it.is_bisque { 1000 } else { 1220 })))
+}
+
+test "listing another pot never pushes an older one out of the load" (samples: List<Sample>) {
+  waiting = sample_queue(samples)
+  everything = pieces_on(propose(kiln, waiting))
+  for count in 0..waiting.size {
+    expect pieces_on(propose(kiln, waiting[..count])).all(piece => everything.has(piece))
+  }
+}
+
+test "no pot of the load's temperature is left out of a gap that it fits" (samples: List<Sample>) {
+  waiting = sample_queue(samples)
+  shelves = propose(kiln, waiting)
+  loaded = pieces_on(shelves)
+  for piece in waiting {
+    if loaded.has(piece) or not is_all_at(piece.temperature, shelves) { continue }
+    expect not stays_within(kiln, shelves + [Shelf { height: piece.height, pieces: [piece] }])
+    for level, shelf in shelves {
+      var fuller = copy shelves
+      fuller[level] = Shelf {
+        height: max(shelf.height, piece.height),
+        pieces: shelf.pieces + [piece],
+      }
+
+      expect not stays_within(kiln, fuller)
+    }
+  }
+}
