@@ -10,6 +10,11 @@ pub fn own_pots(db: State, user: User) -> List<(Int, Pot)> {
   db.pots.all_with_key(it => it.owner, user.id).to_list()
 }
 
+// Every member may see every pot.
+pub fn any_pot(db: State, _user: User, ticket: Int) -> Pot? { db.pots.get(ticket) }
+
+pub fn is_owner(user: User, pot: Pot) -> Bool { pot.owner_id == user.id }
+
 pub type PotAction = change
 
 // Returns why `user` may not do `action` to this pot, or none if they may. The queries ask this
@@ -17,7 +22,7 @@ pub type PotAction = change
 pub fn pot_refusal(user: User, pot: Pot, action: PotAction) -> Str? {
   claim if action is :change { (result is none) == (pot.owner_id == user.id) }
 
-  pot_rules(action, is_owner: pot.owner_id == user.id)
+  pot_rules(action, is_owner(user, pot))
 }
 
 // The first row that matches wins.

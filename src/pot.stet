@@ -2,6 +2,7 @@
 import server/store
 import ../share/looks { Color, Shape }
 import ../share/measures { Area, Height, Temperature }
+import ./shelves { Piece }
 
 pub type PotName = Text
   where not it.is_blank() and it.char_count() <= 60, "Name the pot, in up to 60 characters."
@@ -20,6 +21,10 @@ pub data Details {
 }
 
 pub data Pot { owner_id: Text, listed_at: Moment, details: Details }
+
+pub fn Pot.piece(self, ticket: Int) -> Piece {
+  Piece { ticket, height: @details.height, area: @details.area, temperature: @details.temperature }
+}
 
 pub data PotIndexes { owner: store.Index<Text> }
 

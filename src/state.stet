@@ -6,6 +6,7 @@ import server/store
 import ../share/measures { Kiln }
 import ./pot { Pot, PotIndexes }
 import ./roles { Role }
+import ./shelves { Piece }
 
 // A form shows the message that follows each `where`.
 pub type UserName = Text
@@ -23,6 +24,9 @@ pub type State {
 }
 
 pub State is store.Tables
+
+// The queue, with the oldest first.
+pub fn State.waiting(self) -> List<Piece> { @pots.all().map(row => row.value().piece(row.key())) }
 
 pub const database = saved_state.Database<State>.new()
 

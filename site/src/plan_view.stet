@@ -1,0 +1,63 @@
+// A load's figures, its drawing, and a sheet to load it from.
+import ../../src/plans { PlacedPot, Plan, PlanShelf }
+import ./kiln_picture { KilnPicture }
+import ./pot_picture { PotPicture }
+
+pub fn pot_count(plan: Plan) -> Int { plan.shelves.sum(shelf => shelf.pots.size) }
+
+pub view PlanView(plan: Plan, is_hot: Bool = false) {
+  <Figures plan={plan}/>
+  <div class="plan">
+    <figure>
+      <KilnPicture plan={plan} is_hot={is_hot}/>
+      <figcaption class="muted">
+        "Heights are to scale, and a pot's width is its share of the shelf. Your tickets are dark."
+      </figcaption>
+    </figure>
+    <div class="sheet">
+      for shelf in plan.shelves { <ShelfList plan={plan} shelf={shelf}/> }
+    </div>
+  </div>
+}
+
+view Figures(plan: Plan) {
+  height_used = plan.shelves.sum(shelf => shelf.height + plan.kiln.spacing)
+
+  <dl class="stats">
+    <div><dt>"Temperature"</dt><dd>"{plan.temperature} °C"</dd></div>
+    <div><dt>"Pots"</dt><dd>"{pot_count(plan)}"</dd></div>
+    <div><dt>"Shelves"</dt><dd>"{plan.shelves.size} of {plan.kiln.shelf_count}"</dd></div>
+    <div><dt>"Height used"</dt><dd>"{height_used} of {plan.kiln.height} cm"</dd></div>
+  </dl>
+}
+
+view ShelfList(plan: Plan, shelf: PlanShelf) {
+  <div class="shelf">
+    <div class="shelf-heading">
+      <h3>
+        "Shelf {shelf.number}" if shelf.number == 1 { " (bottom)" }
+      </h3>
+      <small class="muted">
+        "{shelf.height} cm tall · {shelf.area_used} of {plan.kiln.shelf_area} cm²"
+      </small>
+    </div>
+    <ul>
+      for pot in shelf.pots {
+        <PotLine pot={pot} is_oldest={pot.ticket == plan.first_ticket}/>
+      }
+    </ul>
+  </div>
+}
+
+view PotLine(pot: PlacedPot, is_oldest: Bool) {
+  <li>
+    <PotPicture shape={pot.details.shape} color={pot.details.color}/>
+    <div class="words">
+      <span class="name">"#{pot.ticket} {pot.details.name}"</span>
+      <small class="muted">"{pot.maker} · {pot.details.height} cm"</small>
+      if not pot.details.note.is_blank() { <small class="note">{pot.details.note}</small> }
+    </div>
+    if is_oldest { <span class="badge warning">"Waited longest"</span> }
+    if pot.is_mine { <span class="badge primary">"Yours"</span> }
+  </li>
+}

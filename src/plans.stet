@@ -1,0 +1,43 @@
+// A load as the page shows it, with each pot's name and maker.
+import server/backend { User }
+import ../share/measures { Kiln }
+import ./access
+import ./account
+import ./pot { Details }
+import ./shelves { Shelf }
+import ./state { State }
+
+pub data PlacedPot { key ticket: Int, details: Details, maker: Text, is_mine: Bool }
+
+// Shelves are numbered from the bottom, which is the order that they're loaded in.
+pub data PlanShelf { key number: Int, height: Int, area_used: Int, pots: List<PlacedPot> }
+
+// `shelves` go from the top down. `first_ticket` is the pot that had waited longest.
+pub data Plan { kiln: Kiln, temperature: Int, first_ticket: Int, shelves: List<PlanShelf> }
+
+// Returns none for a load that's empty.
+pub fn describe(db: State, user: User, kiln: Kiln, stacked: [Shelf]) -> Plan? {
+  pieces = shelves.pieces_on(stacked)
+  oldest = try pieces.min_by(piece => piece.ticket)
+  Plan {
+    kiln,
+    temperature: oldest.temperature,
+    first_ticket: oldest.ticket,
+    shelves: List.filled_by(stacked.size, level => PlanShelf {
+      number: stacked.size - level,
+      height: stacked[level].height,
+      area_used: stacked[level].area_used(),
+      pots: stacked[level].pieces.map(piece => placed(db, user, piece.ticket)),
+    }),
+  }
+}
+
+fn placed(db: State, user: User, ticket: Int) -> PlacedPot {
+  saved = access.any_pot(db, user, ticket) else panic("a load's pots are never removed")
+  PlacedPot {
+    ticket,
+    details: saved.details,
+    maker: account.name_of(db, saved.owner_id),
+    is_mine: access.is_owner(user, saved),
+  }
+}
