@@ -2,7 +2,7 @@
 // test the user themselves.
 import calls
 import server/backend { User }
-import ./pot { Pot }
+import ./pot { Pot, Stage }
 import ./state { State }
 
 // The user's pots with their tickets, oldest first.
@@ -11,24 +11,27 @@ pub fn own_pots(db: State, user: User) -> List<(Int, Pot)> {
 }
 
 // Every member may see every pot.
-pub fn any_pot(db: State, _user: User, ticket: Int) -> Pot? { db.pots.get(ticket) }
+pub fn any_pot(db: State, ticket: Int) -> Pot? { db.pots.get(ticket) }
 
-pub fn is_owner(user: User, pot: Pot) -> Bool { pot.owner_id == user.id }
+pub fn is_owner(user_id: Str, pot: Pot) -> Bool { pot.owner_id == user_id }
 
 pub type PotAction = change
 
 // Returns why `user` may not do `action` to this pot, or none if they may. The queries ask this
 // too, so the page offers only what the server would allow.
 pub fn pot_refusal(user: User, pot: Pot, action: PotAction) -> Str? {
-  claim if action is :change { (result is none) == (pot.owner_id == user.id) }
+  claim if action is :change {
+    (result is none) == (pot.owner_id == user.id and pot.stage is :waiting)
+  }
 
-  pot_rules(action, is_owner(user, pot))
+  pot_rules(action, is_owner(user.id, pot), pot.stage)
 }
 
 // The first row that matches wins.
-table pot_rules(action: PotAction, is_owner: Bool) -> Str? {
-  :change | false => "You can only change your own pots."
-  :change | true  => none
+table pot_rules(action: PotAction, is_owner: Bool, stage: Stage) -> Str? {
+  :change | false | _        => "You can only change your own pots."
+  :change | true  | :waiting => none
+  :change | true  | _        => "That pot's load has been confirmed, so it can't be changed."
 }
 
 // Returns the pot if `user` may do `action` to it. Otherwise the page shows why they may not.

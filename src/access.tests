@@ -4,6 +4,7 @@ import server/scenarios { TestClient, anonymous }
 import server/two_worlds
 import ./account { joined, signed_in }
 import ./kiln { set_kiln, small_kiln }
+import ./loads { confirm_next }
 import ./main { play }
 import ./people { invited }
 import ./pots { list_pot, seen_pot, sized }
@@ -16,6 +17,7 @@ test "each route keeps users apart" with scenarios {
     :shared("/_calls/account/join"),
     :shared("/_calls/reset/*"),
     :shared("/_calls/loads/proposal"),
+    :shared("/_calls/loads/in_kiln"),
   ])
 }
 
@@ -33,6 +35,8 @@ test "only staff can tell what a member's email address is" with scenarios {
     )
 
     use_each_pot_route(bo, "bo")
+    set_kiln(admin, small_kiln)
+    expect confirm_next(bo) fails e and e.kind is :forbidden
   })
 }
 
@@ -55,7 +59,7 @@ fn set_up_users(name: Str) -> Customer {
   Customer {
     people: [user],
     staff: [copy admin, copy clerk],  // They may see every user's data.
-    staff_only: ["/_calls/people/*", "/_calls/kiln/measure"],
+    staff_only: ["/_calls/people/*", "/_calls/kiln/measure", "/_calls/loads/confirm"],
     refused: [(signed_out, "/_calls/account/my_name"), (clerk, only_for_admins)],
     leavers: [(leaver, admin.new_call(Server.people.set_disabled(leaver_id, true)))],
   }

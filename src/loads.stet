@@ -1,11 +1,54 @@
 // The kiln's loads.
-import server/backend { User }
+import calls { Seen }
+import server/backend { Staff, Tx, User }
+import ./load { Load }
 import ./planner
 import ./plans { Plan }
+import ./shelves { pieces_on }
 import ./state { State }
 
 // A proposal isn't saved, but worked out each time, so it's never out of date.
 export query proposal(user: User, db: State) -> Plan? {
   kiln = try db.kiln
-  plans.describe(db, user, kiln, planner.propose(kiln, db.waiting()))
+  plans.describe(db, user.id, kiln, planner.propose(kiln, db.waiting()))
+}
+
+pub data ShownLoad { number: Int, plan: Plan, confirmed_at: Moment }
+
+export query in_kiln(user: User, db: State) -> ShownLoad? {
+  shown(db, user.id, try db.load_in_kiln())
+}
+
+fn shown(db: State, viewer_id: Str, number: Int) -> ShownLoad? {
+  saved = try db.loads.get(number)
+  plan = try plans.describe(db, viewer_id, saved.kiln, saved.shelves)
+  ShownLoad { number, plan, confirmed_at: saved.confirmed_at }
+}
+
+const has_changed = "The load has changed since you saw it. Check the new one, and confirm again."
+
+// The load is planned again here. What the technician saw is only compared with it.
+// allow(mass-assignment): the Kiln in `seen` is only compared.
+export mutation confirm(technician: Staff, edit db: State, edit tx: Tx, seen: Seen<Plan>) {
+  if db.load_in_kiln() is not none {
+    fail calls.invalid("There's already a load in the kiln. Mark that unloaded first.")
+  }
+
+  kiln = db.kiln else fail calls.invalid("Measure the kiln first.")
+  stacked = planner.propose(kiln, db.waiting())
+  plan = plans.describe(db, technician.id, kiln, stacked)
+    else fail calls.invalid("No pot that fits the kiln is waiting any more.")
+  seen.check_unchanged(plan, message: has_changed)
+
+  number = db.loads.size() + 1
+  for piece in pieces_on(stacked) {
+    _ = db.pots.update(piece.ticket, pot => { pot.stage = :loaded(number) })
+  }
+
+  db.loads.insert(number, Load {
+    kiln,
+    temperature: plan.temperature,
+    shelves: stacked,
+    confirmed_at: tx.now,
+  })
 }

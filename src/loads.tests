@@ -1,10 +1,12 @@
+import calls { Edit }
+import tasks
 import test_tabs { css }
-import server/scenarios { TestClient, becomes_true }
+import server/scenarios { TestClient, becomes_true, kill, start, wait }
 import ../share/measures { Kiln }
 import ./account { joined }
 import ./kiln { set_kiln, small_kiln, technician_with_kiln }
 import ./main { play }
-import ./pots { list_pot }
+import ./pots { list_pot, seen_pot, sized }
 
 with scenarios
 
@@ -65,5 +67,92 @@ test "an open proposal follows the shelf list and the kiln's size" with test_tab
     expect becomes_true(15s, () => tab.texts(css(".shelf .name")) == ["#2 Vase"])
     set_kiln(tess, Kiln { ..small_kiln, height: 41 })
     expect becomes_true(15s, () => tab.texts(css(".shelf .name")) == ["#1 Urn"])
+  })
+}
+
+// ## Confirming
+
+pub fn seen_proposal(viewer: TestClient) -> Seen<Plan> {
+  Seen.of(viewer.send(Server.loads.proposal()) else panic("nothing is proposed"))
+}
+
+pub fn confirm_next(technician: TestClient) {
+  technician.send(Server.loads.confirm(seen_proposal(technician)))
+}
+
+test "a confirmed load goes in the kiln once, whatever the network does" with test_tabs {
+  play(() => {
+    tab = busy_studio().tess.open_tab("/kiln")
+    tab.click("Confirm this load")
+    tab.set_network(each(:ok, :lost_reply(1), :repeat(5s)))
+    tab.click("Confirm")
+    wait(45s)
+    kill()
+    start([])
+    tab.reload()
+    expect tab.texts(css(".in-kiln .name")) == ["#2 Vase", "#5 Jug", "#6 Bowl", "#4 Plate"]
+    expect tab.texts(css(".next-load .name")) == ["#3 Cup"]
+    expect not tab.is_visible("Confirm this load")
+  })
+}
+
+test "a member can't confirm a load, and a full kiln takes no other" with test_tabs {
+  play(() => {
+    Studio { tess, ann, .. } = busy_studio()
+    expect not ann.open_tab("/kiln").is_visible("Confirm this load")
+    expect confirm_next(ann) fails e and e.kind is :forbidden
+    confirm_next(tess)
+    expect confirm_next(tess) fails e and e.message.contains("already a load in the kiln")
+  })
+}
+
+test "a proposal that has changed isn't confirmed unseen" {
+  play(() => {
+    Studio { tess, ann, .. } = busy_studio()
+    (seen, bowl) = (seen_proposal(tess), seen_pot(ann, 6))
+    match each(0..4) {
+      0 => _ = list_pot(ann, "Thimble", 2, 4)
+      1 => _ = ann.send(Server.pots.update(6, Edit.of(bowl.value.details, sized("Bowl", 7, 100))))
+      2 => ann.send(Server.pots.remove(bowl))
+      else => set_kiln(tess, Kiln { ..small_kiln, height: 39 })
+    }
+
+    expect tess.send(Server.loads.confirm(seen)) fails e and e.message == has_changed
+    _ = list_pot(ann, "Another temperature", 2, 4, 1060)
+    confirm_next(tess)
+  })
+}
+
+test "a pot can't be edited once its load is confirmed, even by a form that was open"
+    with test_tabs {
+  play(() => {
+    Studio { tess, ann, .. } = busy_studio()
+    tab = ann.open_tab("/")
+    tab.click("Edit Bowl #6")
+    tab.type("Height (cm)", "30")
+    confirm_next(tess)
+    tab.click("Save")
+    expect tab.is_visible("That pot's load has been confirmed, so it can't be changed.")
+    expect ann.send(Server.pots.remove(seen_pot(ann, 6))) fails e and e.kind is :forbidden
+    tab.click("Cancel")
+    expect not tab.is_visible("Edit Bowl #6") and tab.is_visible("Edit Planter #7")
+  })
+}
+
+test "when two confirmations and an edit race, exactly one of them wins" {
+  play(() => {
+    Studio { tess, ann, .. } = busy_studio()
+    confirming = Server.loads.confirm(seen_proposal(tess))
+    editing = Server.pots.update(6, Edit.of(sized("Bowl", 6, 100), sized("Bowl", 30, 100)))
+    simulate(only: [], () => {
+      replies = tasks.map_index(3, i => if i == 1 {
+        ann.post_call(editing)
+      } else {
+        tess.post_call(confirming)
+      })
+
+      expect replies.count(reply => reply.status() == 200) == 1
+      expect (ann.send(Server.loads.in_kiln()) is none) == (replies[1].status() == 200)
+    })
   })
 }

@@ -1,6 +1,5 @@
 // A load as the page shows it, with each pot's name and maker.
-import server/backend { User }
-import ../share/measures { Kiln }
+import ../share/measures { Kiln, Temperature }
 import ./access
 import ./account
 import ./pot { Details }
@@ -13,10 +12,10 @@ pub data PlacedPot { key ticket: Int, details: Details, maker: Text, is_mine: Bo
 pub data PlanShelf { key number: Int, height: Int, area_used: Int, pots: List<PlacedPot> }
 
 // `shelves` go from the top down. `first_ticket` is the pot that had waited longest.
-pub data Plan { kiln: Kiln, temperature: Int, first_ticket: Int, shelves: List<PlanShelf> }
+pub data Plan { kiln: Kiln, temperature: Temperature, first_ticket: Int, shelves: List<PlanShelf> }
 
 // Returns none for a load that's empty.
-pub fn describe(db: State, user: User, kiln: Kiln, stacked: [Shelf]) -> Plan? {
+pub fn describe(db: State, viewer_id: Str, kiln: Kiln, stacked: [Shelf]) -> Plan? {
   pieces = shelves.pieces_on(stacked)
   oldest = try pieces.min_by(piece => piece.ticket)
   Plan {
@@ -27,17 +26,17 @@ pub fn describe(db: State, user: User, kiln: Kiln, stacked: [Shelf]) -> Plan? {
       number: stacked.size - level,
       height: stacked[level].height,
       area_used: stacked[level].area_used(),
-      pots: stacked[level].pieces.map(piece => placed(db, user, piece.ticket)),
+      pots: stacked[level].pieces.map(piece => placed(db, viewer_id, piece.ticket)),
     }),
   }
 }
 
-fn placed(db: State, user: User, ticket: Int) -> PlacedPot {
-  saved = access.any_pot(db, user, ticket) else panic("a load's pots are never removed")
+fn placed(db: State, viewer_id: Str, ticket: Int) -> PlacedPot {
+  saved = access.any_pot(db, ticket) else panic("a load's pots are never removed")
   PlacedPot {
     ticket,
     details: saved.details,
     maker: account.name_of(db, saved.owner_id),
-    is_mine: access.is_owner(user, saved),
+    is_mine: access.is_owner(viewer_id, saved),
   }
 }

@@ -20,14 +20,20 @@ pub data Details {
   color: Color = :clay,
 }
 
-pub data Pot { owner_id: Text, listed_at: Moment, details: Details }
+// `loaded` has the number of the pot's load.
+pub type Stage = waiting | loaded(Int)
+
+pub data Pot { owner_id: Text, listed_at: Moment, details: Details, stage: Stage = :waiting }
 
 pub fn Pot.piece(self, ticket: Int) -> Piece {
   Piece { ticket, height: @details.height, area: @details.area, temperature: @details.temperature }
 }
 
-pub data PotIndexes { owner: store.Index<Text> }
+pub data PotIndexes { owner: store.Index<Text>, queue: store.Index<Int> }
 
 pub PotIndexes is store.Indexes<Int, Pot> {
-  fn add_keys(edit self, _ticket: Int, pot: Pot) { @owner.add(pot.owner_id) }
+  fn add_keys(edit self, ticket: Int, pot: Pot) {
+    @owner.add(pot.owner_id)
+    if pot.stage is :waiting { @queue.add(ticket) }
+  }
 }

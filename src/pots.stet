@@ -8,11 +8,15 @@ import ./state { State }
 // What a person saw of a pot when they decided something about it.
 pub data SeenPot { ticket: Int, details: Details }
 
-pub data OwnPot { key ticket: Int, details: Details, listed_at: Moment }
+pub data OwnPot { key ticket: Int, details: Details, listed_at: Moment, may_change: Bool }
 
 export query mine(user: User, db: State) -> List<OwnPot> {
-  access.own_pots(db, user)
-    .map(((ticket, saved)) => OwnPot { ticket, details: saved.details, listed_at: saved.listed_at })
+  access.own_pots(db, user).map(((ticket, saved)) => OwnPot {
+    ticket,
+    details: saved.details,
+    listed_at: saved.listed_at,
+    may_change: access.pot_refusal(user, saved, :change) is none,
+  })
 }
 
 // Returns the pot's ticket number.

@@ -4,8 +4,13 @@ import server/members
 import server/saved_state
 import server/store
 import ../share/measures { Kiln }
+import ./load { Load }
 import ./pot { Pot, PotIndexes }
 import ./roles { Role }
+import ./rules {
+  loads_start_with_the_oldest, loads_stay_on_record, loads_take_waiting_pots, one_load_at_a_time,
+  only_owners_edit, pots_keep_their_place, pots_move_in_order,
+}
 import ./shelves { Piece }
 
 // A form shows the message that follows each `where`.
@@ -21,12 +26,20 @@ pub type State {
   pub pots: store.Table<Int, Pot, store.InMemory, PotIndexes> = store.Table(),
   pub last_ticket: Int = 0,
   pub kiln: Kiln? = none,
+  pub loads: store.Table<Int, Load> = store.Table(),  // numbered from 1
 }
 
 pub State is store.Tables
 
 // The queue, with the oldest first.
-pub fn State.waiting(self) -> List<Piece> { @pots.all().map(row => row.value().piece(row.key())) }
+pub fn State.waiting(self) -> List<Piece> {
+  @pots.all_by(it => it.queue).map(row => row.value().piece(row.key()))
+}
+
+// Returns the load's number.
+pub fn State.load_in_kiln(self) -> Int? {
+  if @loads.size() > 0 { @loads.size() } else { none }
+}
 
 pub const database = saved_state.Database<State>.new()
 
@@ -49,33 +62,27 @@ pub State is saved_state.Stored {
   // This runs after every change, whichever mutation, job or sign-up made it. If a rule is broken,
   // nothing is saved. state.tests breaks each of them on purpose.
   fn rules(before: State, after: State, edit tx: saved_state.Tx) {
-    State { names, pots, last_ticket, kiln } = after
     is_technician = tx.role >= Role.technician.rank()
 
-    only_own_name = names.all_changes(before.names, (member_id, _, _) => member_id == tx.user_id)
-    tx.guard_rule("only a technician can set someone else's name", only_own_name or is_technician)
+    own_name = after.names.all_changes(before.names, (member_id, _, _) => member_id == tx.user_id)
+    tx.guard_rule("only a technician can set someone else's name", own_name or is_technician)
 
-    keeps_its_place = last_ticket >= before.last_ticket
-      and pots.all_changes(before.pots, (ticket, old_pot, new_pot) => {
-        pot = new_pot else return true
-        if old_pot is some(was) {
-          pot.owner_id == was.owner_id and pot.listed_at == was.listed_at
-        } else {
-          before.last_ticket < ticket <= last_ticket
-            and pot.owner_id == tx.user_id
-            and pot.listed_at == tx.now
-        }
-      })
+    kiln_is_untouched =
+      after.kiln == before.kiln and after.loads.all_changes(before.loads, (_, _, _) => false)
+    tx.guard_rule("only a technician runs the kiln", kiln_is_untouched or is_technician)
 
-    tx.guard_rule("a pot joins the back of the queue, and keeps its owner", keeps_its_place)
-
-    only_own_pots = pots.all_changes(before.pots, (_, old_pot, new_pot) => {
-      was = old_pot else return true
-      new_pot?.details == was.details or was.owner_id == tx.user_id
-    })
-
-    tx.guard_rule("only its owner can edit or remove a pot", only_own_pots)
-
-    tx.guard_rule("only a technician measures the kiln", kiln == before.kiln or is_technician)
+    tx.guard_rule(
+      "a pot joins the back of the queue, and keeps its owner",
+      pots_keep_their_place(before, after, tx),
+    )
+    tx.guard_rule(
+      "only its owner edits a pot, and only until it's loaded",
+      only_owners_edit(before, after, tx),
+    )
+    tx.guard_rule("a pot moves one stage at a time", pots_move_in_order(before, after))
+    tx.guard_rule("the kiln holds one load at a time", one_load_at_a_time(before, after))
+    tx.guard_rule("a confirmed load stays as it was", loads_stay_on_record(before, after))
+    tx.guard_rule("a load has the oldest pot that fits", loads_start_with_the_oldest(before, after))
+    tx.guard_rule("a load has only waiting pots, once each", loads_take_waiting_pots(before, after))
   }
 }

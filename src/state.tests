@@ -1,6 +1,8 @@
 // These tests break each rule in `State.rules` on purpose. The mutations never do, so nothing else
 // would notice if a rule were weakened or removed.
+import ./kiln { small_kiln }
 import ./pots { sized }
+import ./shelves { Shelf }
 
 fn pot_of(owner_id: Str) -> Pot {
   Pot { owner_id, listed_at: Moment.epoch(), details: sized("Mug", 10, 100) }
@@ -8,9 +10,17 @@ fn pot_of(owner_id: Str) -> Pot {
 
 // Ann's mug has ticket 2. Ticket 1 was given out, and its pot has been removed.
 fn studio() -> State {
-  var sample = State { last_ticket: 2 }
+  var sample = State { last_ticket: 2, kiln: small_kiln }
   sample.pots.insert(2, pot_of("ann"))
   sample
+}
+
+// Returns the name of the first rule that the edit breaks.
+fn refusal(before: State, user_id: Str, role: Role, make_edit: fn(edit State)) -> Text? {
+  var after = copy before, tx = saved_state.fake_tx(user_id, Moment.epoch(), role.rank())
+  make_edit(edit after)
+  saved_state.run_rules(before, after, edit tx)
+  tx.broken_rule.map(rule => "{rule.text()}")
 }
 
 fn is_allowed(
@@ -19,10 +29,7 @@ fn is_allowed(
   role: Role = :member,
   make_edit: fn(edit State),
 ) -> Bool {
-  var after = copy before, tx = saved_state.fake_tx(user_id, Moment.epoch(), role.rank())
-  make_edit(edit after)
-  saved_state.run_rules(before, after, edit tx)
-  tx.broken_rule is none
+  refusal(before, user_id, role, make_edit) is none
 }
 
 test "only a technician can set someone else's name" {
@@ -61,4 +68,75 @@ test "only a technician measures the kiln" {
   taller = Kiln { height: 90, shelf_area: 400 }
   expect is_allowed(studio(), "tess", :technician, db => { db.kiln = taller })
   expect not is_allowed(studio(), "ann", db => { db.kiln = taller })
+}
+
+// ## Loads
+
+// Bo's mug has ticket 3, behind Ann's.
+fn two_mugs() -> State {
+  var sample = studio()
+  list_as(edit sample, 3, pot_of("bo"))
+  sample
+}
+
+// Saves a load of one shelf, without any of the mutation's checks.
+fn force_load(edit db: State, number: Int, tickets: [Int], kiln: Kiln = small_kiln) {
+  pieces = tickets.map(ticket => pot_of("ann").piece(ticket))
+  shelves: List<Shelf> = [Shelf { height: 10, pieces }]
+  db.loads.put(number, Load { kiln, temperature: 1220, shelves, confirmed_at: Moment.epoch() })
+  for ticket in tickets { move_to(edit db, ticket, :loaded(number)) }
+}
+
+fn move_to(edit db: State, ticket: Int, stage: pot.Stage) {
+  _ = db.pots.update(ticket, moved => { moved.stage = stage })
+}
+
+// Ann's mug is in the kiln, and Bo's is waiting.
+fn firing() -> State {
+  var sample = two_mugs()
+  force_load(edit sample, 1, [2])
+  sample
+}
+
+fn tess_breaks(before: State, make_edit: fn(edit State)) -> Text {
+  refusal(before, "tess", :technician, make_edit) else "nothing"
+}
+
+test "only a technician loads the kiln" {
+  expect tess_breaks(two_mugs(), db => force_load(edit db, 1, [2, 3])) == "nothing"
+  expect not is_allowed(two_mugs(), "ann", db => force_load(edit db, 1, [2, 3]))
+}
+
+test "a load has the oldest pot that fits the kiln as it was measured" {
+  (rule, bigger) = ("a load has the oldest pot that fits", Kiln { ..small_kiln, height: 90 })
+  expect tess_breaks(two_mugs(), db => force_load(edit db, 1, [3])) == rule
+  expect tess_breaks(two_mugs(), db => force_load(edit db, 1, [2], bigger)) == rule
+}
+
+test "a load has only waiting pots, once each, and they all leave the queue" {
+  rule = "a load has only waiting pots, once each"
+  expect tess_breaks(two_mugs(), db => force_load(edit db, 1, [2, each(2, 9)])) == rule
+  expect tess_breaks(two_mugs(), db => {
+    force_load(edit db, 1, [2, 3])
+    move_to(edit db, 3, :waiting)
+  }) == rule
+}
+
+test "the kiln holds one load at a time, which stays as it was" {
+  rule = "the kiln holds one load at a time"
+  expect tess_breaks(firing(), db => force_load(edit db, 2, [3])) == rule
+  expect tess_breaks(two_mugs(), db => force_load(edit db, 5, [2])) == rule
+  expect tess_breaks(firing(), db => force_load(edit db, 1, [2, 3])) != "nothing"
+  expect tess_breaks(firing(), db => db.loads.remove(1)) == "a confirmed load stays as it was"
+}
+
+test "a loaded pot can't be edited, removed or put back, and no other can join it" {
+  expect not is_allowed(firing(), "ann", db => stretch(edit db, 2))
+  expect not is_allowed(firing(), "ann", db => db.pots.remove(2))
+  expect not is_allowed(firing(), "ann", each(Role.all), db => move_to(edit db, 2, :waiting))
+  expect not is_allowed(firing(), "bo", db => move_to(edit db, 3, :loaded(each(1, 2))))
+  expect not is_allowed(studio(), "bo", db => list_as(edit db, 3, Pot {
+    ..pot_of("bo"),
+    stage: :loaded(1),
+  }))
 }

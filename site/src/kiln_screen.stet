@@ -4,13 +4,13 @@ import ../../share/measures { Kiln }
 import ../../src/account
 import ../../src/kiln
 import ../../src/loads
-import ../../src/plans { Plan }
 import ./kiln_form { KilnDialog }
 import ./layout { Studio }
-import ./plan_view { PlanView }
+import ./load_sections { LoadInKiln, NextLoad }
 
 view KilnScreen() at "/kiln" in Studio {
   live dimensions = await Server.kiln.dimensions()
+  live in_kiln = await Server.loads.in_kiln()
   live proposal = await Server.loads.proposal()
   live is_technician = await Server.account.is_technician()
   var is_measuring = false
@@ -31,27 +31,12 @@ view KilnScreen() at "/kiln" in Studio {
   if @dimensions is none {
     <p class="empty">"Loads will be planned once a technician has measured the kiln."</p>
   } else {
-    <NextLoad proposal={@proposal}/>
+    if @in_kiln is some(load) { <LoadInKiln load={load}/> }
+    <NextLoad proposal={@proposal} may_confirm={@is_technician and @in_kiln is none}/>
   }
   if @is_measuring {
     <KilnDialog dimensions={@dimensions} on.close={@is_measuring = false}/>
   }
-}
-
-view NextLoad(proposal: Plan?) {
-  <section class="next-load">
-    <header>
-      <hgroup>
-        <h2>"Next load"</h2>
-        <p>"It starts with the oldest pot that fits, and can change until it's confirmed."</p>
-      </hgroup>
-    </header>
-    if proposal is some(plan) {
-      <PlanView plan={plan}/>
-    } else {
-      <p class="empty">"No pot that fits the kiln is waiting."</p>
-    }
-  </section>
 }
 
 fn describe(dimensions: Kiln) -> Text {

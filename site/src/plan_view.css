@@ -1,4 +1,4 @@
-.plan { display: grid; gap: 2rem; align-items: start }
+.plan { margin-top: 1.5rem; display: grid; gap: 2rem; align-items: start }
 figure { margin: 0 }
 figcaption { margin-top: 0.5rem; font-size: 0.8rem; text-align: center }
 

@@ -23,11 +23,13 @@ pub view PotCard(own: OwnPot) {
     </div>
     if not @details.note.is_blank() { <p class="note muted">{@details.note}</p> }
     <div class="row buttons">
-      <button class="ghost small" aria-label="Edit {@label}" on.click={@is_editing = true}>
-        <Icon name={icons.pencil}/>
-        "Edit"
-      </button>
-      <RemoveButton pot={SeenPot { ticket: own.ticket, details: @details }} label={@label}/>
+      if own.may_change {
+        <button class="ghost small" aria-label="Edit {@label}" on.click={@is_editing = true}>
+          <Icon name={icons.pencil}/>
+          "Edit"
+        </button>
+        <RemoveButton pot={SeenPot { ticket: own.ticket, details: @details }} label={@label}/>
+      }
     </div>
     if @is_editing {
       <EditPotDialog ticket={own.ticket} details={@details} on.close={@is_editing = false}/>

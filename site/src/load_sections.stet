@@ -1,0 +1,56 @@
+// The load that's in the kiln and the one that's next, with the technician's buttons.
+import calls
+import icons { Icon }
+import widgets/dialog
+import widgets/relative_time { RelativeTime }
+import ../../src/loads { ShownLoad }
+import ../../src/plans { Plan }
+import ./plan_view { PlanView, pot_count }
+
+pub view LoadInKiln(load: ShownLoad) {
+  <section class="in-kiln">
+    <header>
+      <hgroup>
+        <h2>"In the kiln now"</h2>
+        <p>"Firing {load.number}, loaded " <RelativeTime at={load.confirmed_at} is_past={true}/></p>
+      </hgroup>
+    </header>
+    <PlanView plan={load.plan} is_hot={true}/>
+  </section>
+}
+
+pub view NextLoad(proposal: Plan?, may_confirm: Bool) {
+  <section class="next-load">
+    <header>
+      <hgroup>
+        <h2>"Next load"</h2>
+        <p>"It starts with the oldest pot that fits, and can change until it's confirmed."</p>
+      </hgroup>
+      if may_confirm and proposal is some(plan) { <ConfirmButton plan={plan}/> }
+    </header>
+    if proposal is some(plan) {
+      <PlanView plan={plan}/>
+    } else {
+      <p class="empty">"No pot that fits the kiln is waiting."</p>
+    }
+  </section>
+}
+
+view ConfirmButton(plan: Plan) {
+  live decision = calls.deciding_on(plan)
+
+  <button
+    class="primary"
+    on.click={
+      is_sure = await dialog.confirm(
+        "Fire {pot_count(plan).with_noun("pot", "pots")} at {plan.temperature} °C?",
+        detail: "Confirm once they're all in the kiln. This can't be undone, and their makers can no longer edit them.",
+        accept: "Confirm",
+      )
+      if is_sure { await Server.loads.confirm(@decision.seen) }
+    }
+  >
+    <Icon name={icons.flame}/>
+    "Confirm this load"
+  </button>
+}

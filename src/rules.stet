@@ -1,0 +1,78 @@
+// The rules that every change has to pass. `State.rules` gives each one its name.
+import server/saved_state { Tx }
+import ./load { Load }
+import ./load_rules
+import ./pot { Pot }
+import ./shelves { pieces_on }
+import ./state { State }
+
+pub fn pots_keep_their_place(before: State, after: State, tx: Tx) -> Bool {
+  after.last_ticket >= before.last_ticket
+    and after.pots.all_changes(before.pots, (ticket, old_pot, new_pot) => {
+      pot = new_pot else return true
+      if old_pot is some(was) {
+        return pot.owner_id == was.owner_id and pot.listed_at == was.listed_at
+      }
+
+      before.last_ticket < ticket <= after.last_ticket
+        and pot.owner_id == tx.user_id
+        and pot.listed_at == tx.now
+        and pot.stage is :waiting
+    })
+}
+
+pub fn only_owners_edit(before: State, after: State, tx: Tx) -> Bool {
+  after.pots.all_changes(before.pots, (_, old_pot, new_pot) => {
+    was = old_pot else return true
+    new_pot?.details == was.details or (was.owner_id == tx.user_id and was.stage is :waiting)
+  })
+}
+
+pub fn pots_move_in_order(before: State, after: State) -> Bool {
+  after.pots.all_changes(before.pots, (ticket, old_pot, new_pot) => {
+    (some(was), some(pot)) = (old_pot, new_pot) else return true
+    match (was.stage, pot.stage) {
+      (:waiting, :loaded(number)) => is_in_load(after, number, ticket, pot)
+      else => was.stage == pot.stage
+    }
+  })
+}
+
+fn is_in_load(after: State, number: Int, ticket: Int, pot: Pot) -> Bool {
+  after.loads.get(number) is some(load) and load_rules.includes(load.shelves, pot.piece(ticket))
+}
+
+pub fn one_load_at_a_time(before: State, after: State) -> Bool {
+  after.loads.all_changes(before.loads, (number, old_load, _) => {
+    old_load is not none or (number == before.loads.size() + 1 and before.load_in_kiln() is none)
+  })
+}
+
+pub fn loads_stay_on_record(before: State, after: State) -> Bool {
+  after.loads.all_old_rows(before.loads, _ => false)
+}
+
+// A Load's own type keeps it within its kiln, and at one temperature.
+pub fn loads_start_with_the_oldest(before: State, after: State) -> Bool {
+  all_new_loads(before, after, (_, load) => {
+    before.kiln == load.kiln
+      and load_rules.includes_the_oldest(load.kiln, before.waiting(), load.shelves)
+  })
+}
+
+pub fn loads_take_waiting_pots(before: State, after: State) -> Bool {
+  all_new_loads(before, after, (number, load) => {
+    (waiting, pieces) = (before.waiting(), pieces_on(load.shelves))
+    pieces.all(piece => {
+      waiting.has(piece)
+        and pieces.count(other => other == piece) == 1
+        and after.pots.get(piece.ticket)?.stage == :loaded(number)
+    })
+  })
+}
+
+fn all_new_loads(before: State, after: State, passes: fn(Int, Load) -> Bool) -> Bool {
+  after.loads.all_changes(before.loads, (number, old_load, new_load) => {
+    if old_load is none and new_load is some(load) { passes(number, load) } else { true }
+  })
+}
