@@ -4,7 +4,7 @@ import server/scenarios { TestClient, anonymous }
 import server/two_worlds
 import ./account { joined, signed_in }
 import ./kiln { set_kiln, small_kiln }
-import ./loads { confirm_next }
+import ./loads { confirm_next, fire_next }
 import ./main { play }
 import ./people { invited }
 import ./pots { list_pot, seen_pot, sized }
@@ -17,7 +17,7 @@ test "each route keeps users apart" with scenarios {
     :shared("/_calls/account/join"),
     :shared("/_calls/reset/*"),
     :shared("/_calls/loads/proposal"),
-    :shared("/_calls/loads/in_kiln"),
+    :shared("/_calls/firings/*"),
   ])
 }
 
@@ -56,10 +56,13 @@ fn set_up_users(name: Str) -> Customer {
   set_kiln(clerk, small_kiln)
   use_each_pot_route(user, name)
   _ = list_pot(leaver, "Left by {name}", 10, 100)
+  fire_next(clerk)
   Customer {
     people: [user],
     staff: [copy admin, copy clerk],  // They may see every user's data.
-    staff_only: ["/_calls/people/*", "/_calls/kiln/measure", "/_calls/loads/confirm"],
+    staff_only: [
+      "/_calls/people/*", "/_calls/kiln/measure", "/_calls/loads/confirm", "/_calls/loads/unload",
+    ],
     refused: [(signed_out, "/_calls/account/my_name"), (clerk, only_for_admins)],
     leavers: [(leaver, admin.new_call(Server.people.set_disabled(leaver_id, true)))],
   }

@@ -1,9 +1,10 @@
-// The kiln's loads.
+// Proposing a load, confirming it and unloading it.
 import calls { Seen }
 import server/backend { Staff, Tx, User }
-import ./load { Load }
+import ./load { Load, Unloading }
 import ./planner
 import ./plans { Plan }
+import ./pot { Note }
 import ./shelves { pieces_on }
 import ./state { State }
 
@@ -11,18 +12,6 @@ import ./state { State }
 export query proposal(user: User, db: State) -> Plan? {
   kiln = try db.kiln
   plans.describe(db, user.id, kiln, planner.propose(kiln, db.waiting()))
-}
-
-pub data ShownLoad { number: Int, plan: Plan, confirmed_at: Moment }
-
-export query in_kiln(user: User, db: State) -> ShownLoad? {
-  shown(db, user.id, try db.load_in_kiln())
-}
-
-fn shown(db: State, viewer_id: Str, number: Int) -> ShownLoad? {
-  saved = try db.loads.get(number)
-  plan = try plans.describe(db, viewer_id, saved.kiln, saved.shelves)
-  ShownLoad { number, plan, confirmed_at: saved.confirmed_at }
 }
 
 const has_changed = "The load has changed since you saw it. Check the new one, and confirm again."
@@ -51,4 +40,15 @@ export mutation confirm(technician: Staff, edit db: State, edit tx: Tx, seen: Se
     shelves: stacked,
     confirmed_at: tx.now,
   })
+}
+
+// This names its load, so a screen that's behind can't unload a later one.
+export mutation unload(_: Staff, edit db: State, edit tx: Tx, number: Int, note: Note) {
+  var load = db.loads.get(number) else fail calls.not_found("There's no such firing.")
+  if load.unloading is not none {
+    fail calls.invalid("Firing {number} has already been unloaded.")
+  }
+
+  load.unloading = Unloading { at: tx.now, note }
+  db.loads.put(number, load)
 }

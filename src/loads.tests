@@ -4,6 +4,7 @@ import test_tabs { css }
 import server/scenarios { TestClient, becomes_true, kill, start, wait }
 import ../share/measures { Kiln }
 import ./account { joined }
+import ./firings
 import ./kiln { set_kiln, small_kiln, technician_with_kiln }
 import ./main { play }
 import ./pots { list_pot, seen_pot, sized }
@@ -152,7 +153,49 @@ test "when two confirmations and an edit race, exactly one of them wins" {
       })
 
       expect replies.count(reply => reply.status() == 200) == 1
-      expect (ann.send(Server.loads.in_kiln()) is none) == (replies[1].status() == 200)
+      expect (ann.send(Server.firings.in_kiln()) is none) == (replies[1].status() == 200)
     })
+  })
+}
+
+// ## Unloading
+
+pub fn unload_kiln(technician: TestClient, note: Str = "") {
+  firing = technician.send(Server.firings.in_kiln()) else panic("the kiln is empty")
+  technician.send(Server.loads.unload(firing.number, note))
+}
+
+pub fn fire_next(technician: TestClient, note: Str = "") {
+  confirm_next(technician)
+  unload_kiln(technician, note)
+}
+
+test "once the kiln is unloaded, the next load can be confirmed" with test_tabs {
+  play(() => {
+    Studio { tess, ann, .. } = busy_studio()
+    confirm_next(tess)
+    expect not ann.open_tab("/kiln").is_visible("Mark unloaded")
+    tab = tess.open_tab("/kiln")
+    tab.click("Mark unloaded")
+    tab.click("It's unloaded")
+    expect tab.count(css(".in-kiln")) == 0
+    tab.click("Confirm this load")
+    expect tab.is_visible("Fire 1 pot at 1000 °C?")
+    tab.click("Confirm")
+    expect tab.texts(css(".in-kiln .name")) == ["#3 Cup"]
+    expect tab.texts(css(".next-load .name")) == ["#7 Planter"]
+  })
+}
+
+test "a member can't unload the kiln, and a late press doesn't unload the next load" {
+  play(() => {
+    Studio { tess, ann, .. } = busy_studio()
+    fire_next(tess)
+    confirm_next(tess)
+    expect unload_kiln(ann) fails e and e.kind is :forbidden
+    expect tess.send(Server.loads.unload(1, "")) fails e
+      and e.message == "Firing 1 has already been unloaded."
+    expect tess.send(Server.loads.unload(3, "")) fails e and e.kind is :not_found
+    expect ann.send(Server.firings.in_kiln())?.number == 2
   })
 }

@@ -49,7 +49,11 @@ pub fn one_load_at_a_time(before: State, after: State) -> Bool {
 }
 
 pub fn loads_stay_on_record(before: State, after: State) -> Bool {
-  after.loads.all_old_rows(before.loads, _ => false)
+  after.loads.all_changes(before.loads, (_, old_load, new_load) => {
+    load = new_load else return false
+    was = old_load else return load.unloading is none
+    was.unloading is none and load == Load { ..was, unloading: load.unloading }
+  })
 }
 
 // A Load's own type keeps it within its kiln, and at one temperature.

@@ -38,7 +38,8 @@ pub fn State.waiting(self) -> List<Piece> {
 
 // Returns the load's number.
 pub fn State.load_in_kiln(self) -> Int? {
-  if @loads.size() > 0 { @loads.size() } else { none }
+  latest = try @loads.get(@loads.size())
+  if latest.unloading is none { @loads.size() } else { none }
 }
 
 pub const database = saved_state.Database<State>.new()
@@ -81,7 +82,7 @@ pub State is saved_state.Stored {
     )
     tx.guard_rule("a pot moves one stage at a time", pots_move_in_order(before, after))
     tx.guard_rule("the kiln holds one load at a time", one_load_at_a_time(before, after))
-    tx.guard_rule("a confirmed load stays as it was", loads_stay_on_record(before, after))
+    tx.guard_rule("a load only changes by being unloaded", loads_stay_on_record(before, after))
     tx.guard_rule("a load has the oldest pot that fits", loads_start_with_the_oldest(before, after))
     tx.guard_rule("a load has only waiting pots, once each", loads_take_waiting_pots(before, after))
   }

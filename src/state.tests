@@ -1,6 +1,7 @@
 // These tests break each rule in `State.rules` on purpose. The mutations never do, so nothing else
 // would notice if a rule were weakened or removed.
 import ./kiln { small_kiln }
+import ./load { Unloading }
 import ./pots { sized }
 import ./shelves { Shelf }
 
@@ -127,7 +128,7 @@ test "the kiln holds one load at a time, which stays as it was" {
   expect tess_breaks(firing(), db => force_load(edit db, 2, [3])) == rule
   expect tess_breaks(two_mugs(), db => force_load(edit db, 5, [2])) == rule
   expect tess_breaks(firing(), db => force_load(edit db, 1, [2, 3])) != "nothing"
-  expect tess_breaks(firing(), db => db.loads.remove(1)) == "a confirmed load stays as it was"
+  expect tess_breaks(firing(), db => db.loads.remove(1)) == "a load only changes by being unloaded"
 }
 
 test "a loaded pot can't be edited, removed or put back, and no other can join it" {
@@ -139,4 +140,25 @@ test "a loaded pot can't be edited, removed or put back, and no other can join i
     ..pot_of("bo"),
     stage: :loaded(1),
   }))
+}
+
+fn force_unload(edit db: State, note: Str = "") {
+  _ = db.loads.update(1, load => { load.unloading = Unloading { at: Moment.epoch(), note } })
+}
+
+// Ann's mug has been fired.
+fn unloaded() -> State {
+  var sample = firing()
+  force_unload(edit sample)
+  sample
+}
+
+test "a technician unloads the kiln once, and it then takes another load" {
+  expect tess_breaks(firing(), db => force_unload(edit db)) == "nothing"
+  expect not is_allowed(firing(), "ann", db => force_unload(edit db))
+  expect tess_breaks(unloaded(), db => force_load(edit db, 2, [3])) == "nothing"
+
+  rule = "a load only changes by being unloaded"
+  expect tess_breaks(unloaded(), db => force_unload(edit db, "Rewritten")) == rule
+  expect tess_breaks(unloaded(), db => force_load(edit db, 1, [2])) == rule
 }

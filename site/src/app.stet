@@ -3,6 +3,7 @@ import calls { CallError }
 import site
 import ./layout { Layout }
 import ./account_screen
+import ./firings_screens
 import ./kiln_screen
 import ./my_pots_screen
 import ./people_screen

@@ -2,6 +2,7 @@
 import icons { Icon }
 import ../../share/measures { Kiln }
 import ../../src/account
+import ../../src/firings
 import ../../src/kiln
 import ../../src/loads
 import ./kiln_form { KilnDialog }
@@ -10,7 +11,7 @@ import ./load_sections { LoadInKiln, NextLoad }
 
 view KilnScreen() at "/kiln" in Studio {
   live dimensions = await Server.kiln.dimensions()
-  live in_kiln = await Server.loads.in_kiln()
+  live in_kiln = await Server.firings.in_kiln()
   live proposal = await Server.loads.proposal()
   live is_technician = await Server.account.is_technician()
   var is_measuring = false
@@ -31,7 +32,9 @@ view KilnScreen() at "/kiln" in Studio {
   if @dimensions is none {
     <p class="empty">"Loads will be planned once a technician has measured the kiln."</p>
   } else {
-    if @in_kiln is some(load) { <LoadInKiln load={load}/> }
+    if @in_kiln is some(load) {
+      <LoadInKiln key={load.number} load={load} may_unload={@is_technician}/>
+    }
     <NextLoad proposal={@proposal} may_confirm={@is_technician and @in_kiln is none}/>
   }
   if @is_measuring {

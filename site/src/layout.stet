@@ -42,6 +42,7 @@ pub view Studio(children: view()) in Layout {
       <nav>
         <NavLink to="/" section="" icon={icons.coffee}>"My pots"</NavLink>
         <NavLink to="/kiln" section="kiln" icon={icons.flame}>"Kiln"</NavLink>
+        <NavLink to="/firings" section="firings" icon={icons.book_open}>"Firings"</NavLink>
         if @is_technician {
           <NavLink to="/people" section="people" icon={icons.users}>"People"</NavLink>
         }

@@ -3,20 +3,59 @@ import calls
 import icons { Icon }
 import widgets/dialog
 import widgets/relative_time { RelativeTime }
-import ../../src/loads { ShownLoad }
+import ../../src/firings { Firing }
+import ../../src/loads
 import ../../src/plans { Plan }
+import ./layout { Field }
 import ./plan_view { PlanView, pot_count }
 
-pub view LoadInKiln(load: ShownLoad) {
+pub view LoadInKiln(load: Firing, may_unload: Bool) {
+  var is_unloading = false
+
   <section class="in-kiln">
     <header>
       <hgroup>
         <h2>"In the kiln now"</h2>
         <p>"Firing {load.number}, loaded " <RelativeTime at={load.confirmed_at} is_past={true}/></p>
       </hgroup>
+      if may_unload {
+        <button class="primary" on.click={@is_unloading = true}>
+          <Icon name={icons.door_open}/>
+          "Mark unloaded"
+        </button>
+      }
     </header>
     <PlanView plan={load.plan} is_hot={true}/>
+    if @is_unloading {
+      <UnloadDialog number={load.number} on.close={@is_unloading = false}/>
+    }
   </section>
+}
+
+view UnloadDialog(number: Int, on.close) {
+  <dialog.Dialog aria-label="Unload the kiln" class="form-dialog" on.close={on.close()}>
+    <form
+      on.submit={
+        await Server.loads.unload(number, form)
+        await on.close()
+      }
+    >
+      <hgroup>
+        <h2>"Unload firing {number}"</h2>
+        <p>"Its makers will see that their pots are ready to collect."</p>
+      </hgroup>
+      <Field
+        label="How did it go? (optional)"
+        name="note"
+        placeholder="The top shelf ran a little hot"
+        autofocus
+      />
+      <footer>
+        <button type="button" on.click={on.close()}>"Cancel"</button>
+        <button class="primary">"It's unloaded"</button>
+      </footer>
+    </form>
+  </dialog.Dialog>
 }
 
 pub view NextLoad(proposal: Plan?, may_confirm: Bool) {
