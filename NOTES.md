@@ -39,3 +39,7 @@ The kiln:
 - Each pot gets the next ticket number, and the lowest ticket is the oldest. A number is never used again.
 - Shelf area is added up, and not laid out, so the technician should enter the area that's really usable.
 - A pot that doesn't fit the empty kiln keeps its place, holds nobody up, and its owner is told why.
+- After the oldest pot, the others of its temperature are offered a place, oldest first. One that there's no room for is passed over, and a newer pot never pushes an older one out.
+- A load has no more shelves than the studio owns. They're numbered from the bottom, and the tall pots go on top.
+- A waiting pot's turn is estimated up to 8 loads ahead, as if nothing else were listed.
+- A second firing is a new pot, with a new ticket.

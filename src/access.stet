@@ -15,7 +15,7 @@ pub fn any_pot(db: State, ticket: Int) -> Pot? { db.pots.get(ticket) }
 
 pub fn is_owner(user_id: Str, pot: Pot) -> Bool { pot.owner_id == user_id }
 
-pub type PotAction = change
+pub type PotAction = change | collect
 
 // Returns why `user` may not do `action` to this pot, or none if they may. The queries ask this
 // too, so the page offers only what the server would allow.
@@ -29,9 +29,11 @@ pub fn pot_refusal(user: User, pot: Pot, action: PotAction) -> Str? {
 
 // The first row that matches wins.
 table pot_rules(action: PotAction, is_owner: Bool, stage: Stage) -> Str? {
-  :change | false | _        => "You can only change your own pots."
-  :change | true  | :waiting => none
-  :change | true  | _        => "That pot's load has been confirmed, so it can't be changed."
+  :change  | false | _        => "You can only change your own pots."
+  :change  | true  | :waiting => none
+  :change  | true  | _        => "That pot's load has been confirmed, so it can't be changed."
+  :collect | false | _        => "You can only collect your own pots."
+  :collect | true  | _        => none
 }
 
 // Returns the pot if `user` may do `action` to it. Otherwise the page shows why they may not.

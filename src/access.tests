@@ -56,7 +56,8 @@ fn set_up_users(name: Str) -> Customer {
   set_kiln(clerk, small_kiln)
   use_each_pot_route(user, name)
   _ = list_pot(leaver, "Left by {name}", 10, 100)
-  fire_next(clerk)
+  while clerk.send(Server.loads.proposal()) is not none { fire_next(clerk) }
+  user.send(Server.pots.collect(user.send(Server.pots.mine())[0].ticket))
   Customer {
     people: [user],
     staff: [copy admin, copy clerk],  // They may see every user's data.

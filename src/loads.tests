@@ -132,6 +132,7 @@ test "a pot can't be edited once its load is confirmed, even by a form that was 
     tab.click("Edit Bowl #6")
     tab.type("Height (cm)", "30")
     confirm_next(tess)
+    wait(each(0s, 1m))
     tab.click("Save")
     expect tab.is_visible("That pot's load has been confirmed, so it can't be changed.")
     expect ann.send(Server.pots.remove(seen_pot(ann, 6))) fails e and e.kind is :forbidden

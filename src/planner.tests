@@ -46,11 +46,11 @@ test "a load has no more shelves than the studio owns" {
 // ## Generated queues
 // The sizes are close to the kiln's, so that most loads are crowded and some pots are too big.
 
-type SampleHeight = Int where 1 <= it <= 41
-type SampleWidth = Int where 1 <= it <= 21
-data Sample { height: SampleHeight, width: SampleWidth, is_bisque: Bool }
+pub type SampleHeight = Int where 1 <= it <= 41
+pub type SampleWidth = Int where 1 <= it <= 21
+pub data Sample { height: SampleHeight, width: SampleWidth, is_bisque: Bool }
 
-fn sample_queue(samples: [Sample]) -> List<Piece> {
+pub fn sample_queue(samples: [Sample]) -> List<Piece> {
   queue(samples.map(it => (it.height, it.width * it.width, if it.is_bisque { 1000 } else { 1220 })))
 }
 

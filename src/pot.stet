@@ -20,8 +20,8 @@ pub data Details {
   color: Color = :clay,
 }
 
-// `loaded` has the number of the pot's load.
-pub type Stage = waiting | loaded(Int)
+// The number is that of the pot's load, which says whether it's still in the kiln.
+pub type Stage = waiting | loaded(Int) | collected(Int)
 
 pub data Pot { owner_id: Text, listed_at: Moment, details: Details, stage: Stage = :waiting }
 

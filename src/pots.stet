@@ -4,17 +4,26 @@ import server/backend { Tx, User }
 import ./access
 import ./pot { Details, Pot }
 import ./state { State }
+import ./whereabouts { Whereabouts }
 
 // What a person saw of a pot when they decided something about it.
 pub data SeenPot { ticket: Int, details: Details }
 
-pub data OwnPot { key ticket: Int, details: Details, listed_at: Moment, may_change: Bool }
+pub data OwnPot {
+  key ticket: Int,
+  details: Details,
+  listed_at: Moment,
+  place: Whereabouts,
+  may_change: Bool,
+}
 
 export query mine(user: User, db: State) -> List<OwnPot> {
+  turns = whereabouts.turns(db)
   access.own_pots(db, user).map(((ticket, saved)) => OwnPot {
     ticket,
     details: saved.details,
     listed_at: saved.listed_at,
+    place: whereabouts.locate(db, turns, ticket, saved),
     may_change: access.pot_refusal(user, saved, :change) is none,
   })
 }
@@ -39,4 +48,14 @@ export mutation remove(user: User, edit db: State, seen: Seen<SeenPot>) {
   saved = access.pot_for(db, user, ticket, :change)
   seen.check_unchanged(SeenPot { ticket, details: saved.details })
   db.pots.remove(ticket)
+}
+
+export mutation collect(user: User, edit db: State, ticket: Int) {
+  saved = access.pot_for(db, user, ticket, :collect)
+  match saved.stage {
+    :loaded(number) if db.is_unloaded(number) =>
+      db.pots.put(ticket, Pot { ..saved, stage: :collected(number) })
+    :collected(_) => return
+    else => fail calls.invalid("That pot hasn't come out of the kiln yet.")
+  }
 }

@@ -28,11 +28,14 @@ pub fn only_owners_edit(before: State, after: State, tx: Tx) -> Bool {
   })
 }
 
-pub fn pots_move_in_order(before: State, after: State) -> Bool {
+pub fn pots_move_in_order(before: State, after: State, tx: Tx) -> Bool {
   after.pots.all_changes(before.pots, (ticket, old_pot, new_pot) => {
     (some(was), some(pot)) = (old_pot, new_pot) else return true
     match (was.stage, pot.stage) {
       (:waiting, :loaded(number)) => is_in_load(after, number, ticket, pot)
+      (:loaded(number), :collected(_)) => pot.stage == :collected(number)
+        and was.owner_id == tx.user_id
+        and before.is_unloaded(number)
       else => was.stage == pot.stage
     }
   })

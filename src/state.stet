@@ -42,6 +42,8 @@ pub fn State.load_in_kiln(self) -> Int? {
   if latest.unloading is none { @loads.size() } else { none }
 }
 
+pub fn State.is_unloaded(self, number: Int) -> Bool { @loads.get(number)?.unloading is not none }
+
 pub const database = saved_state.Database<State>.new()
 
 // Users sign in with an email address that they've shown is theirs. Their session is in a cookie.
@@ -80,7 +82,7 @@ pub State is saved_state.Stored {
       "only its owner edits a pot, and only until it's loaded",
       only_owners_edit(before, after, tx),
     )
-    tx.guard_rule("a pot moves one stage at a time", pots_move_in_order(before, after))
+    tx.guard_rule("a pot moves one stage at a time", pots_move_in_order(before, after, tx))
     tx.guard_rule("the kiln holds one load at a time", one_load_at_a_time(before, after))
     tx.guard_rule("a load only changes by being unloaded", loads_stay_on_record(before, after))
     tx.guard_rule("a load has the oldest pot that fits", loads_start_with_the_oldest(before, after))

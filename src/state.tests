@@ -162,3 +162,11 @@ test "a technician unloads the kiln once, and it then takes another load" {
   expect tess_breaks(unloaded(), db => force_unload(edit db, "Rewritten")) == rule
   expect tess_breaks(unloaded(), db => force_load(edit db, 1, [2])) == rule
 }
+
+test "only its owner collects a pot, once it's out of the kiln" {
+  expect is_allowed(unloaded(), "ann", db => move_to(edit db, 2, :collected(1)))
+  expect not is_allowed(unloaded(), "bo", each(Role.all), db => move_to(edit db, 2, :collected(1)))
+  expect not is_allowed(unloaded(), "bo", db => move_to(edit db, 3, :collected(1)))
+  expect not is_allowed(unloaded(), "ann", db => move_to(edit db, 2, :collected(2)))
+  expect not is_allowed(firing(), "ann", db => move_to(edit db, 2, :collected(1)))
+}

@@ -1,5 +1,6 @@
 .pot { display: flex; flex-direction: column; gap: 0.75rem; margin: 0; overflow-wrap: anywhere }
 .heading { --picture-size: 3.25rem; display: flex; align-items: center; gap: 0.9rem }
-.measures, .note { font-size: 0.875rem }
+.measures, .note, .progress, .why { font-size: 0.875rem }
+.progress { display: flex; flex-wrap: wrap; align-items: center; gap: 0.6rem }
 .note { font-style: italic }
 .buttons { --gap: 0.25rem; margin-top: auto }

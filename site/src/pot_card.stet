@@ -2,14 +2,14 @@
 import calls
 import icons { Icon }
 import widgets/dialog
+import widgets/relative_time { RelativeTime }
 import ../../src/pots { OwnPot, SeenPot }
-import ./pot_forms { EditPotDialog }
+import ./pot_forms { OpenForm }
 import ./pot_picture { PotPicture }
+import ./pot_status { StatusBadge, explanation }
 
-pub view PotCard(own: OwnPot) {
+pub view PotCard(own: OwnPot, on.open: OpenForm) {
   live details = own.details
-  live label = "{@details.name} #{own.ticket}"
-  var is_editing = false
 
   <li class="card pot">
     <div class="heading">
@@ -21,20 +21,60 @@ pub view PotCard(own: OwnPot) {
         </p>
       </div>
     </div>
+    <Progress own={own}/>
     if not @details.note.is_blank() { <p class="note muted">{@details.note}</p> }
-    <div class="row buttons">
-      if own.may_change {
-        <button class="ghost small" aria-label="Edit {@label}" on.click={@is_editing = true}>
-          <Icon name={icons.pencil}/>
-          "Edit"
-        </button>
-        <RemoveButton pot={SeenPot { ticket: own.ticket, details: @details }} label={@label}/>
-      }
-    </div>
-    if @is_editing {
-      <EditPotDialog ticket={own.ticket} details={@details} on.close={@is_editing = false}/>
-    }
+    <Buttons own={own} on.open={on.open(value)}/>
   </li>
+}
+
+view Progress(own: OwnPot) {
+  <p class="progress">
+    <StatusBadge place={own.place}/>
+    match own.place {
+      :in_kiln(firing, _) | :ready(firing) | :collected(firing) => <a href="/firings/{firing}">
+        "Firing {firing}"
+      </a>
+      else => <span class="muted">"Listed " <RelativeTime at={own.listed_at} is_past={true}/></span>
+    }
+  </p>
+  if explanation(own.place) is some(why) { <p class="why">{why}</p> }
+}
+
+view Buttons(own: OwnPot, on.open: OpenForm) {
+  live label = "{own.details.name} #{own.ticket}"
+
+  <div class="row buttons">
+    if own.place is :ready(_) {
+      <button
+        class="small"
+        aria-label="Collect {@label}"
+        on.click={await Server.pots.collect(own.ticket)}
+      >
+        <Icon name={icons.check}/>
+        "Collect"
+      </button>
+    }
+    if own.may_change {
+      <button
+        class="ghost small"
+        aria-label="Edit {@label}"
+        on.click={on.open(:editing(own.ticket))}
+      >
+        <Icon name={icons.pencil}/>
+        "Edit"
+      </button>
+      <RemoveButton pot={SeenPot { ticket: own.ticket, details: own.details }} label={@label}/>
+    }
+    copying = if own.place is :ready(_) | :collected(_) { "Fire again" } else { "List another" }
+    <button
+      class="ghost small"
+      aria-label="{copying}: {@label}"
+      on.click={on.open(:adding(own.details))}
+    >
+      <Icon name={icons.copy_plus}/>
+      {copying}
+    </button>
+  </div>
 }
 
 view RemoveButton(pot: SeenPot, label: Str) {

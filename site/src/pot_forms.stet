@@ -3,11 +3,32 @@ import editing { Draft }
 import widgets/dialog
 import widgets/toasts
 import ../../src/pot { Details }
-import ../../src/pots
+import ../../src/pots { OwnPot }
 import ./pot_fields { PotFields }
 
-pub view NewPotDialog(on.close) {
-  var draft = Draft<Details>.blank()
+pub type OpenForm = adding(like: Details?) | editing(ticket: Int)
+
+// The screen holds this, and not a pot's card, so that a form stays open if its pot moves on.
+pub view PotDialog(edit open_form: OpenForm?, mine: List<OwnPot>) {
+  match @open_form {
+    some(:adding(like)) => <NewPotDialog like={like} on.close={@open_form = none}/>
+    some(:editing(ticket)) => if mine.first_where(it => it.ticket == ticket) is some(own) {
+      <EditPotDialog ticket={ticket} details={own.details} on.close={@open_form = none}/>
+    }
+    none => {}
+  }
+}
+
+// The form can begin `like` another pot. Its temperature isn't copied, since a glaze firing at the
+// bisque's would be an easy slip.
+view NewPotDialog(like: Details?, on.close) {
+  var draft = Draft<Details>.blank().preset((edit new) => if like is some(other) {
+    new.name.set(other.name)
+    new.shape.set(other.shape)
+    new.color.set(other.color)
+    new.height.set(other.height)
+    new.area.set(other.area)
+  })
 
   <dialog.Dialog aria-label="List a pot" class="form-dialog" on.close={on.close()}>
     <form
@@ -29,7 +50,7 @@ pub view NewPotDialog(on.close) {
   </dialog.Dialog>
 }
 
-pub view EditPotDialog(ticket: Int, details: Details, on.close) {
+view EditPotDialog(ticket: Int, details: Details, on.close) {
   var draft = Draft.of(details)
 
   <dialog.Dialog aria-label="Edit a pot" class="form-dialog" on.close={on.close()}>

@@ -1,0 +1,56 @@
+// The words for where a pot is.
+import ../../src/whereabouts { Whereabouts }
+
+// The parts of a member's screen, in the order that they're shown.
+pub table Phase | title: Str {
+  ready         | "Ready to collect"
+  in_kiln       | "In the kiln"
+  held_up       | "Needs attention"
+  waiting       | "Waiting"
+  collected     | "Collected"
+}
+
+pub table phase_of(place: Whereabouts) -> Phase {
+  :kiln_not_measured or :due(_) or :due_after(_) => :waiting
+  :too_tall(_) or :too_wide(_)                   => :held_up
+  :in_kiln(_, _)                                 => :in_kiln
+  :ready(_)                                      => :ready
+  :collected(_)                                  => :collected
+}
+
+pub fn summary(place: Whereabouts) -> Text {
+  match place {
+    :kiln_not_measured => "In the queue"
+    :too_tall(_) => "Too tall"
+    :too_wide(_) => "Too wide"
+    :due(1) => "In the next load"
+    :due(turn) => "After {(turn - 1).with_noun("other load", "other loads")}"
+    :due_after(loads) => "After {loads} loads or more"
+    :in_kiln(_, shelf) => "On shelf {shelf}"
+    :ready(_) => "Fired"
+    :collected(_) => "Collected"
+  }
+}
+
+// Says what's holding a pot up, if anything is.
+pub fn explanation(place: Whereabouts) -> Text? {
+  match place {
+    :too_tall(limit) => "The kiln takes pots of up to {limit} cm."
+    :too_wide(limit) => "A kiln shelf has {limit} cm²."
+    else => none
+  }
+}
+
+pub view StatusBadge(place: Whereabouts) {
+  phase = phase_of(place)
+
+  <span
+    class="badge"
+    class.success={phase is :ready}
+    class.warning={phase is :in_kiln}
+    class.danger={phase is :held_up}
+    class.primary={place is :due(1)}
+  >
+    {summary(place)}
+  </span>
+}

@@ -1,0 +1,49 @@
+// Where a pot is, or when its turn will come.
+import ./forecast
+import ./planner
+import ./pot { Pot }
+import ./state { State }
+
+pub type Whereabouts =
+  | kiln_not_measured
+  | too_tall(limit: Int)
+  | too_wide(limit: Int)
+  | due(turn: Int)
+  | due_after(loads: Int)
+  | in_kiln(firing: Int, shelf: Int)
+  | ready(firing: Int)
+  | collected(firing: Int)
+
+// Work this out once for all of a screen's pots, and pass it to `locate`.
+pub fn turns(db: State) -> Map<Int, Int> {
+  if db.kiln is some(kiln) { forecast.turns(kiln, db.waiting()) } else { Map() }
+}
+
+pub fn locate(db: State, turns_by_ticket: Map<Int, Int>, ticket: Int, pot: Pot) -> Whereabouts {
+  match pot.stage {
+    :waiting => if turns_by_ticket.get(ticket) is some(turn) {
+      :due(turn)
+    } else {
+      why_not_due(db, ticket, pot)
+    }
+    :loaded(number) => in_load(db, number, ticket)
+    :collected(number) => :collected(number)
+  }
+}
+
+fn why_not_due(db: State, ticket: Int, pot: Pot) -> Whereabouts {
+  kiln = db.kiln else return :kiln_not_measured
+  match planner.misfit(kiln, pot.piece(ticket)) {
+    some(:too_tall) => :too_tall(kiln.tallest_pot())
+    some(:too_wide) => :too_wide(kiln.shelf_area)
+    none => :due_after(forecast.loads_ahead)
+  }
+}
+
+fn in_load(db: State, number: Int, ticket: Int) -> Whereabouts {
+  load = db.loads.get(number) else panic("a load is never removed")
+  if load.unloading is not none { return :ready(number) }
+  level = load.shelves.find_where(shelf => shelf.pieces.any(piece => piece.ticket == ticket))
+    else panic("a loaded pot is on a shelf")
+  :in_kiln(number, load.shelves.size - level)
+}
