@@ -3,6 +3,7 @@
 import calls
 import server/backend { User }
 import ./pot { Pot, Stage }
+import ./roles { Role }
 import ./state { State }
 
 // The user's pots with their tickets, oldest first.
@@ -13,27 +14,35 @@ pub fn own_pots(db: State, user: User) -> List<(Int, Pot)> {
 // Every member may see every pot.
 pub fn any_pot(db: State, ticket: Int) -> Pot? { db.pots.get(ticket) }
 
+pub fn unfired_pots(db: State) -> List<(Int, Pot)> { db.pots.all_by(it => it.unfired).to_list() }
+
 pub fn is_owner(user_id: Str, pot: Pot) -> Bool { pot.owner_id == user_id }
 
-pub type PotAction = change | collect
+pub type PotAction = change | collect | set_aside | put_back
 
 // Returns why `user` may not do `action` to this pot, or none if they may. The queries ask this
 // too, so the page offers only what the server would allow.
 pub fn pot_refusal(user: User, pot: Pot, action: PotAction) -> Str? {
   claim if action is :change {
-    (result is none) == (pot.owner_id == user.id and pot.stage is :waiting)
+    (result is none) == (pot.owner_id == user.id and pot.stage is :waiting | :set_aside(_))
   }
 
-  pot_rules(action, is_owner(user.id, pot), pot.stage)
+  pot_rules(action, is_owner(user.id, pot), user.role >= Role.technician.rank(), pot.stage)
 }
 
 // The first row that matches wins.
-table pot_rules(action: PotAction, is_owner: Bool, stage: Stage) -> Str? {
-  :change  | false | _        => "You can only change your own pots."
-  :change  | true  | :waiting => none
-  :change  | true  | _        => "That pot's load has been confirmed, so it can't be changed."
-  :collect | false | _        => "You can only collect your own pots."
-  :collect | true  | _        => none
+table pot_rules(action: PotAction, is_own: Bool, is_technician: Bool, stage: Stage) -> Str? {
+  :change    | false | _     | _                         => "You can only change your own pots."
+  :change    | true  | _     | :waiting or :set_aside(_) => none
+  :change    | true  | _     | _                         => "That pot's load has been confirmed, so it can't be changed."
+  :collect   | false | _     | _                         => "You can only collect your own pots."
+  :collect   | true  | _     | _                         => none
+  :set_aside | _     | false | _                         => "Only a technician can set a pot aside."
+  :set_aside | _     | true  | :waiting                  => none
+  :set_aside | _     | true  | _                         => "That pot is no longer waiting."
+  :put_back  | false | false | _                         => "Only its maker or a technician can put a pot back."
+  :put_back  | _     | _     | :set_aside(_)             => none
+  :put_back  | _     | _     | _                         => "That pot is no longer set aside."
 }
 
 // Returns the pot if `user` may do `action` to it. Otherwise the page shows why they may not.

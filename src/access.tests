@@ -8,6 +8,7 @@ import ./loads { confirm_next, fire_next }
 import ./main { play }
 import ./people { invited }
 import ./pots { list_pot, seen_pot, sized }
+import ./shelf_list
 
 // This fails if a user can see or change what's another's, or use what's only for staff. It finds
 // each export by itself. What the studio is meant to share is listed here.
@@ -18,6 +19,7 @@ test "each route keeps users apart" with scenarios {
     :shared("/_calls/reset/*"),
     :shared("/_calls/loads/proposal"),
     :shared("/_calls/firings/*"),
+    :shared("/_calls/shelf_list/everything"),
   ])
 }
 
@@ -58,11 +60,14 @@ fn set_up_users(name: Str) -> Customer {
   _ = list_pot(leaver, "Left by {name}", 10, 100)
   while clerk.send(Server.loads.proposal()) is not none { fire_next(clerk) }
   user.send(Server.pots.collect(user.send(Server.pots.mine())[0].ticket))
+  damp = list_pot(user, "Damp pot of {name}", 10, 100)
+  clerk.send(Server.shelf_list.set_aside(seen_pot(user, damp), "Damp"))
   Customer {
     people: [user],
     staff: [copy admin, copy clerk],  // They may see every user's data.
     staff_only: [
       "/_calls/people/*", "/_calls/kiln/measure", "/_calls/loads/confirm", "/_calls/loads/unload",
+      "/_calls/shelf_list/set_aside",
     ],
     refused: [(signed_out, "/_calls/account/my_name"), (clerk, only_for_admins)],
     leavers: [(leaver, admin.new_call(Server.people.set_disabled(leaver_id, true)))],

@@ -9,6 +9,9 @@ pub type PotName = Text
 
 pub type Note = Text where it.char_count() <= 300, "Keep the note to 300 characters."
 
+pub type Reason = Text
+  where not it.is_blank() and it.char_count() <= 200, "Say why, in up to 200 characters."
+
 // What a pot's owner says about it.
 pub data Details {
   name: PotName,
@@ -21,7 +24,9 @@ pub data Details {
 }
 
 // The number is that of the pot's load, which says whether it's still in the kiln.
-pub type Stage = waiting | loaded(Int) | collected(Int)
+pub type Stage = waiting | set_aside(Reason) | loaded(Int) | collected(Int)
+
+pub fn Stage.is_unfired(self) -> Bool { self is :waiting | :set_aside(_) }
 
 pub data Pot { owner_id: Text, listed_at: Moment, details: Details, stage: Stage = :waiting }
 
@@ -29,11 +34,12 @@ pub fn Pot.piece(self, ticket: Int) -> Piece {
   Piece { ticket, height: @details.height, area: @details.area, temperature: @details.temperature }
 }
 
-pub data PotIndexes { owner: store.Index<Text>, queue: store.Index<Int> }
+pub data PotIndexes { owner: store.Index<Text>, queue: store.Index<Int>, unfired: store.Index<Int> }
 
 pub PotIndexes is store.Indexes<Int, Pot> {
   fn add_keys(edit self, ticket: Int, pot: Pot) {
     @owner.add(pot.owner_id)
     if pot.stage is :waiting { @queue.add(ticket) }
+    if pot.stage.is_unfired() { @unfired.add(ticket) }
   }
 }

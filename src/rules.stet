@@ -3,8 +3,20 @@ import server/saved_state { Tx }
 import ./load { Load }
 import ./load_rules
 import ./pot { Pot }
+import ./roles { Role }
 import ./shelves { pieces_on }
 import ./state { State }
+
+fn is_technician(tx: Tx) -> Bool { tx.role >= Role.technician.rank() }
+
+pub fn people_name_themselves(before: State, after: State, tx: Tx) -> Bool {
+  is_technician(tx) or after.names.all_changes(before.names, (id, _, _) => id == tx.user_id)
+}
+
+pub fn technicians_run_the_kiln(before: State, after: State, tx: Tx) -> Bool {
+  is_technician(tx)
+    or (after.kiln == before.kiln and after.loads.all_changes(before.loads, (_, _, _) => false))
+}
 
 pub fn pots_keep_their_place(before: State, after: State, tx: Tx) -> Bool {
   after.last_ticket >= before.last_ticket
@@ -24,7 +36,8 @@ pub fn pots_keep_their_place(before: State, after: State, tx: Tx) -> Bool {
 pub fn only_owners_edit(before: State, after: State, tx: Tx) -> Bool {
   after.pots.all_changes(before.pots, (_, old_pot, new_pot) => {
     was = old_pot else return true
-    new_pot?.details == was.details or (was.owner_id == tx.user_id and was.stage is :waiting)
+    new_pot?.details == was.details
+      or (was.owner_id == tx.user_id and was.stage is :waiting | :set_aside(_))
   })
 }
 
@@ -32,6 +45,8 @@ pub fn pots_move_in_order(before: State, after: State, tx: Tx) -> Bool {
   after.pots.all_changes(before.pots, (ticket, old_pot, new_pot) => {
     (some(was), some(pot)) = (old_pot, new_pot) else return true
     match (was.stage, pot.stage) {
+      (:waiting, :set_aside(_)) => is_technician(tx)
+      (:set_aside(_), :waiting) => is_technician(tx) or was.owner_id == tx.user_id
       (:waiting, :loaded(number)) => is_in_load(after, number, ticket, pot)
       (:loaded(number), :collected(_)) => pot.stage == :collected(number)
         and was.owner_id == tx.user_id

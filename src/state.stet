@@ -9,7 +9,8 @@ import ./pot { Pot, PotIndexes }
 import ./roles { Role }
 import ./rules {
   loads_start_with_the_oldest, loads_stay_on_record, loads_take_waiting_pots, one_load_at_a_time,
-  only_owners_edit, pots_keep_their_place, pots_move_in_order,
+  only_owners_edit, pots_keep_their_place, pots_move_in_order, people_name_themselves,
+  technicians_run_the_kiln,
 }
 import ./shelves { Piece }
 
@@ -65,15 +66,11 @@ pub State is saved_state.Stored {
   // This runs after every change, whichever mutation, job or sign-up made it. If a rule is broken,
   // nothing is saved. state.tests breaks each of them on purpose.
   fn rules(before: State, after: State, edit tx: saved_state.Tx) {
-    is_technician = tx.role >= Role.technician.rank()
-
-    own_name = after.names.all_changes(before.names, (member_id, _, _) => member_id == tx.user_id)
-    tx.guard_rule("only a technician can set someone else's name", own_name or is_technician)
-
-    kiln_is_untouched =
-      after.kiln == before.kiln and after.loads.all_changes(before.loads, (_, _, _) => false)
-    tx.guard_rule("only a technician runs the kiln", kiln_is_untouched or is_technician)
-
+    tx.guard_rule(
+      "only a technician can set someone else's name",
+      people_name_themselves(before, after, tx),
+    )
+    tx.guard_rule("only a technician runs the kiln", technicians_run_the_kiln(before, after, tx))
     tx.guard_rule(
       "a pot joins the back of the queue, and keeps its owner",
       pots_keep_their_place(before, after, tx),

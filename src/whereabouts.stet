@@ -8,6 +8,7 @@ pub type Whereabouts =
   | kiln_not_measured
   | too_tall(limit: Int)
   | too_wide(limit: Int)
+  | set_aside(reason: Text)
   | due(turn: Int)
   | due_after(loads: Int)
   | in_kiln(firing: Int, shelf: Int)
@@ -26,6 +27,7 @@ pub fn locate(db: State, turns_by_ticket: Map<Int, Int>, ticket: Int, pot: Pot) 
     } else {
       why_not_due(db, ticket, pot)
     }
+    :set_aside(reason) => :set_aside(reason)
     :loaded(number) => in_load(db, number, ticket)
     :collected(number) => :collected(number)
   }

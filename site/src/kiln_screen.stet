@@ -35,7 +35,7 @@ view KilnScreen() at "/kiln" in Studio {
     if @in_kiln is some(load) {
       <LoadInKiln key={load.number} load={load} may_unload={@is_technician}/>
     }
-    <NextLoad proposal={@proposal} may_confirm={@is_technician and @in_kiln is none}/>
+    <NextLoad proposal={@proposal} is_technician={@is_technician} is_kiln_empty={@in_kiln is none}/>
   }
   if @is_measuring {
     <KilnDialog dimensions={@dimensions} on.close={@is_measuring = false}/>

@@ -41,6 +41,7 @@ pub view Studio(children: view()) in Layout {
       <a class="brand" href="/"><Icon name={icons.amphora}/>"Waiting for the Kiln"</a>
       <nav>
         <NavLink to="/" section="" icon={icons.coffee}>"My pots"</NavLink>
+        <NavLink to="/shelf" section="shelf" icon={icons.rows_3}>"Shelf list"</NavLink>
         <NavLink to="/kiln" section="kiln" icon={icons.flame}>"Kiln"</NavLink>
         <NavLink to="/firings" section="firings" icon={icons.book_open}>"Firings"</NavLink>
         if @is_technician {

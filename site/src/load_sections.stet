@@ -58,17 +58,17 @@ view UnloadDialog(number: Int, on.close) {
   </dialog.Dialog>
 }
 
-pub view NextLoad(proposal: Plan?, may_confirm: Bool) {
+pub view NextLoad(proposal: Plan?, is_technician: Bool, is_kiln_empty: Bool) {
   <section class="next-load">
     <header>
       <hgroup>
         <h2>"Next load"</h2>
         <p>"It starts with the oldest pot that fits, and can change until it's confirmed."</p>
       </hgroup>
-      if may_confirm and proposal is some(plan) { <ConfirmButton plan={plan}/> }
+      if is_technician and is_kiln_empty and proposal is some(plan) { <ConfirmButton plan={plan}/> }
     </header>
     if proposal is some(plan) {
-      <PlanView plan={plan}/>
+      <PlanView plan={plan} may_set_aside={is_technician}/>
     } else {
       <p class="empty">"No pot that fits the kiln is waiting."</p>
     }

@@ -1,11 +1,13 @@
 // A load's figures, its drawing, and a sheet to load it from.
 import ../../src/plans { PlacedPot, Plan, PlanShelf }
+import ../../src/pots { SeenPot }
 import ./kiln_picture { KilnPicture }
 import ./pot_picture { PotPicture }
+import ./set_aside { SetAsideButton }
 
 pub fn pot_count(plan: Plan) -> Int { plan.shelves.sum(shelf => shelf.pots.size) }
 
-pub view PlanView(plan: Plan, is_hot: Bool = false) {
+pub view PlanView(plan: Plan, is_hot: Bool = false, may_set_aside: Bool = false) {
   <Figures plan={plan}/>
   <div class="plan">
     <figure>
@@ -15,7 +17,9 @@ pub view PlanView(plan: Plan, is_hot: Bool = false) {
       </figcaption>
     </figure>
     <div class="sheet">
-      for shelf in plan.shelves { <ShelfList plan={plan} shelf={shelf}/> }
+      for shelf in plan.shelves {
+        <ShelfList plan={plan} shelf={shelf} may_set_aside={may_set_aside}/>
+      }
     </div>
   </div>
 }
@@ -31,7 +35,7 @@ view Figures(plan: Plan) {
   </dl>
 }
 
-view ShelfList(plan: Plan, shelf: PlanShelf) {
+view ShelfList(plan: Plan, shelf: PlanShelf, may_set_aside: Bool) {
   <div class="shelf">
     <div class="shelf-heading">
       <h3>
@@ -43,13 +47,17 @@ view ShelfList(plan: Plan, shelf: PlanShelf) {
     </div>
     <ul>
       for pot in shelf.pots {
-        <PotLine pot={pot} is_oldest={pot.ticket == plan.first_ticket}/>
+        <PotLine
+          pot={pot}
+          is_oldest={pot.ticket == plan.first_ticket}
+          may_set_aside={may_set_aside}
+        />
       }
     </ul>
   </div>
 }
 
-view PotLine(pot: PlacedPot, is_oldest: Bool) {
+view PotLine(pot: PlacedPot, is_oldest: Bool, may_set_aside: Bool) {
   <li>
     <PotPicture shape={pot.details.shape} color={pot.details.color}/>
     <div class="words">
@@ -59,5 +67,8 @@ view PotLine(pot: PlacedPot, is_oldest: Bool) {
     </div>
     if is_oldest { <span class="badge warning">"Waited longest"</span> }
     if pot.is_mine { <span class="badge primary">"Yours"</span> }
+    if may_set_aside {
+      <SetAsideButton pot={SeenPot { ticket: pot.ticket, details: pot.details }}/>
+    }
   </li>
 }

@@ -7,6 +7,7 @@ import ../../src/pots { OwnPot, SeenPot }
 import ./pot_forms { OpenForm }
 import ./pot_picture { PotPicture }
 import ./pot_status { StatusBadge, explanation }
+import ./set_aside { PutBackButton }
 
 pub view PotCard(own: OwnPot, on.open: OpenForm) {
   live details = own.details
@@ -53,6 +54,9 @@ view Buttons(own: OwnPot, on.open: OpenForm) {
         <Icon name={icons.check}/>
         "Collect"
       </button>
+    }
+    if own.place is :set_aside(_) {
+      <PutBackButton ticket={own.ticket} name={own.details.name}/>
     }
     if own.may_change {
       <button

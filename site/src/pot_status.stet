@@ -12,7 +12,7 @@ pub table Phase | title: Str {
 
 pub table phase_of(place: Whereabouts) -> Phase {
   :kiln_not_measured or :due(_) or :due_after(_) => :waiting
-  :too_tall(_) or :too_wide(_)                   => :held_up
+  :too_tall(_) or :too_wide(_) or :set_aside(_)  => :held_up
   :in_kiln(_, _)                                 => :in_kiln
   :ready(_)                                      => :ready
   :collected(_)                                  => :collected
@@ -23,6 +23,7 @@ pub fn summary(place: Whereabouts) -> Text {
     :kiln_not_measured => "In the queue"
     :too_tall(_) => "Too tall"
     :too_wide(_) => "Too wide"
+    :set_aside(_) => "Set aside"
     :due(1) => "In the next load"
     :due(turn) => "After {(turn - 1).with_noun("other load", "other loads")}"
     :due_after(loads) => "After {loads} loads or more"
@@ -37,6 +38,7 @@ pub fn explanation(place: Whereabouts) -> Text? {
   match place {
     :too_tall(limit) => "The kiln takes pots of up to {limit} cm."
     :too_wide(limit) => "A kiln shelf has {limit} cm²."
+    :set_aside(reason) => reason
     else => none
   }
 }

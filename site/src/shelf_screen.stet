@@ -1,0 +1,90 @@
+// The whole studio's queue.
+import fields
+import extra/data_table { DataTable }
+import widgets/relative_time { RelativeTime }
+import ../../src/pots { SeenPot }
+import ../../src/shelf_list { ListedPot }
+import ./layout { Studio }
+import ./pot_picture { PotPicture }
+import ./pot_status { StatusBadge, explanation, summary }
+import ./set_aside { PutBackButton, SetAsideButton }
+
+// The table filters by `status`.
+data Row { pot: ListedPot, status: Text }
+
+Row is fields.Fields
+
+view ShelfScreen() at "/shelf" in Studio {
+  live listed = await Server.shelf_list.everything()
+  live rows = @listed.map(pot => Row { pot, status: summary(pot.place) })
+  live columns = [
+    data_table.column("pot.ticket", "Pot", cell_class: "wrap", also_shows: ["pot.details.name"]),
+    data_table.column("pot.maker", "Maker", filter: true),
+    data_table.column("pot.details.temperature", "Temperature", filter: true),
+    data_table.column("pot.details.height", "Height"),
+    data_table.column("pot.details.area", "Area"),
+    data_table.column("pot.listed_at", "Listed"),
+    data_table.column("status", "Turn", sortable: false, filter: true, cell_class: "wrap"),
+    data_table.actions_column("Actions", width: 104),
+  ]
+  live table =
+    data_table.table(@rows, row => "{row.pot.ticket}", @columns, default_sort: "pot.ticket")
+
+  <title>"Shelf list"</title>
+  <header>
+    <hgroup>
+      <h1>"Shelf list"</h1><p>"Everyone's pots that are still to be fired, oldest first."</p>
+    </hgroup>
+  </header>
+  <Totals waiting={@listed.filter(pot => pot.place is not :set_aside(_))}/>
+  <DataTable table={@table} label="Shelf list" empty="The shelves are empty.">
+    view cell(row, field) { <PotCell pot={row.pot} field={field}/> }
+  </DataTable>
+}
+
+fn count_by_temperature(waiting: [ListedPot]) -> Map<Int, Int> {
+  var counts = Map<Int, Int>()
+  for temperature in waiting.map(pot => pot.details.temperature).sorted() {
+    counts.get_or_insert(temperature, 0) += 1
+  }
+
+  counts
+}
+
+view Totals(waiting: List<ListedPot>) {
+  <dl class="stats">
+    for temperature, count in count_by_temperature(waiting) {
+      <div><dt>"{temperature} °C"</dt><dd>{count.with_noun("pot", "pots")}</dd></div>
+    }
+  </dl>
+}
+
+view PotCell(pot: ListedPot, field: Str) {
+  match field {
+    "pot.ticket" => <span class="pot-name">
+      <PotPicture shape={pot.details.shape} color={pot.details.color}/>
+      "#{pot.ticket} {pot.details.name}"
+    </span>
+    "pot.maker" => "{pot.maker}"
+    "pot.details.temperature" => "{pot.details.temperature} °C"
+    "pot.details.height" => "{pot.details.height} cm"
+    "pot.details.area" => "{pot.details.area} cm²"
+    "pot.listed_at" => <RelativeTime at={pot.listed_at} is_past={true}/>
+    "status" => <TurnCell pot={pot}/>
+    else => <PotActions pot={pot}/>
+  }
+}
+
+view TurnCell(pot: ListedPot) {
+  <StatusBadge place={pot.place}/>
+  if explanation(pot.place) is some(why) { <small class="why muted">{why}</small> }
+}
+
+view PotActions(pot: ListedPot) {
+  if pot.may_set_aside {
+    <SetAsideButton pot={SeenPot { ticket: pot.ticket, details: pot.details }}/>
+  }
+  if pot.may_put_back {
+    <PutBackButton ticket={pot.ticket} name={pot.details.name}/>
+  }
+}

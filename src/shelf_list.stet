@@ -1,0 +1,46 @@
+// Every pot that hasn't been loaded yet, and setting one aside.
+import calls { Seen }
+import server/backend { User }
+import ./access
+import ./account
+import ./pot { Details, Pot, Reason }
+import ./pots { SeenPot }
+import ./state { State }
+import ./whereabouts { Whereabouts }
+
+pub data ListedPot {
+  ticket: Int,
+  details: Details,
+  maker: Text,
+  listed_at: Moment,
+  place: Whereabouts,
+  may_set_aside: Bool,
+  may_put_back: Bool,
+}
+
+export query everything(user: User, db: State) -> List<ListedPot> {
+  turns = whereabouts.turns(db)
+  access.unfired_pots(db).map(((ticket, saved)) => ListedPot {
+    ticket,
+    details: saved.details,
+    maker: account.name_of(db, saved.owner_id),
+    listed_at: saved.listed_at,
+    place: whereabouts.locate(db, turns, ticket, saved),
+    may_set_aside: access.pot_refusal(user, saved, :set_aside) is none,
+    may_put_back: access.pot_refusal(user, saved, :put_back) is none,
+  })
+}
+
+// This is for a pot that's damp, cracked or missing, which would otherwise hold up every load.
+export mutation set_aside(user: User, edit db: State, seen: Seen<SeenPot>, reason: Reason) {
+  ticket = seen.value.ticket
+  saved = access.pot_for(db, user, ticket, :set_aside)
+  seen.check_unchanged(SeenPot { ticket, details: saved.details })
+  db.pots.put(ticket, Pot { ..saved, stage: :set_aside(reason) })
+}
+
+// It keeps its ticket, and so gets its old place back.
+export mutation put_back(user: User, edit db: State, ticket: Int) {
+  saved = access.pot_for(db, user, ticket, :put_back)
+  db.pots.put(ticket, Pot { ..saved, stage: :waiting })
+}

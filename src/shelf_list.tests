@@ -1,0 +1,75 @@
+import calls { Edit }
+import test_tabs { css }
+import server/scenarios { TestClient }
+import ./account { joined }
+import ./loads { Studio, busy_studio, confirm_next, seen_proposal }
+import ./main { play }
+import ./pots { seen_pot, sized }
+
+with scenarios
+
+test "the list has every unfired pot, oldest first, with a count for each temperature"
+    with test_tabs {
+  play(() => {
+    Studio { tess, bo, .. } = busy_studio()
+    tab = bo.open_tab("/shelf")
+    expect tab.texts(css(".stats dt, .stats dd"))
+      == ["1000 °C", "1 pot", "1220 °C", "5 pots", "1280 °C", "1 pot"]
+    confirm_next(tess)
+    tab.reload()
+    expect tab.texts(css(".pot-name")) == ["#1 Urn", "#3 Cup", "#7 Planter"]
+    expect tab.texts(css("tbody tr:last-child > *"))[..7]
+      == ["#7 Planter", "ann", "1220 °C", "20 cm", "300 cm²", "now", "After 1 other load"]
+    tab.type("Search", "cup")
+    expect tab.texts(css(".pot-name")) == ["#3 Cup"]
+    expect not tab.is_visible("Set aside Cup #3")
+    expect joined("cy").send(Server.shelf_list.everything()).size == 3
+  })
+}
+
+test "a pot that's set aside leaves the load, and its maker puts it back in its old place"
+    with test_tabs {
+  play(() => {
+    Studio { tess, ann, bo } = busy_studio()
+    kiln_room = tess.open_tab("/kiln")
+    kiln_room.click("Set aside Vase #2")
+    kiln_room.type("Why? (everyone sees it)", "Still damp")
+    kiln_room.click("Set it aside")
+    expect kiln_room.texts(css(".shelf .name")) == ["#3 Cup"]
+
+    onlooker = ann.open_tab("/shelf")
+    expect onlooker.is_visible("Still damp") and not onlooker.is_visible("Put back Vase #2")
+    expect onlooker.texts(css(".stats dd")) == ["1 pot", "4 pots", "1 pot"]
+    expect not ann.open_tab("/kiln").is_visible("Set aside Cup #3")
+
+    maker = bo.open_tab("/")
+    expect maker.is_visible("Still damp") and maker.is_visible("Edit Vase #2")
+    maker.click("Put back Vase #2")
+    expect seen_proposal(tess).value.first_ticket == 2
+  })
+}
+
+fn put_aside(asker: TestClient, seen: Seen<SeenPot>) {
+  asker.send(Server.shelf_list.set_aside(seen, "Cracked"))
+}
+
+test "only a technician sets aside a waiting pot, and another member can't put it back" {
+  play(() => {
+    Studio { tess, ann, bo } = busy_studio()
+    expect put_aside(bo, seen_pot(ann, 3)) fails e and e.kind is :forbidden
+    expect put_aside(ann, seen_pot(ann, 3)) fails e and e.kind is :forbidden
+    put_aside(tess, seen_pot(ann, 3))
+    expect bo.send(Server.shelf_list.put_back(3)) fails e and e.kind is :forbidden
+    tess.send(Server.shelf_list.put_back(3))
+
+    cup = seen_pot(ann, 3)
+    _ = ann.send(Server.pots.update(3, Edit.of(cup.value.details, sized("New cup", 8, 60, 1000))))
+    expect put_aside(tess, cup) fails e and e.code == "changed_elsewhere"
+
+    confirm_next(tess)
+    expect put_aside(tess, seen_pot(ann, 6)) fails e
+      and e.message == "That pot is no longer waiting."
+    expect ann.send(Server.shelf_list.put_back(6)) fails e
+      and e.message == "That pot is no longer set aside."
+  })
+}
