@@ -43,3 +43,5 @@ The kiln:
 - A load has no more shelves than the studio owns. They're numbered from the bottom, and the tall pots go on top.
 - A waiting pot's turn is estimated up to 8 loads ahead, as if nothing else were listed.
 - A second firing is a new pot, with a new ticket.
+- When the kiln is unloaded, each maker gets one email that lists their pots, unless they've been disabled. After a crash it may come twice.
+- A disabled member's pots stay in the queue, and a technician can set them aside.

@@ -5,6 +5,7 @@ import ./load { Load, Unloading }
 import ./planner
 import ./plans { Plan }
 import ./pot { Note }
+import ./ready_mail
 import ./shelves { pieces_on }
 import ./state { State }
 
@@ -51,4 +52,5 @@ export mutation unload(_: Staff, edit db: State, edit tx: Tx, number: Int, note:
 
   load.unloading = Unloading { at: tx.now, note }
   db.loads.put(number, load)
+  ready_mail.tell_makers(db, edit tx, number)
 }

@@ -8,6 +8,7 @@ import ./kiln
 import ./loads
 import ./people
 import ./pots
+import ./ready_mail
 import ./reset
 import ./shelf_list
 import ./state { database }
@@ -32,6 +33,7 @@ pub fn add(edit router: backend.Router) {
   backend.add_sign_out(edit router, database)
   router.background(() => account_mail.send_codes(database))
   router.background(() => account_mail.send_links(database))
+  router.background(() => ready_mail.send_all())
 }
 
 // Says who sent each request.

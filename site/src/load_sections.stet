@@ -42,7 +42,7 @@ view UnloadDialog(number: Int, on.close) {
     >
       <hgroup>
         <h2>"Unload firing {number}"</h2>
-        <p>"Its makers will see that their pots are ready to collect."</p>
+        <p>"Its makers will be emailed that their pots are ready to collect."</p>
       </hgroup>
       <Field
         label="How did it go? (optional)"
