@@ -48,7 +48,7 @@ test "a ruler's measurements and a usual firing fill in the form" with test_tabs
     fill_in_a_jug(tab)
     tab.type("Width (cm)", "12")
     expect tab.value("Shelf area (cm²)") == "144"
-    tab.type("Depth (cm)", "9")
+    tab.type("Depth (cm)", "8.95")
     for choice in ["Jug", "Cobalt", "Bisque", "Add to the queue"] { tab.click(choice) }
     expect ann.send(Server.pots.mine())[0].details
       == Details { ..sized("Jug", 18, 108, 1000), shape: :jug, color: :cobalt }

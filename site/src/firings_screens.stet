@@ -32,7 +32,7 @@ view FiringCell(row: FiringRow, field: Str) {
     "pot_count" => "{row.pot_count}"
     "own_count" => "{row.own_count}"
     else => if row.is_in_kiln {
-      <span class="badge danger">"In the kiln"</span>
+      <span class="badge warning">"In the kiln"</span>
     } else {
       {row.note}
     }

@@ -46,7 +46,7 @@ pub view KilnDialog(dimensions: Kiln?, on.close) {
         <AreaFields area={edit @draft.shelf_area}/>
       </div>
       <small class="muted">
-        "Measure one shelf, round or rectangular. Then lower its area to leave room for props and gaps."
+        "Enter a shelf's diameter, or its width and depth. Then lower its area to leave room for props and gaps."
       </small>
       <footer>
         <button type="button" on.click={on.close()}>"Cancel"</button>

@@ -6,7 +6,7 @@ import widgets/relative_time { RelativeTime }
 import ../../src/pots { OwnPot, SeenPot }
 import ./pot_forms { OpenForm }
 import ./pot_picture { PotPicture }
-import ./pot_status { StatusBadge, explanation }
+import ./pot_status { Phase, StatusBadge, explanation, phase_of }
 import ./set_aside { PutBackButton }
 
 pub view PotCard(own: OwnPot, on.open: OpenForm) {
@@ -41,6 +41,13 @@ view Progress(own: OwnPot) {
   if explanation(own.place) is some(why) { <p class="why">{why}</p> }
 }
 
+// The button that lists a new pot like this one.
+table copy_label(phase: Phase) -> Str? {
+  :waiting             => "List another"
+  :ready or :collected => "Fire again"
+  :in_kiln or :held_up => none
+}
+
 view Buttons(own: OwnPot, on.open: OpenForm) {
   live label = "{own.details.name} #{own.ticket}"
 
@@ -69,15 +76,16 @@ view Buttons(own: OwnPot, on.open: OpenForm) {
       </button>
       <RemoveButton pot={SeenPot { ticket: own.ticket, details: own.details }} label={@label}/>
     }
-    copying = if own.place is :ready(_) | :collected(_) { "Fire again" } else { "List another" }
-    <button
-      class="ghost small"
-      aria-label="{copying}: {@label}"
-      on.click={on.open(:adding(own.details))}
-    >
-      <Icon name={icons.copy_plus}/>
-      {copying}
-    </button>
+    if copy_label(phase_of(own.place)) is some(copying) {
+      <button
+        class="ghost small"
+        aria-label="{copying}: {@label}"
+        on.click={on.open(:adding(own.details))}
+      >
+        <Icon name={icons.copy_plus}/>
+        {copying}
+      </button>
+    }
   </div>
 }
 

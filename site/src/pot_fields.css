@@ -9,3 +9,8 @@
 .temperature { display: grid; gap: 0.5rem }
 .presets { display: flex; flex-wrap: wrap; gap: 0.35rem }
 .presets [aria-pressed=true] { background: var(--primary); color: var(--primary-foreground) }
+
+@media (max-width: 30rem) {
+  .choices { --picture-size: 1.6rem; gap: 0 }
+  .choices label { padding: 0.1rem }
+}

@@ -1,5 +1,6 @@
 // The fields that describe a pot.
 import editing { Draft }
+import locale
 import ../../share/looks { Color, Shape }
 import ../../share/measures { Area, Firing, Temperature }
 import ../../src/pot { Details }
@@ -13,7 +14,9 @@ pub view PotFields(edit pot: Draft<Details>) {
     <Field label="Height (cm)" value={edit @pot.height} inputmode="numeric" required/>
     <AreaFields area={edit @pot.area}/>
   </div>
-  <small class="muted">"Round up, and include any lid, handle or spout."</small>
+  <small class="muted">
+    "Round up, and include any handle. The width and depth work out the area."
+  </small>
   <TemperatureFields temperature={edit @pot.temperature}/>
   <Field label="Note (everyone sees it)" value={edit @pot.note} placeholder="The glaze may run"/>
 }
@@ -39,22 +42,21 @@ view LookFields(edit shape: Draft<Shape>, edit color: Draft<Color>) {
 
 // People have a ruler and not an area, so a width and a depth fill it in. Only the area is saved.
 pub view AreaFields(edit area: Draft<Area>) {
-  var width: Int? = none
-  var depth: Int? = none
+  var width: F64? = none
+  var depth: F64? = none
 
   fn multiply() {
     across = @width else return
-    if Area.of(across.checked_mul(@depth else across) else 0) is some(product) {
-      @area.set(product)
-    }
+    product = (across * (@depth else across)).ceil().to_int() else return
+    if Area.of(product) is some(valid) { @area.set(valid) }
   }
 
-  <Field label="Width (cm)" value={edit @width} inputmode="numeric" on.input={multiply()}/>
+  <Field label="Width (cm)" value={edit @width} inputmode="decimal" on.input={multiply()}/>
   <Field
     label="Depth (cm)"
     value={edit @depth}
-    placeholder={@width.map(across => "{across}")}
-    inputmode="numeric"
+    placeholder={@width.map(across => locale.number(across))}
+    inputmode="decimal"
     on.input={multiply()}
   />
   <Field label="Shelf area (cm²)" value={edit @area} inputmode="numeric" required/>

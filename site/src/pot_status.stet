@@ -51,7 +51,7 @@ pub view StatusBadge(place: Whereabouts) {
     class.success={phase is :ready}
     class.warning={phase is :in_kiln}
     class.danger={phase is :held_up}
-    class.primary={place is :due(1)}
+    class.next={place is :due(1)}
   >
     {summary(place)}
   </span>

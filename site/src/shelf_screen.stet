@@ -18,17 +18,17 @@ view ShelfScreen() at "/shelf" in Studio {
   live listed = await Server.shelf_list.everything()
   live rows = @listed.map(pot => Row { pot, status: summary(pot.place) })
   live columns = [
-    data_table.column("pot.ticket", "Pot", cell_class: "wrap", also_shows: ["pot.details.name"]),
+    data_table.column("pot.details.name", "Pot", cell_class: "wrap", also_shows: ["pot.ticket"]),
     data_table.column("pot.maker", "Maker", filter: true),
     data_table.column("pot.details.temperature", "Temperature", filter: true),
-    data_table.column("pot.details.height", "Height"),
-    data_table.column("pot.details.area", "Area"),
+    data_table.column("pot.details.height", "Height", cell_class: "wide-only"),
+    data_table.column("pot.details.area", "Area", cell_class: "wide-only"),
     data_table.column("pot.listed_at", "Listed"),
     data_table.column("status", "Turn", sortable: false, filter: true, cell_class: "wrap"),
     data_table.actions_column("Actions", width: 104),
   ]
   live table =
-    data_table.table(@rows, row => "{row.pot.ticket}", @columns, default_sort: "pot.ticket")
+    data_table.table(@rows, row => "{row.pot.ticket}", @columns, default_sort: "pot.listed_at")
 
   <title>"Shelf list"</title>
   <header>
@@ -61,7 +61,7 @@ view Totals(waiting: List<ListedPot>) {
 
 view PotCell(pot: ListedPot, field: Str) {
   match field {
-    "pot.ticket" => <span class="pot-name">
+    "pot.details.name" => <span class="pot-name">
       <PotPicture shape={pot.details.shape} color={pot.details.color}/>
       "#{pot.ticket} {pot.details.name}"
     </span>
