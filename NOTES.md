@@ -45,3 +45,4 @@ The kiln:
 - A second firing is a new pot, with a new ticket.
 - When the kiln is unloaded, each maker gets one email that lists their pots, unless they've been disabled. After a crash it may come twice.
 - A disabled member's pots stay in the queue, and a technician can set them aside.
+- A member can have up to 200 pots waiting or set aside, so that one account can't slow the planner down for everyone.

@@ -28,8 +28,18 @@ export query mine(user: User, db: State) -> List<OwnPot> {
   })
 }
 
+// Planning slows down when thousands of tiny pots fit one load, so one account mustn't list that
+// many.
+const most_unfired = 200
+
 // Returns the pot's ticket number.
 export mutation add(user: User, edit db: State, edit tx: Tx, details: Details) -> Int {
+  if access.own_pots(db, user).count(((_, saved)) => saved.stage.is_unfired()) >= most_unfired {
+    fail calls.invalid(
+      "You already have {most_unfired} pots waiting. List more once some are fired."
+    )
+  }
+
   db.last_ticket += 1
   db.pots.insert(db.last_ticket, Pot { owner_id: user.id, listed_at: tx.now, details })
   db.last_ticket
