@@ -2,11 +2,12 @@
 import calls { Seen }
 import server/backend { Staff, Tx, User }
 import ./load { Load, Unloading }
+import ./load_rules { includes, times_loaded }
 import ./planner
 import ./plans { Plan }
-import ./pot { Note }
+import ./pot { Note, Pot, Pots }
 import ./ready_mail
-import ./shelves { pieces_on }
+import ./shelves { Piece, pieces_on }
 import ./state { State }
 
 // A proposal isn't saved, but worked out each time, so it's never out of date.
@@ -25,16 +26,18 @@ export mutation confirm(technician: Staff, edit db: State, edit tx: Tx, seen: Se
   }
 
   kiln = db.kiln else fail calls.invalid("Measure the kiln first.")
-  stacked = planner.propose(kiln, db.waiting())
+  waiting = db.waiting()
+  stacked = planner.propose(kiln, waiting)
   plan = plans.describe(db, technician.id, kiln, stacked)
     else fail calls.invalid("No pot that fits the kiln is waiting any more.")
   seen.check_unchanged(plan, message: has_changed)
 
   number = db.loads.size() + 1
-  for piece in pieces_on(stacked) {
-    _ = db.pots.update(piece.ticket, pot => { pot.stage = :loaded(number) })
-  }
-
+  pieces = pieces_on(stacked)
+  prove every piece in pieces { times_loaded(stacked, piece) > 0 }
+  prove every piece in pieces { waiting.has(piece) and includes(stacked, piece) }
+  prove every piece in pieces { waiting.count_of(piece) == 1 }
+  mark_loaded(edit db.pots, pieces, number)
   db.loads.insert(number, Load {
     kiln,
     temperature: plan.temperature,
@@ -53,4 +56,26 @@ export mutation unload(_: Staff, edit db: State, edit tx: Tx, number: Int, note:
   load.unloading = Unloading { at: tx.now, note }
   db.loads.put(number, load)
   ready_mail.tell_makers(db, edit tx, number)
+}
+
+fn mark_loaded(edit pots: Pots, pieces: [Piece], number: Int) {
+  claim every ticket: Int {
+    pots.row(ticket) == marked((old pots).row(ticket), ticket, pieces, number)
+  }
+
+  for done, piece in pieces {
+    invariant every ticket: Int {
+      pots.row(ticket) == marked((old pots).row(ticket), ticket, pieces[..done], number)
+    }
+
+    _ = pots.update(piece.ticket, pot => { pot.stage = :loaded(number) })
+  }
+}
+
+spec fn marked(row: Pot?, ticket: Int, pieces: [Piece], number: Int) -> Pot? {
+  if row is some(pot) and pieces.any(piece => piece.ticket == ticket) {
+    Pot { ..pot, stage: :loaded(number) }
+  } else {
+    row
+  }
 }

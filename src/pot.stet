@@ -34,17 +34,13 @@ pub fn Pot.piece(self, ticket: Int) -> Piece {
   Piece { ticket, height: @details.height, area: @details.area, temperature: @details.temperature }
 }
 
-pub data PotIndexes {
-  owner: store.Index<Text>,
-  queue: store.Index<Int>,
-  unfired: store.Index<Int>,
-  load: store.Index<Int>,
-}
+pub type Pots = store.Table<Int, Pot, store.InMemory, PotIndexes>
+
+pub data PotIndexes { owner: store.Index<Text>, unfired: store.Index<Int>, load: store.Index<Int> }
 
 pub PotIndexes is store.Indexes<Int, Pot> {
   fn add_keys(edit self, ticket: Int, pot: Pot) {
     @owner.add(pot.owner_id)
-    if pot.stage is :waiting { @queue.add(ticket) }
     if pot.stage.is_unfired() { @unfired.add(ticket) }
     if pot.stage is :loaded(number) { @load.add(number) }
   }

@@ -4,7 +4,7 @@ import ./load { Load }
 import ./load_rules
 import ./pot { Pot }
 import ./roles { Role }
-import ./shelves { pieces_on }
+import ./shelves { Piece, pieces_on }
 import ./state { State }
 
 fn is_technician(tx: Tx) -> Bool { tx.role >= Role.technician.rank() }
@@ -87,7 +87,7 @@ pub fn loads_take_waiting_pots(before: State, after: State) -> Bool {
     (waiting, pieces) = (before.waiting(), pieces_on(load.shelves))
     pieces.all(piece => {
       waiting.has(piece)
-        and pieces.count(other => other == piece) == 1
+        and times_in(pieces, piece) == 1
         and after.pots.get(piece.ticket)?.stage == :loaded(number)
     })
   })
@@ -97,4 +97,15 @@ fn all_new_loads(before: State, after: State, passes: fn(Int, Load) -> Bool) -> 
   after.loads.all_changes(before.loads, (number, old_load, new_load) => {
     if old_load is none and new_load is some(load) { passes(number, load) } else { true }
   })
+}
+
+fn times_in(pieces: [Piece], piece: Piece) -> Int {
+  claim result == pieces.count_of(piece)
+
+  var times = 0
+  for other in pieces {
+    if other == piece { times += 1 }
+  }
+
+  times
 }

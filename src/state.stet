@@ -5,7 +5,7 @@ import server/saved_state
 import server/store
 import ../share/measures { Kiln }
 import ./load { Load }
-import ./pot { Pot, PotIndexes }
+import ./pot { Pots }
 import ./roles { Role }
 import ./rules {
   loads_start_with_the_oldest, loads_stay_on_record, loads_take_waiting_pots, one_load_at_a_time,
@@ -24,7 +24,7 @@ pub type State {
   pub names: store.Table<Text, UserName> = store.Table(),
 
   // By ticket number, so the oldest comes first.
-  pub pots: store.Table<Int, Pot, store.InMemory, PotIndexes> = store.Table(),
+  pub pots: Pots = store.Table(),
   pub last_ticket: Int = 0,
   pub kiln: Kiln? = none,
   pub loads: store.Table<Int, Load> = store.Table(),  // numbered from 1
@@ -32,9 +32,27 @@ pub type State {
 
 pub State is store.Tables
 
-// The queue, with the oldest first.
+// The queue. The planner and the rules that judge it both read this, so only these claims would
+// notice a mistake in it.
 pub fn State.waiting(self) -> List<Piece> {
-  @pots.all_by(it => it.queue).map(row => row.value().piece(row.key()))
+  claim every piece in result {
+    @pots.row(piece.ticket) is some(pot)
+      and pot.stage is :waiting
+      and pot.piece(piece.ticket) == piece
+  }
+
+  claim every ticket: Int {
+    if @pots.row(ticket) is some(pot) and pot.stage is :waiting { result.has(pot.piece(ticket)) }
+  }
+
+  claim every later in 0..result.size {
+    every earlier in 0..later { result[earlier].ticket < result[later].ticket }
+  }
+
+  @pots.all()
+    .to_list()
+    .filter(((_, pot)) => pot.stage is :waiting)
+    .map(((ticket, pot)) => pot.piece(ticket))
 }
 
 // Returns the load's number.
@@ -66,23 +84,50 @@ pub State is saved_state.Stored {
   // This runs after every change, whichever mutation, job or sign-up made it. If a rule is broken,
   // nothing is saved. state.tests breaks each of them on purpose.
   fn rules(before: State, after: State, edit tx: saved_state.Tx) {
-    tx.guard_rule(
+    kept_names = tx.keeps_rule(
       "only a technician can set someone else's name",
       people_name_themselves(before, after, tx),
     )
-    tx.guard_rule("only a technician runs the kiln", technicians_run_the_kiln(before, after, tx))
-    tx.guard_rule(
+    proved require kept_names
+
+    kept_kiln =
+      tx.keeps_rule("only a technician runs the kiln", technicians_run_the_kiln(before, after, tx))
+    proved require kept_kiln
+
+    kept_places = tx.keeps_rule(
       "a pot joins the back of the queue, and keeps its owner",
       pots_keep_their_place(before, after, tx),
     )
-    tx.guard_rule(
+    proved require kept_places
+
+    kept_edits = tx.keeps_rule(
       "only its owner edits a pot, and only until it's loaded",
       only_owners_edit(before, after, tx),
     )
-    tx.guard_rule("a pot moves one stage at a time", pots_move_in_order(before, after, tx))
-    tx.guard_rule("the kiln holds one load at a time", one_load_at_a_time(before, after))
-    tx.guard_rule("a load only changes by being unloaded", loads_stay_on_record(before, after))
-    tx.guard_rule("a load has the oldest pot that fits", loads_start_with_the_oldest(before, after))
-    tx.guard_rule("a load has only waiting pots, once each", loads_take_waiting_pots(before, after))
+    proved require kept_edits
+
+    kept_stages =
+      tx.keeps_rule("a pot moves one stage at a time", pots_move_in_order(before, after, tx))
+    proved require kept_stages
+
+    kept_one_load =
+      tx.keeps_rule("the kiln holds one load at a time", one_load_at_a_time(before, after))
+    proved require kept_one_load
+
+    kept_record =
+      tx.keeps_rule("a load only changes by being unloaded", loads_stay_on_record(before, after))
+    proved require kept_record
+
+    kept_oldest = tx.keeps_rule(
+      "a load has the oldest pot that fits",
+      loads_start_with_the_oldest(before, after),
+    )
+    proved require kept_oldest
+
+    kept_waiting = tx.keeps_rule(
+      "a load has only waiting pots, once each",
+      loads_take_waiting_pots(before, after),
+    )
+    proved require kept_waiting
   }
 }

@@ -2,6 +2,7 @@
 // would notice if a rule were weakened or removed.
 import ./kiln { small_kiln }
 import ./load { Unloading }
+import ./pot { Pot }
 import ./pots { sized }
 import ./shelves { Shelf }
 
