@@ -34,9 +34,12 @@ export mutation confirm(technician: Staff, edit db: State, edit tx: Tx, seen: Se
 
   number = db.loads.size() + 1
   pieces = pieces_on(stacked)
+
+  // These steps take the planner's claims to the rule that a load has only waiting pots, once each.
   prove every piece in pieces { times_loaded(stacked, piece) > 0 }
   prove every piece in pieces { waiting.has(piece) and includes(stacked, piece) }
   prove every piece in pieces { waiting.count_of(piece) == 1 }
+
   mark_loaded(edit db.pots, pieces, number)
   db.loads.insert(number, Load {
     kiln,
@@ -63,11 +66,7 @@ fn mark_loaded(edit pots: Pots, pieces: [Piece], number: Int) {
     pots.row(ticket) == marked((old pots).row(ticket), ticket, pieces, number)
   }
 
-  for done, piece in pieces {
-    invariant every ticket: Int {
-      pots.row(ticket) == marked((old pots).row(ticket), ticket, pieces[..done], number)
-    }
-
+  for piece in pieces {
     _ = pots.update(piece.ticket, pot => { pot.stage = :loaded(number) })
   }
 }

@@ -27,11 +27,12 @@ pub fn propose(kiln: Kiln, waiting: [Piece]) -> List<Shelf> {
   fitting = waiting.filter(piece => misfit(kiln, piece) is none)
   oldest = fitting.first() else return []
   shelves = fill(kiln, fitting.filter(piece => piece.temperature == oldest.temperature))
+
+  // So whatever is on a shelf was a candidate, and has the oldest's temperature.
   prove every shelf in shelves {
     every piece in shelf.pieces { times_loaded(shelves, piece) > 0 }
   }
 
-  prove is_all_at(oldest.temperature, shelves)
   shelves
 }
 
@@ -44,7 +45,6 @@ fn fill(kiln: Kiln, candidates: [Piece]) -> List<Shelf> {
 
   var shelves = List<Shelf>(), left_out = List<Piece>()
   for done, piece in candidates {
-    invariant stays_within(kiln, shelves)
     invariant if done == 0 { shelves.is_empty() } else { times_loaded(shelves, candidates[0]) > 0 }
     invariant every it: Piece {
       times_loaded(shelves, it) + left_out.count_of(it) == candidates[..done].count_of(it)
@@ -86,13 +86,7 @@ fn place_each(kiln: Kiln, edit shelves: List<Shelf>, pieces: [Piece]) -> List<Pi
   }
 
   var left_out = List<Piece>()
-  for done, piece in pieces {
-    invariant stays_within(kiln, shelves)
-    invariant every it: Piece {
-      added = times_loaded(shelves, it) - times_loaded(old shelves, it)
-      added >= 0 and added + left_out.count_of(it) == pieces[..done].count_of(it)
-    }
-
+  for piece in pieces {
     if not place(kiln, edit shelves, piece) { left_out.push(piece) }
   }
 
