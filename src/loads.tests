@@ -159,6 +159,18 @@ test "when two confirmations and an edit race, exactly one of them wins" {
   })
 }
 
+test "a load is confirmed whole or not at all, even if the server crashes or its disk fails" {
+  set_time_limit(2m)
+  play(() => {
+    Studio { tess, ann, .. } = busy_studio()
+    confirming = Server.loads.confirm(seen_proposal(tess))
+    _ = simulate(() => tess.post_call(confirming))
+    is_loaded = ann.send(Server.firings.in_kiln()) is not none
+    locked = ann.send(Server.pots.mine()).filter(own => not own.may_change).map(own => own.ticket)
+    if is_loaded { expect locked == [4, 6] } else { expect locked.is_empty() }
+  })
+}
+
 // ## Unloading
 
 pub fn unload_kiln(technician: TestClient, note: Str = "") {

@@ -30,7 +30,11 @@ pub fn Stage.is_unfired(self) -> Bool { self is :waiting | :set_aside(_) }
 
 pub data Pot { owner_id: Text, listed_at: Moment, details: Details, stage: Stage = :waiting }
 
+// The planner and the rules that judge it both call this, so only these claims would notice a slip.
 pub fn Pot.piece(self, ticket: Int) -> Piece {
+  claim result.ticket == ticket and result.temperature == @details.temperature
+  claim result.height == @details.height and result.area == @details.area
+
   Piece { ticket, height: @details.height, area: @details.area, temperature: @details.temperature }
 }
 

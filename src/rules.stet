@@ -50,7 +50,7 @@ pub fn pots_move_in_order(before: State, after: State, tx: Tx) -> Bool {
       (:waiting, :loaded(number)) => is_in_load(after, number, ticket, pot)
       (:loaded(number), :collected(_)) => pot.stage == :collected(number)
         and was.owner_id == tx.user_id
-        and before.is_unloaded(number)
+        and before.loads.get(number)?.unloading is not none
       else => was.stage == pot.stage
     }
   })

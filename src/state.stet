@@ -55,8 +55,14 @@ pub fn State.waiting(self) -> List<Piece> {
     .map(((ticket, pot)) => pot.piece(ticket))
 }
 
-// Returns the load's number.
+// Returns the load's number. Loads go in one at a time, so it can only be the latest.
 pub fn State.load_in_kiln(self) -> Int? {
+  claim if @loads.row(@loads.size()) is some(last) and last.unloading is none {
+    result == @loads.size()
+  } else {
+    result is none
+  }
+
   latest = try @loads.get(@loads.size())
   if latest.unloading is none { @loads.size() } else { none }
 }
@@ -71,7 +77,7 @@ pub const store_options: saved_state.Options = saved_state.Options {
     token_transport: :cookie,
     names: :confirmed_emails,
     // So that an admin who leaves can be removed by another. Any admin can then demote or disable
-    // the rest, so say that in your README.
+    // the rest.
     top_role: Role.admin.rank(),
   },
 }
@@ -84,6 +90,9 @@ pub State is saved_state.Stored {
   // This runs after every change, whichever mutation, job or sign-up made it. If a rule is broken,
   // nothing is saved. state.tests breaks each of them on purpose.
   fn rules(before: State, after: State, edit tx: saved_state.Tx) {
+    // A new field won't compile until it's listed here, as a reminder to give it a rule.
+    State { names: _, pots: _, last_ticket: _, kiln: _, loads: _ } = after
+
     kept_names = tx.keeps_rule(
       "only a technician can set someone else's name",
       people_name_themselves(before, after, tx),
