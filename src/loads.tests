@@ -42,6 +42,14 @@ test "the proposal's figures and sheet match the load" with test_tabs {
   })
 }
 
+test "the pot that has waited longest is marked, wherever it stands" with test_tabs {
+  play(() => {
+    tess = technician_with_kiln()
+    for height in [10, 20, 5] { _ = list_pot(tess, "Vase", height, 100) }
+    expect tess.open_tab("/kiln").texts(css(".shelf li:has(.warning) .name")) == ["#1 Vase"]
+  })
+}
+
 // A centimeter is 480 / 40 = 12 units, and a square centimeter is 600 / 400 = 1.5 units of width.
 test "the drawing is to scale" with test_tabs {
   play(() => {

@@ -39,6 +39,18 @@ test "an old pot goes in even where two newer ones would fill the kiln better" {
   expect planned([(30, 210, 1220), (18, 400, 1220), (18, 400, 1220)]) == "30: 1"
 }
 
+test "a pot takes a gap that restacking would close" {
+  expect planned([(16, 350, 1220), (19, 200, 1220), (2, 200, 1220), (13, 50, 1220)])
+    == "19: 2 3 / 16: 1 4"
+}
+
+test "a pot that was passed over gets a gap that a later one opens" {
+  sizes = [(12, 250), (2, 150), (15, 50), (10, 200), (18, 150), (14, 100), (5, 200), (9, 50)]
+  pots = sizes.map(((height, area)) => (height, area, 1220))
+  expect not planned(pots[..7]).contains(" 6")
+  expect planned(pots) == "18: 5 3 4 / 14: 1 8 6 / 2: 2"
+}
+
 test "a load has no more shelves than the studio owns" {
   expect planned(List.filled(5, (2, 400, 1220))) == "2: 1 / 2: 2 / 2: 3 / 2: 4"
 }

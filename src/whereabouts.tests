@@ -12,7 +12,7 @@ fn statuses(tab: BrowserTab) -> Text { tab.texts(css("h2, .pot h3, .pot .badge")
 
 test "a member follows their pots from the queue to the kiln and home" with test_tabs {
   play(() => {
-    Studio { tess, ann, .. } = busy_studio()
+    Studio { tess, ann, bo } = busy_studio()
     tab = ann.open_tab("/")
     urn = "Needs attention (1) | Urn | Too tall"
     expect statuses(tab)
@@ -25,6 +25,8 @@ test "a member follows their pots from the queue to the kiln and home" with test
     expect becomes_true(15s, () => {
       statuses(tab) == "In the kiln (2) | Plate | On shelf 1 | Bowl | On shelf 1 | {rest}"
     })
+
+    expect statuses(bo.open_tab("/")) == "In the kiln (2) | Vase | On shelf 2 | Jug | On shelf 2"
 
     unload_kiln(tess)
     expect becomes_true(15s, () => tab.is_visible("Ready to collect (2)"))
