@@ -40,7 +40,7 @@ The kiln:
 - Shelf area is added up, and not laid out, so the technician should enter the area that's really usable.
 - A pot that doesn't fit the empty kiln keeps its place, holds nobody up, and its owner is told why.
 - After the oldest pot, the others of its temperature are offered a place, oldest first. One that there's no room for is passed over, and a newer pot never pushes an older one out.
-- A load has no more shelves than the studio owns. They're numbered from the bottom, and the tall pots go on top.
+- A load has no more shelves than the studio owns. They're numbered from the bottom, and the tall pots go on top: no shelf is taller than one above it. A load that's on record keeps the order that it was confirmed in.
 - A waiting pot's turn is estimated up to 8 loads ahead, as if nothing else were listed.
 - A second firing is a new pot, with a new ticket.
 - When the kiln is unloaded, each maker gets one email that lists their pots, unless they've been disabled. After a crash it may come twice.

@@ -15,6 +15,7 @@ Open http://127.0.0.1:8081, sign in as that admin, and measure the kiln. An admi
 - A load includes the oldest waiting pot that fits, and never mixes temperatures.
 - It stays within the kiln's height, its number of shelves and each shelf's area, and each shelf is as tall as its tallest pot.
 - It has only pots that are waiting, each of them once.
+- No shelf is taller than one above it.
 
 **Of every change to the saved data** (src/rules.stet):
 - Only its owner edits or removes a pot, and only until its load is confirmed.

@@ -25,6 +25,19 @@ pub fn is_as_tall_as_its_tallest(shelf: Shelf) -> Bool {
     and shelf.pieces.any(piece => piece.height == shelf.height)
 }
 
+// `shelves` go from the top down.
+pub fn has_the_tallest_on_top(shelves: [Shelf]) -> Bool {
+  claim result == every lower in 0..shelves.size {
+    every upper in 0..lower { shelves[upper].height >= shelves[lower].height }
+  }
+
+  for level in 1..shelves.size {
+    if shelves[level].height > shelves[level - 1].height { return false }
+  }
+
+  true
+}
+
 // The sums are wide enough for a list of any length.
 pub fn stays_within(kiln: Kiln, shelves: [Shelf]) -> Bool {
   shelves.size <= kiln.shelf_count

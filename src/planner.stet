@@ -1,6 +1,9 @@
 // Builds a kiln load in layers by height, starting with the pots that have waited longest.
 import ../share/measures { Kiln }
-import ./load_rules { fits_by_itself, includes_the_oldest, is_all_at, stays_within, times_loaded }
+import ./load_rules {
+  fits_by_itself, has_the_tallest_on_top, includes_the_oldest, is_all_at, stays_within,
+  times_loaded,
+}
 import ./shelves { Piece, Shelf, pieces_on }
 
 pub type Misfit = too_tall | too_wide
@@ -17,7 +20,7 @@ pub fn misfit(kiln: Kiln, piece: Piece) -> Misfit? {
 // first.
 pub fn propose(kiln: Kiln, waiting: [Piece]) -> List<Shelf> {
   claim includes_the_oldest(kiln, waiting, result)
-  claim stays_within(kiln, result)
+  claim stays_within(kiln, result) and has_the_tallest_on_top(result)
   claim every shelf in result {
     every piece in shelf.pieces { is_all_at(piece.temperature, result) }
   }
@@ -26,7 +29,10 @@ pub fn propose(kiln: Kiln, waiting: [Piece]) -> List<Shelf> {
 
   fitting = waiting.filter(piece => misfit(kiln, piece) is none)
   oldest = fitting.first() else return []
-  shelves = fill(kiln, fitting.filter(piece => piece.temperature == oldest.temperature))
+  shelves = tallest_first(
+    kiln,
+    fill(kiln, fitting.filter(piece => piece.temperature == oldest.temperature)),
+  )
 
   // So whatever is on a shelf was a candidate, and has the oldest's temperature.
   prove every shelf in shelves {
@@ -34,6 +40,15 @@ pub fn propose(kiln: Kiln, waiting: [Piece]) -> List<Shelf> {
   }
 
   shelves
+}
+
+// A pot that takes a gap can raise its shelf above the others, or start a tall one below them.
+fn tallest_first(kiln: Kiln, shelves: [Shelf]) -> List<Shelf> {
+  claim has_the_tallest_on_top(result)
+  claim if stays_within(kiln, shelves) { stays_within(kiln, result) }
+  claim every it: Piece { times_loaded(result, it) == times_loaded(shelves, it) }
+
+  shelves.sorted_by(shelf => -shelf.height)
 }
 
 // Offers each piece a place in turn. One that's in stays in, so a newer pot never pushes out an

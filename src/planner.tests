@@ -44,6 +44,11 @@ test "a pot takes a gap that restacking would close" {
     == "19: 2 3 / 16: 1 4"
 }
 
+test "a shelf that a tall pot raises moves to the top" {
+  expect planned([(14, 300, 1220), (7, 100, 1220), (12, 350, 1220), (18, 50, 1220)])
+    == "18: 3 4 / 14: 1 2"
+}
+
 test "a pot that was passed over gets a gap that a later one opens" {
   sizes = [(12, 250), (2, 150), (15, 50), (10, 200), (18, 150), (14, 100), (5, 200), (9, 50)]
   pots = sizes.map(((height, area)) => (height, area, 1220))
