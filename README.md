@@ -16,6 +16,7 @@ Open http://127.0.0.1:8081, sign in as that admin, and measure the kiln. An admi
 - It stays within the kiln's height, its number of shelves and each shelf's area, and each shelf is as tall as its tallest pot.
 - It has only pots that are waiting, each of them once.
 - No shelf is taller than one above it.
+- No pot of its temperature is left out if it could join a shelf, or have a new one, with nothing else moved.
 
 **Of every change to the saved data** (src/rules.stet):
 - Only its owner edits or removes a pot, and only until its load is confirmed.
@@ -28,7 +29,7 @@ A load's temperature, height and area are also checked each time that one is sav
 
 ## What's only tested
 `stet test --scripts` covers the rest:
-- That loads are well filled: a newer pot never pushes out an older one, and none is left out of a gap that it fits. A load isn't always the fullest possible.
+- That loads are well filled: a newer pot never pushes out an older one. A load isn't always the fullest possible.
 - That the server accepts what it should, and that a technician confirms just the load that they saw.
 - All that the page shows, including the step from the planner's answer to the drawing, the sheet and each pot's turn.
 - The mail, lost replies, crashes, and people acting at once.

@@ -49,3 +49,52 @@ pub fn stays_within(kiln: Kiln, shelves: [Shelf]) -> Bool {
 pub spec fn times_loaded(shelves: [Shelf], piece: Piece) -> Int {
   shelves.sum(shelf => shelf.pieces.count_of(piece))
 }
+
+// Whether the piece could join a shelf, or have a new one, with nothing else moved.
+pub fn has_a_gap_for(kiln: Kiln, shelves: [Shelf], piece: Piece) -> Bool {
+  used = shelves.sum(shelf => i128(shelf.height)) + shelves.size * kiln.spacing
+  fits_a_new_shelf = shelves.size < kiln.shelf_count
+    and piece.area <= kiln.shelf_area
+    and used + piece.height + kiln.spacing <= kiln.height
+
+  fits_a_new_shelf or shelves.any(shelf => {
+    shelf.pieces.sum(other => i128(other.area)) + piece.area <= kiln.shelf_area
+      and used - shelf.height + max(shelf.height, piece.height) <= kiln.height
+  })
+}
+
+// Each waiting piece is in the load, or needs another temperature, or has no gap.
+pub fn leaves_no_gap(kiln: Kiln, waiting: [Piece], shelves: [Shelf]) -> Bool {
+  waiting.all(piece => {
+    includes(shelves, piece)
+      or not is_all_at(piece.temperature, shelves)
+      or not has_a_gap_for(kiln, shelves, piece)
+  })
+}
+
+// These two tie the sums in `has_a_gap_for` to `stays_within`, so a gap is any place where the
+// rules would allow the piece.
+pub proof fn room_on_a_shelf_is_a_gap(
+  kiln: Kiln,
+  shelves: [Shelf],
+  piece: Piece,
+  level: Int,
+  fuller: [Shelf],
+) {
+  require stays_within(kiln, shelves) and stays_within(kiln, fuller)
+  require 0 <= level < shelves.size and fuller.size == shelves.size
+  require fuller == shelves.with_item_at(level, fuller[level])
+  require fuller[level].pieces == shelves[level].pieces + [piece]
+  claim has_a_gap_for(kiln, shelves, piece)
+}
+
+pub proof fn room_for_a_shelf_is_a_gap(
+  kiln: Kiln,
+  shelves: [Shelf],
+  piece: Piece,
+  added: Shelf,
+  fuller: [Shelf],
+) {
+  require added.pieces == [piece] and fuller == shelves + [added] and stays_within(kiln, fuller)
+  claim has_a_gap_for(kiln, shelves, piece)
+}

@@ -1,8 +1,8 @@
 // Builds a kiln load in layers by height, starting with the pots that have waited longest.
 import ../share/measures { Kiln }
 import ./load_rules {
-  fits_by_itself, has_the_tallest_on_top, includes_the_oldest, is_all_at, stays_within,
-  times_loaded,
+  fits_by_itself, has_a_gap_for, includes, leaves_no_gap, has_the_tallest_on_top,
+  includes_the_oldest, is_all_at, stays_within, times_loaded,
 }
 import ./shelves { Piece, Shelf, pieces_on }
 
@@ -21,6 +21,7 @@ pub fn misfit(kiln: Kiln, piece: Piece) -> Misfit? {
 pub fn propose(kiln: Kiln, waiting: [Piece]) -> List<Shelf> {
   claim includes_the_oldest(kiln, waiting, result)
   claim stays_within(kiln, result) and has_the_tallest_on_top(result)
+  claim leaves_no_gap(kiln, waiting, result)
   claim every shelf in result {
     every piece in shelf.pieces { is_all_at(piece.temperature, result) }
   }
@@ -29,14 +30,25 @@ pub fn propose(kiln: Kiln, waiting: [Piece]) -> List<Shelf> {
 
   fitting = waiting.filter(piece => misfit(kiln, piece) is none)
   oldest = fitting.first() else return []
-  shelves = tallest_first(
-    kiln,
-    fill(kiln, fitting.filter(piece => piece.temperature == oldest.temperature)),
-  )
+  candidates = fitting.filter(piece => piece.temperature == oldest.temperature)
+  shelves = tallest_first(kiln, fill(kiln, candidates))
 
   // So whatever is on a shelf was a candidate, and has the oldest's temperature.
   prove every shelf in shelves {
     every piece in shelf.pieces { times_loaded(shelves, piece) > 0 }
+  }
+
+  prove is_all_at(oldest.temperature, shelves) and includes(shelves, oldest)
+  prove every it in candidates {
+    includes(shelves, it) or not has_a_gap_for(kiln, shelves, it)
+  }
+
+  prove every it in waiting {
+    if has_a_gap_for(kiln, shelves, it) { fits_by_itself(kiln, it) }
+  }
+
+  prove every it in waiting {
+    if is_all_at(it.temperature, shelves) { it.temperature == oldest.temperature }
   }
 
   shelves
@@ -47,6 +59,9 @@ fn tallest_first(kiln: Kiln, shelves: [Shelf]) -> List<Shelf> {
   claim has_the_tallest_on_top(result)
   claim if stays_within(kiln, shelves) { stays_within(kiln, result) }
   claim every it: Piece { times_loaded(result, it) == times_loaded(shelves, it) }
+  claim every it: Piece {
+    has_a_gap_for(kiln, result, it) == has_a_gap_for(kiln, shelves, it)
+  }
 
   shelves.sorted_by(shelf => -shelf.height)
 }
@@ -57,6 +72,9 @@ fn fill(kiln: Kiln, candidates: [Piece]) -> List<Shelf> {
   proved require candidates.size > 0 and fits_by_itself(kiln, candidates[0])
   claim stays_within(kiln, result) and times_loaded(result, candidates[0]) > 0
   claim every it: Piece { times_loaded(result, it) <= candidates.count_of(it) }
+  claim every it in candidates {
+    times_loaded(result, it) > 0 or not has_a_gap_for(kiln, result, it)
+  }
 
   var shelves = List<Shelf>(), left_out = List<Piece>()
   for done, piece in candidates {
@@ -64,6 +82,8 @@ fn fill(kiln: Kiln, candidates: [Piece]) -> List<Shelf> {
     invariant every it: Piece {
       times_loaded(shelves, it) + left_out.count_of(it) == candidates[..done].count_of(it)
     }
+
+    invariant every it in left_out { not has_a_gap_for(kiln, shelves, it) }
 
     if stack(kiln, pieces_on(shelves) + [piece]) is some(restacked) {
       // Restacking moves the gaps, so a piece that was left out may fit now.
@@ -100,8 +120,12 @@ fn place_each(kiln: Kiln, edit shelves: List<Shelf>, pieces: [Piece]) -> List<Pi
     added >= 0 and added + result.count_of(it) == pieces.count_of(it)
   }
 
+  claim every it in result { not has_a_gap_for(kiln, shelves, it) }
+
   var left_out = List<Piece>()
   for piece in pieces {
+    invariant every it in left_out { not has_a_gap_for(kiln, shelves, it) }
+
     if not place(kiln, edit shelves, piece) { left_out.push(piece) }
   }
 
@@ -117,6 +141,14 @@ fn place(kiln: Kiln, edit shelves: List<Shelf>, piece: Piece) -> Bool {
   claim every it: Piece {
     times_loaded(shelves, it)
       == times_loaded(old shelves, it) + (if result and it == piece { 1 } else { 0 })
+  }
+
+  claim result == has_a_gap_for(kiln, old shelves, piece)
+  claim if not result { shelves == old shelves }
+
+  // Placing one piece never opens a gap for another.
+  claim every it: Piece {
+    if has_a_gap_for(kiln, shelves, it) { has_a_gap_for(kiln, old shelves, it) }
   }
 
   spare_height = kiln.height - shelves.sum(shelf => shelf.height) - shelves.size * kiln.spacing

@@ -71,21 +71,48 @@ pub fn sample_queue(samples: [Sample]) -> List<Piece> {
   queue(samples.map(it => (it.height, it.width * it.width, if it.is_bisque { 1000 } else { 1220 })))
 }
 
-test "listing another pot never pushes an older one out of the load" (samples: List<Sample>) {
+pub type SampleSpacing = Int where 0 <= it <= 3
+pub type SampleShelfCount = Int where 1 <= it <= 6
+
+pub data SampleKiln {
+  height: SampleHeight,
+  width: SampleWidth,
+  spacing: SampleSpacing,
+  shelf_count: SampleShelfCount,
+}
+
+// Returns the usual kiln, and one that's from 5 to 85 cm tall.
+pub fn sample_kilns(sample: SampleKiln) -> List<Kiln> {
+  SampleKiln { height, width, spacing, shelf_count } = sample
+  [kiln, Kiln { height: height * 2 + 3, shelf_area: width * 40, spacing, shelf_count }]
+}
+
+test "listing another pot never pushes an older one out of the load" (
+  samples: List<Sample>,
+  sample: SampleKiln,
+) {
   waiting = sample_queue(samples)
-  everything = pieces_on(propose(kiln, waiting))
-  for count in 0..waiting.size {
-    expect pieces_on(propose(kiln, waiting[..count])).all(piece => everything.has(piece))
+  for drawn in sample_kilns(sample) {
+    everything = pieces_on(propose(drawn, waiting))
+    for count in 0..waiting.size {
+      expect pieces_on(propose(drawn, waiting[..count])).all(piece => everything.has(piece))
+    }
   }
 }
 
-test "no pot of the load's temperature is left out of a gap that it fits" (samples: List<Sample>) {
-  waiting = sample_queue(samples)
-  shelves = propose(kiln, waiting)
+test "no pot of the load's temperature is left out of a gap that it fits" (
+  samples: List<Sample>,
+  sample: SampleKiln,
+) {
+  for drawn in sample_kilns(sample) { expect_no_room(drawn, sample_queue(samples)) }
+}
+
+fn expect_no_room(drawn: Kiln, waiting: [Piece]) {
+  shelves = propose(drawn, waiting)
   loaded = pieces_on(shelves)
   for piece in waiting {
     if loaded.has(piece) or not is_all_at(piece.temperature, shelves) { continue }
-    expect not stays_within(kiln, shelves + [Shelf { height: piece.height, pieces: [piece] }])
+    expect not stays_within(drawn, shelves + [Shelf { height: piece.height, pieces: [piece] }])
     for level, shelf in shelves {
       var fuller = copy shelves
       fuller[level] = Shelf {
@@ -93,7 +120,7 @@ test "no pot of the load's temperature is left out of a gap that it fits" (sampl
         pieces: shelf.pieces + [piece],
       }
 
-      expect not stays_within(kiln, fuller)
+      expect not stays_within(drawn, fuller)
     }
   }
 }
