@@ -17,6 +17,7 @@ Open http://127.0.0.1:8081, sign in as that admin, and measure the kiln. An admi
 - It has only pots that are waiting, each of them once.
 - No shelf is taller than one above it.
 - No pot of its temperature is left out if it could join a shelf, or have a new one, with nothing else moved.
+- Listing more pots never takes one out of the load.
 
 **Of every change to the saved data** (src/rules.stet):
 - Only its owner edits or removes a pot, and only until its load is confirmed.
@@ -29,7 +30,7 @@ A load's temperature, height and area are also checked each time that one is sav
 
 ## What's only tested
 `stet test --scripts` covers the rest:
-- That loads are well filled: a newer pot never pushes out an older one. A load isn't always the fullest possible.
+- That pots of a similar height share a shelf. A load isn't always the fullest possible.
 - That the server accepts what it should, and that a technician confirms just the load that they saw.
 - All that the page shows, including the step from the planner's answer to the drawing, the sheet and each pot's turn.
 - The mail, lost replies, crashes, and people acting at once.

@@ -6,6 +6,8 @@ import ./load_rules {
 }
 import ./shelves { Piece, Shelf, pieces_on }
 
+part proofs/planner
+
 pub type Misfit = too_tall | too_wide
 
 // Returns why a piece can't go in even an empty kiln, or none if it can.
@@ -28,9 +30,8 @@ pub fn propose(kiln: Kiln, waiting: [Piece]) -> List<Shelf> {
 
   claim every piece: Piece { times_loaded(result, piece) <= waiting.count_of(piece) }
 
-  fitting = waiting.filter(piece => misfit(kiln, piece) is none)
-  oldest = fitting.first() else return []
-  candidates = fitting.filter(piece => piece.temperature == oldest.temperature)
+  candidates = candidates_in(kiln, waiting)
+  oldest = candidates.first() else return []
   shelves = tallest_first(kiln, fill(kiln, candidates))
 
   // So whatever is on a shelf was a candidate, and has the oldest's temperature.
@@ -52,6 +53,25 @@ pub fn propose(kiln: Kiln, waiting: [Piece]) -> List<Shelf> {
   }
 
   shelves
+}
+
+// Listing more pots never takes one out of the load. `older` is the queue before they were listed.
+pub proof fn newer_pots_push_none_out(kiln: Kiln, older: [Piece], waiting: [Piece], piece: Piece) {
+  require older.is_prefix_of(waiting)
+  claim if propose(kiln, older) returns before and propose(kiln, waiting) returns after {
+    if includes(before, piece) { includes(after, piece) }
+  }
+
+  if propose(kiln, older) returns _ and propose(kiln, waiting) returns _ {
+    load_keeps(kiln, older, waiting, piece)
+  }
+}
+
+// The pieces that fit and can be fired with the oldest of them, oldest first.
+fn candidates_in(kiln: Kiln, waiting: [Piece]) -> List<Piece> {
+  fitting = waiting.filter(piece => misfit(kiln, piece) is none)
+  oldest = fitting.first() else return []
+  fitting.filter(piece => piece.temperature == oldest.temperature)
 }
 
 // A pot that takes a gap can raise its shelf above the others, or start a tall one below them.
@@ -113,8 +133,7 @@ fn stack(kiln: Kiln, pieces: [Piece]) -> List<Shelf>? {
 
 // Returns the pieces that there was no room for.
 fn place_each(kiln: Kiln, edit shelves: List<Shelf>, pieces: [Piece]) -> List<Piece> {
-  proved require stays_within(kiln, shelves)
-  claim stays_within(kiln, shelves)
+  claim if stays_within(kiln, old shelves) { stays_within(kiln, shelves) }
   claim every it: Piece {
     added = times_loaded(shelves, it) - times_loaded(old shelves, it)
     added >= 0 and added + result.count_of(it) == pieces.count_of(it)
@@ -135,15 +154,14 @@ fn place_each(kiln: Kiln, edit shelves: List<Shelf>, pieces: [Piece]) -> List<Pi
 // Puts a piece on the first shelf that has room, or else on a new one, and moves nothing else.
 // Returns false if there's no room for it.
 fn place(kiln: Kiln, edit shelves: List<Shelf>, piece: Piece) -> Bool {
-  proved require stays_within(kiln, shelves)
-  claim stays_within(kiln, shelves)
+  claim if stays_within(kiln, old shelves) { stays_within(kiln, shelves) }
   claim if (old shelves).is_empty() and fits_by_itself(kiln, piece) { result }
   claim every it: Piece {
     times_loaded(shelves, it)
       == times_loaded(old shelves, it) + (if result and it == piece { 1 } else { 0 })
   }
 
-  claim result == has_a_gap_for(kiln, old shelves, piece)
+  claim if not result { not has_a_gap_for(kiln, shelves, piece) }
   claim if not result { shelves == old shelves }
 
   // Placing one piece never opens a gap for another.
