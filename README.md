@@ -19,6 +19,10 @@ Open http://127.0.0.1:8081, sign in as that admin, and measure the kiln. An admi
 - No pot of its temperature is left out if it could join a shelf, or have a new one, with nothing else moved.
 - Listing more pots never takes one out of the load.
 
+**Of the proposal and its confirmation** (src/loads.stet):
+- The proposal that people are sent has just the planner's shelves and pots, with each pot's saved name, measurements and maker. There is one whenever a pot that fits is waiting.
+- The load that's saved has just the shelves and pots of the plan that the technician sent back. That's accepted if the kiln is empty and the plan is still the proposal, and otherwise refused.
+
 **Of every change to the saved data** (src/rules.stet):
 - Only its owner edits or removes a pot, and only until its load is confirmed.
 - A pot joins the back of the queue in its lister's name, and keeps its owner and its place.
@@ -31,8 +35,8 @@ A load's temperature, height and area are also checked each time that one is sav
 ## What's only tested
 `stet test --scripts` covers the rest:
 - That pots of a similar height share a shelf. A load isn't always the fullest possible.
-- That the server accepts what it should, and that a technician confirms just the load that they saw.
-- All that the page shows, including the step from the planner's answer to the drawing, the sheet and each pot's turn.
+- That the server accepts what it should, and that the page sends back the plan that it showed.
+- All that the page shows, including the step from the proposal to the drawing, the sheet and each pot's turn.
 - The mail, lost replies, crashes, and people acting at once.
 - That visitors see nothing, and members see no email addresses. Pots and firings are open to every member, so no table is private.
 

@@ -1,19 +1,49 @@
 // Proposing a load, confirming it and unloading it.
 import calls { Seen }
 import server/backend { Staff, Tx, User }
+import ../share/measures { Kiln }
 import ./load { Load, Unloading }
 import ./load_rules { includes, times_loaded }
+import ./plan_rules { is_up_to_date, labels_its_pots, shows }
 import ./planner
 import ./plans { Plan }
 import ./pot { Note, Pot, Pots }
 import ./ready_mail
-import ./shelves { Piece, pieces_on }
+import ./shelves { Piece, Shelf, pieces_on }
 import ./state { State }
 
 // A proposal isn't saved, but worked out each time, so it's never out of date.
 export query proposal(user: User, db: State) -> Plan? {
+  claim succeeds
+    and (result is not none)
+      == (db.kiln is some(kiln)
+        and db.waiting().any(piece => load_rules.fits_by_itself(kiln, piece)))
+  claim if succeeds and result is some(plan) {
+    db.kiln is some(kiln)
+      and shows(plan, kiln, planner.propose(kiln, db.waiting()))
+      and labels_its_pots(plan, db, user.id)
+  }
+
   kiln = try db.kiln
-  plans.describe(db, user.id, kiln, planner.propose(kiln, db.waiting()))
+  plans.describe(db, user.id, kiln, next_shelves(db, kiln))
+}
+
+fn next_shelves(db: State, kiln: Kiln) -> List<Shelf> {
+  claim result == planner.propose(kiln, db.waiting()) and is_up_to_date(db, result)
+
+  waiting = db.waiting()
+  stacked = planner.propose(kiln, waiting)
+
+  // So whatever is on a shelf was in the queue.
+  prove every shelf in stacked {
+    every piece in shelf.pieces { times_loaded(stacked, piece) > 0 }
+  }
+
+  prove every shelf in stacked {
+    every piece in shelf.pieces { waiting.has(piece) }
+  }
+
+  stacked
 }
 
 const has_changed = "The load has changed since you saw it. Check the new one, and confirm again."
@@ -21,13 +51,28 @@ const has_changed = "The load has changed since you saw it. Check the new one, a
 // The load is planned again here. What the technician saw is only compared with it.
 // allow(mass-assignment): the Kiln in `seen` is only compared.
 export mutation confirm(technician: Staff, edit db: State, edit tx: Tx, seen: Seen<Plan>) {
+  // What's saved is what the technician saw.
+  claim if succeeds { labels_its_pots(seen.value, old db, technician.id) }
+  claim if succeeds {
+    db.loads.row(old db.loads.size() + 1) is some(load)
+      and shows(seen.value, load.kiln, load.shelves)
+      and load.temperature == seen.value.temperature
+  }
+
+  // It's accepted just when the kiln is empty, and they saw the proposal as it is now.
+  claim every viewer: User {
+    if viewer.id == technician.id and proposal(viewer, old db) returns proposed {
+      succeeds == (old db.load_in_kiln() is none and proposed == seen.value)
+    }
+  }
+
   if db.load_in_kiln() is not none {
     fail calls.invalid("There's already a load in the kiln. Mark that unloaded first.")
   }
 
   kiln = db.kiln else fail calls.invalid("Measure the kiln first.")
-  waiting = db.waiting()
-  stacked = planner.propose(kiln, waiting)
+  spec waiting = db.waiting()
+  stacked = next_shelves(db, kiln)
   plan = plans.describe(db, technician.id, kiln, stacked)
     else fail calls.invalid("No pot that fits the kiln is waiting any more.")
   seen.check_unchanged(plan, message: has_changed)

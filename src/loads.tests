@@ -132,6 +132,29 @@ test "a proposal that has changed isn't confirmed unseen" {
   })
 }
 
+test "a change that comes while the technician is being asked isn't confirmed unseen"
+    with test_tabs {
+  play(() => {
+    Studio { tess, ann, .. } = busy_studio()
+    tab = tess.open_tab("/kiln")
+    tab.click("Confirm this load")
+    expect tab.is_visible("Fire 4 pots at 1220 °C?")
+    _ = list_pot(ann, "Thimble", 2, 4)
+
+    // If the page behind the question has the thimble by then, it refuses without asking the
+    // server.
+    (delay, refusal) = each((0s, has_changed), (1m, "this has changed since you opened it"))
+    wait(delay)
+    tab.click("Confirm")
+    expect tab.screen().contains(refusal) and ann.send(Server.firings.in_kiln()) is none
+
+    tab.click("Confirm this load")
+    expect tab.is_visible("Fire 5 pots at 1220 °C?")
+    tab.click("Confirm")
+    expect tab.texts(css(".in-kiln .name")).has("#8 Thimble")
+  })
+}
+
 test "a pot can't be edited once its load is confirmed, even by a form that was open"
     with test_tabs {
   play(() => {

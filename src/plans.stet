@@ -2,6 +2,7 @@
 import ../share/measures { Kiln, Temperature }
 import ./access
 import ./account
+import ./plan_rules { is_up_to_date, labels_its_pots, shows }
 import ./pot { Details }
 import ./shelves { Shelf }
 import ./state { State }
@@ -16,6 +17,10 @@ pub data Plan { kiln: Kiln, temperature: Temperature, first_ticket: Int, shelves
 
 // Returns none for a load that's empty.
 pub fn describe(db: State, viewer_id: Str, kiln: Kiln, stacked: [Shelf]) -> Plan? {
+  claim (result is none) == stacked.all(shelf => shelf.pieces.is_empty())
+  claim if result is some(plan) { labels_its_pots(plan, db, viewer_id) }
+  claim if result is some(plan) and is_up_to_date(db, stacked) { shows(plan, kiln, stacked) }
+
   pieces = shelves.pieces_on(stacked)
   oldest = try pieces.min_by(piece => piece.ticket)
   Plan {
