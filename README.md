@@ -29,6 +29,7 @@ Open http://127.0.0.1:8081, sign in as that admin, and measure the kiln. An admi
 - Only a technician sets a pot aside, and only they or its owner put it back. Only its owner collects it, once it's out of the kiln.
 - Only a technician measures, loads or unloads the kiln, and it holds one load at a time.
 - A confirmed load includes the oldest pot that fitted, and only pots that were waiting. It then never changes, except to be unloaded once.
+- So, however long the studio runs, no pot is in two loads, only the latest load can be in the kiln, and a load's pots stay saved as they were measured (src/records.stet).
 
 A load's temperature, height and area are also checked each time that one is saved.
 

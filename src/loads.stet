@@ -9,6 +9,7 @@ import ./planner
 import ./plans { Plan }
 import ./pot { Note, Pot, Pots }
 import ./ready_mail
+import ./records
 import ./shelves { Piece, Shelf, pieces_on }
 import ./state { State }
 
@@ -66,6 +67,8 @@ export mutation confirm(technician: Staff, edit db: State, edit tx: Tx, seen: Se
     }
   }
 
+  claim if succeeds and records.are_sound(old db) { records.are_sound(db) }
+
   if db.load_in_kiln() is not none {
     fail calls.invalid("There's already a load in the kiln. Mark that unloaded first.")
   }
@@ -84,6 +87,7 @@ export mutation confirm(technician: Staff, edit db: State, edit tx: Tx, seen: Se
   prove every piece in pieces { times_loaded(stacked, piece) > 0 }
   prove every piece in pieces { waiting.has(piece) and includes(stacked, piece) }
   prove every piece in pieces { waiting.count_of(piece) == 1 }
+  prove every it: Piece { pieces.has(it) == includes(stacked, it) }
 
   mark_loaded(edit db.pots, pieces, number)
   db.loads.insert(number, Load {
@@ -92,6 +96,11 @@ export mutation confirm(technician: Staff, edit db: State, edit tx: Tx, seen: Se
     shelves: stacked,
     confirmed_at: tx.now,
   })
+
+  prove if records.are_sound(old db) { records.only_the_last_load_is_in_the_kiln(db) }
+  prove if records.are_sound(old db) { records.no_ticket_is_ahead(db) }
+  prove if records.are_sound(old db) { records.loads_keep_their_pots(db) }
+  prove if records.are_sound(old db) { records.fired_pots_are_on_record(db) }
 }
 
 // This names its load, so a screen that's behind can't unload a later one.

@@ -6,6 +6,7 @@ import server/store
 import ../share/measures { Kiln }
 import ./load { Load }
 import ./pot { Pots }
+import ./records
 import ./roles { Role }
 import ./rules {
   loads_start_with_the_oldest, loads_stay_on_record, loads_take_waiting_pots, one_load_at_a_time,
@@ -138,5 +139,11 @@ pub State is saved_state.Stored {
       loads_take_waiting_pots(before, after),
     )
     proved require kept_waiting
+
+    // This is only proved, and never runs. The `if` leaves out the tests that break a rule on
+    // purpose.
+    if not tx.skips_proof {
+      proved require if records.are_sound(before) { records.are_sound(after) }
+    }
   }
 }
