@@ -23,6 +23,11 @@ Open http://127.0.0.1:8081, sign in as that admin, and measure the kiln. An admi
 - The proposal that people are sent has just the planner's shelves and pots, with each pot's saved name, measurements and maker. There is one whenever a pot that fits is waiting.
 - The load that's saved has just the shelves and pots of the plan that the technician sent back. That's accepted if the kiln is empty and the plan is still the proposal, and otherwise refused.
 
+**Of what members are told** (src/firings.stet, src/whereabouts.stet, src/forecast.stet):
+- A firing that they're sent has the saved load's shelves and pots.
+- A loaded pot's shelf is the one that it's on, and it's ready to collect just when its load has been unloaded.
+- A pot's turn is the next load just when it's in the proposal.
+
 **Of every change to the saved data** (src/rules.stet):
 - Only its owner edits or removes a pot, and only until its load is confirmed.
 - A pot joins the back of the queue in its lister's name, and keeps its owner and its place.

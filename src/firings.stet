@@ -3,8 +3,11 @@ import calls
 import fields
 import server/backend { User }
 import ./load { Load }
+import ./plan_rules { is_up_to_date, labels_its_pots, shows }
 import ./plans { Plan }
+import ./records
 import ./state { State }
+import ./load_rules
 
 pub data Firing { number: Int, plan: Plan, confirmed_at: Moment, unloaded_at: Moment?, note: Text }
 
@@ -21,11 +24,19 @@ pub data FiringRow {
 pub FiringRow is fields.Fields
 
 export query in_kiln(user: User, db: State) -> Firing? {
+  claim succeeds and result?.number == db.load_in_kiln()
+  claim if succeeds and result is some(shown) { is_on_record(shown, db, user.id) }
+
   number = try db.load_in_kiln()
   firing(db, user, number, try db.loads.get(number))
 }
 
 export query one(user: User, db: State, number: Int) -> Firing {
+  claim succeeds == (db.loads.row(number) is not none)
+  claim if succeeds {
+    result.number == number and is_on_record(result, db, user.id)
+  }
+
   saved = db.loads.get(number) else fail calls.not_found("There's no such firing.")
   firing(db, user, number, saved)
 }
@@ -34,7 +45,26 @@ export query list(user: User, db: State) -> List<FiringRow> {
   db.loads.all().map(row => summary(firing(db, user, row.key(), row.value())))
 }
 
+spec fn is_on_record(shown: Firing, db: State, viewer_id: Str) -> Bool {
+  db.loads.row(shown.number) is some(saved)
+    and shown.confirmed_at == saved.confirmed_at
+    and shown.unloaded_at == saved.unloading?.at
+    and labels_its_pots(shown.plan, db, viewer_id)
+    and if records.are_sound(db) { shows(shown.plan, saved.kiln, saved.shelves) }
+}
+
 fn firing(db: State, user: User, number: Int, saved: Load) -> Firing {
+  claim result.number == number
+  claim if db.loads.row(number) == saved { is_on_record(result, db, user.id) }
+
+  prove every shelf in saved.shelves {
+    every piece in shelf.pieces { load_rules.includes(saved.shelves, piece) }
+  }
+
+  prove if db.loads.row(number) == saved and records.are_sound(db) {
+    is_up_to_date(db, saved.shelves)
+  }
+
   Firing {
     number,
     plan: plans.describe(db, user.id, saved.kiln, saved.shelves) else panic("a load has pots"),

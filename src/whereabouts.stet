@@ -21,6 +21,20 @@ pub fn turns(db: State) -> Map<Int, Int> {
 }
 
 pub fn locate(db: State, turns_by_ticket: Map<Int, Int>, ticket: Int, pot: Pot) -> Whereabouts {
+  // Nobody is sent for a pot that's still in the kiln, or left waiting for one that's out.
+  claim every number: Int {
+    (result == :ready(number))
+      == (pot.stage == :loaded(number) and db.loads.row(number)?.unloading is not none)
+  }
+
+  // Shelves are numbered from the bottom.
+  claim if result is :in_kiln(number, shelf) {
+    pot.stage == :loaded(number)
+      and db.loads.row(number) is some(load)
+      and 1 <= shelf <= load.shelves.size
+      and load.shelves[load.shelves.size - shelf].pieces.any(piece => piece.ticket == ticket)
+  }
+
   match pot.stage {
     :waiting => if turns_by_ticket.get(ticket) is some(turn) {
       :due(turn)
