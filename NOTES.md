@@ -44,5 +44,6 @@ The kiln:
 - A waiting pot's turn is estimated up to 8 loads ahead, as if nothing else were listed.
 - A second firing is a new pot, with a new ticket.
 - When the kiln is unloaded, each maker gets one email that lists their pots, unless they've been disabled. After a crash it may come twice.
+- A mail that can't be sent is tried again for three days. It lists only the pots that haven't been collected by then, and isn't sent if that's none.
 - A disabled member's pots stay in the queue, and a technician can set them aside.
 - A member can have up to 200 pots waiting or set aside, so that one account can't slow the planner down for everyone.

@@ -1,7 +1,9 @@
-import server/scenarios { Checkpoint, checkpoint, kill, last_as_reply, start, wait }
+import server/scenarios { Checkpoint, checkpoint, kill, last_as_reply, set_peer, start, wait }
 import ./loads { Studio, busy_studio, confirm_next, fire_next, unload_kiln }
 import ./main { play }
-import ./people
+import ./people { id_of }
+import ./pots
+import ./firings
 
 with scenarios
 
@@ -41,5 +43,73 @@ test "the mail outlasts a crash, and isn't sent to someone who has been disabled
     start([])
     wait(10m)
     expect mail_count(since, "ann") > 0 and mail_count(since, "bo") == 0
+  })
+}
+
+// ## Delayed mail
+
+// Returns the pots that each of their mails lists.
+fn mailed_pots(since: Checkpoint, name: Str) -> List<Text> {
+  since.outgoing_calls("MAIL {name}@example.com").map(call => {
+    last_as_reply([call]).body.lines().filter(line => line.starts_with("#")).join(", ")
+  })
+}
+
+// Fires the first load while the relay is down, and brings it back after `meanwhile`.
+fn after_an_outage(studio: Studio, meanwhile: fn()) -> Checkpoint {
+  since = checkpoint()
+  set_peer("smtp", :down)
+  fire_next(studio.tess)
+  wait(1m)
+  meanwhile()
+  expect since.outgoing_calls("MAIL").is_empty()
+  set_peer("smtp", :ok)
+  wait(30m)
+  since
+}
+
+test "a delayed mail lists only what's still there, and isn't sent if it's all been collected" {
+  play(() => {
+    studio = busy_studio()
+    (collected, mails): (List<Int>, List<Text>) =
+      each(([], ["#4 Plate, #6 Bowl"]), ([4], ["#6 Bowl"]), ([4, 6], []))
+    since = after_an_outage(studio, () => {
+      for ticket in collected { studio.ann.send(Server.pots.collect(ticket)) }
+    })
+
+    expect mailed_pots(since, "ann") == mails
+    expect mailed_pots(since, "bo") == ["#2 Vase, #5 Jug"]
+  })
+}
+
+test "a delayed mail doesn't list the next load's pots, or go to someone who has been disabled since" {
+  play(() => {
+    studio = busy_studio()
+    since = after_an_outage(studio, () => {
+      confirm_next(studio.tess)
+      studio.tess.send(Server.people.set_disabled(id_of(studio.tess, "bo"), true))
+    })
+
+    expect mailed_pots(since, "ann") == ["#4 Plate, #6 Bowl"] and mail_count(since, "bo") == 0
+  })
+}
+
+test "makers are mailed just when the unloading was saved, whatever fails" {
+  set_time_limit(3m)
+  play(() => {
+    Studio { tess, ann, .. } = busy_studio()
+    confirm_next(tess)
+    since = checkpoint()
+    simulate(() => {
+      _ = tess.post_call(Server.loads.unload(1, ""))
+      wait(2s)
+    })
+
+    wait(30m)
+    is_unloaded = ann.send(Server.firings.in_kiln()) is none
+    for (name, listed) in [("ann", "#4 Plate, #6 Bowl"), ("bo", "#2 Vase, #5 Jug")] {
+      mails = mailed_pots(since, name)
+      expect mails.is_empty() != is_unloaded and mails.all(mail => mail == listed)
+    }
   })
 }
