@@ -23,6 +23,10 @@ Open http://127.0.0.1:8081, sign in as that admin, and measure the kiln. An admi
 - The proposal that people are sent has just the planner's shelves and pots, with each pot's saved name, measurements and maker. There is one whenever a pot that fits is waiting.
 - The load that's saved has just the shelves and pots of the plan that the technician sent back. That's accepted if the kiln is empty and the plan is still the proposal, and otherwise refused.
 
+**Of the other mutations** (src/pots.stet, src/shelf_list.stet, src/loads.stet):
+- Listing, editing, removing, collecting, setting aside, putting back and unloading are accepted whenever the rules allow them and the screen was up to date. Each saves what was asked for, and those about a pot change no other pot.
+- A member is refused a new pot just when they have 200 waiting or set aside.
+
 **Of what members are told** (src/firings.stet, src/whereabouts.stet, src/forecast.stet):
 - A firing that they're sent has the saved load's shelves and pots.
 - A loaded pot's shelf is the one that it's on, and it's ready to collect just when its load has been unloaded.

@@ -8,6 +8,16 @@ import ./state { State }
 
 // The user's pots with their tickets, oldest first.
 pub fn own_pots(db: State, user: User) -> List<(Int, Pot)> {
+  claim every ticket: Int {
+    every pot: Pot {
+      result.has((ticket, pot)) == (db.pots.row(ticket) == pot and pot.owner_id == user.id)
+    }
+  }
+
+  claim every later in 0..result.size {
+    every earlier in 0..later { result[earlier].0 != result[later].0 }
+  }
+
   db.pots.all_with_key(it => it.owner, user.id).to_list()
 }
 

@@ -105,6 +105,11 @@ export mutation confirm(technician: Staff, edit db: State, edit tx: Tx, seen: Se
 
 // This names its load, so a screen that's behind can't unload a later one.
 export mutation unload(_: Staff, edit db: State, edit tx: Tx, number: Int, note: Note) {
+  claim succeeds == ((old db).loads.row(number) is some(load) and load.unloading is none)
+  claim if succeeds {
+    db.loads.row(number)?.unloading == Unloading { at: old tx.now, note }
+  }
+
   var load = db.loads.get(number) else fail calls.not_found("There's no such firing.")
   if load.unloading is not none {
     fail calls.invalid("Firing {number} has already been unloaded.")

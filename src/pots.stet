@@ -34,6 +34,13 @@ const most_unfired = 200
 
 // Returns the pot's ticket number.
 export mutation add(user: User, edit db: State, edit tx: Tx, details: Details) -> Int {
+  spec own = access.own_pots(old db, user)
+  claim succeeds == (own.count(((_, pot)) => pot.stage is :waiting | :set_aside(_)) < 200)
+  claim if succeeds {
+    db.pots.row(result) == Pot { owner_id: user.id, listed_at: tx.now, details, stage: :waiting }
+      and db.pots.differs_only_at(old db.pots, result)
+  }
+
   if access.own_pots(db, user).count(((_, saved)) => saved.stage.is_unfired()) >= most_unfired {
     fail calls.invalid(
       "You already have {most_unfired} pots waiting. List more once some are fired."
@@ -45,8 +52,28 @@ export mutation add(user: User, edit db: State, edit tx: Tx, details: Details) -
   db.last_ticket
 }
 
+spec fn may_change(db: State, user: User, ticket: Int, seen: Details) -> Bool {
+  db.pots.row(ticket) is some(saved)
+    and saved.owner_id == user.id
+    and saved.stage is :waiting | :set_aside(_)
+    and saved.details == seen
+}
+
 // An edited pot keeps its place in the queue.
 export mutation update(user: User, edit db: State, ticket: Int, change: Edit<Details>) -> Details {
+  claim db.pots.differs_only_at(old db.pots, ticket)
+  claim if succeeds {
+    (old db).pots.row(ticket) is some(was) and db.pots.row(ticket) == Pot { ..was, details: result }
+  }
+
+  claim every was: Details {
+    every now: Details {
+      if change == Edit.of(was, now) and may_change(old db, user, ticket, was) {
+        succeeds and result == now
+      }
+    }
+  }
+
   saved = access.pot_for(db, user, ticket, :change)
   details = change.over(saved.details)
   db.pots.put(ticket, Pot { ..saved, details })
@@ -54,6 +81,10 @@ export mutation update(user: User, edit db: State, ticket: Int, change: Edit<Det
 }
 
 export mutation remove(user: User, edit db: State, seen: Seen<SeenPot>) {
+  claim succeeds == may_change(old db, user, seen.value.ticket, seen.value.details)
+  claim db.pots.differs_only_at(old db.pots, seen.value.ticket)
+  claim if succeeds { db.pots.row(seen.value.ticket) is none }
+
   ticket = seen.value.ticket
   saved = access.pot_for(db, user, ticket, :change)
   seen.check_unchanged(SeenPot { ticket, details: saved.details })
@@ -61,6 +92,18 @@ export mutation remove(user: User, edit db: State, seen: Seen<SeenPot>) {
 }
 
 export mutation collect(user: User, edit db: State, ticket: Int) {
+  claim succeeds
+    == ((old db).pots.row(ticket) is some(saved)
+      and saved.owner_id == user.id
+      and match saved.stage {
+        :loaded(number) => (old db).loads.row(number)?.unloading is not none
+        :collected(_) => true
+        else => false
+      })
+
+  claim db.pots.differs_only_at(old db.pots, ticket)
+  claim if succeeds { db.pots.row(ticket)?.stage is some(:collected(_)) }
+
   saved = access.pot_for(db, user, ticket, :collect)
   match saved.stage {
     :loaded(number) if db.is_unloaded(number) =>

@@ -5,6 +5,7 @@ import ./access
 import ./account
 import ./pot { Details, Pot, Reason }
 import ./pots { SeenPot }
+import ./roles { Role }
 import ./state { State }
 import ./whereabouts { Whereabouts }
 
@@ -33,6 +34,14 @@ export query everything(user: User, db: State) -> List<ListedPot> {
 
 // This is for a pot that's damp, cracked or missing, which would otherwise hold up every load.
 export mutation set_aside(user: User, edit db: State, seen: Seen<SeenPot>, reason: Reason) {
+  claim succeeds
+    == (user.role >= Role.technician.rank()
+      and (old db).pots.row(seen.value.ticket) is some(saved)
+      and saved.stage is :waiting
+      and saved.details == seen.value.details)
+  claim db.pots.differs_only_at(old db.pots, seen.value.ticket)
+  claim if succeeds { db.pots.row(seen.value.ticket)?.stage == :set_aside(reason) }
+
   ticket = seen.value.ticket
   saved = access.pot_for(db, user, ticket, :set_aside)
   seen.check_unchanged(SeenPot { ticket, details: saved.details })
@@ -41,6 +50,13 @@ export mutation set_aside(user: User, edit db: State, seen: Seen<SeenPot>, reaso
 
 // It keeps its ticket, and so gets its old place back.
 export mutation put_back(user: User, edit db: State, ticket: Int) {
+  claim succeeds
+    == ((old db).pots.row(ticket) is some(saved)
+      and saved.stage is :set_aside(_)
+      and (saved.owner_id == user.id or user.role >= Role.technician.rank()))
+  claim db.pots.differs_only_at(old db.pots, ticket)
+  claim if succeeds { db.pots.row(ticket)?.stage == :waiting }
+
   saved = access.pot_for(db, user, ticket, :put_back)
   db.pots.put(ticket, Pot { ..saved, stage: :waiting })
 }

@@ -4,6 +4,7 @@ import server/scenarios { TestClient }
 import ./account { joined }
 import ./loads { Studio, busy_studio, confirm_next, seen_proposal }
 import ./main { play }
+import ./people { id_of }
 import ./pots { seen_pot, sized }
 
 with scenarios
@@ -71,5 +72,17 @@ test "only a technician sets aside a waiting pot, and another member can't put i
       and e.message == "That pot is no longer waiting."
     expect ann.send(Server.shelf_list.put_back(6)) fails e
       and e.message == "That pot is no longer set aside."
+  })
+}
+
+test "a disabled member's pots keep their place, until a technician sets them aside" {
+  play(() => {
+    Studio { tess, bo, .. } = busy_studio()
+    vase = seen_pot(bo, 2)
+    tess.send(Server.people.set_disabled(id_of(tess, "bo"), true))
+    expect seen_proposal(tess).value.first_ticket == 2
+    put_aside(tess, vase)
+    expect seen_proposal(tess).value.first_ticket == 3
+    expect bo.send(Server.shelf_list.put_back(2)) fails e and e.kind is :signed_out
   })
 }
