@@ -1,6 +1,6 @@
 import calls { Edit }
 import server/access_test { Customer }
-import server/scenarios { TestClient, anonymous }
+import server/scenarios { Reply, TestClient, anonymous }
 import server/two_worlds
 import ./account { joined, signed_in }
 import ./kiln { set_kiln, small_kiln }
@@ -42,6 +42,50 @@ test "only staff can tell what a member's email address is" with scenarios {
   })
 }
 
+// In the test above, the secret address is only invited. Here its owner has pots at every stage, so
+// a route that tells a member who made a pot is tried too. Signing in is left to that test, since
+// here Bo would be handed the request that has her password.
+test "a maker's pots don't give away their email address" with scenarios {
+  set_time_limit(5m)
+  two_worlds.run(
+    play,
+    worlds => {
+      (admin, (bo, _)) = (signed_in("admin"), invited("bo"))
+      set_kiln(admin, small_kiln)
+      _ = worlds.secretly_either(
+        owner: admin,
+        outsiders: [bo, anonymous()],
+        () => become_a_maker(admin, "ann"),
+        () => become_a_maker(admin, "amy"),
+      )
+
+      use_each_pot_route(bo, "bo")
+      for ticket in 1..=5 {
+        expect bo.send(Server.shelf_list.put_back(ticket)) fails e and e.kind is :forbidden
+        expect bo.send(Server.pots.collect(ticket)) fails e and e.kind is :forbidden
+      }
+    },
+    except: ["POST /_calls/account/sign_in"],
+  )
+}
+
+// Whatever the mailbox, her name is Potter. Her pots end up collected, ready, in the kiln, set
+// aside and waiting.
+fn become_a_maker(admin: TestClient, mailbox: Str) -> Reply {
+  (maker, _) = invited(mailbox)
+  _ = maker.send(Server.account.rename(Edit.of(Text(mailbox), "Potter")))
+  for _ in 0..5 { _ = list_pot(maker, "Urn", 38, 400) }
+  for _ in 0..2 { fire_next(admin) }
+  confirm_next(admin)
+  admin.send(Server.shelf_list.set_aside(seen_pot(maker, 4), "Damp"))
+  maker.post_call(Server.pots.collect(1))
+}
+
+const not_for_visitors = """
+  /_calls/* except /_calls/account/join /_calls/account/sign_in /_calls/reset/* /_calls/session
+  /_calls/sign_out
+  """
+
 // List what a lower role may use after `except`, so that a route that's added later is refused too.
 const only_for_admins = """
   /_calls/people/* except /_calls/people/list /_calls/people/invite /_calls/people/withdraw
@@ -69,7 +113,11 @@ fn set_up_users(name: Str) -> Customer {
       "/_calls/people/*", "/_calls/kiln/measure", "/_calls/loads/confirm", "/_calls/loads/unload",
       "/_calls/shelf_list/set_aside",
     ],
-    refused: [(signed_out, "/_calls/account/my_name"), (clerk, only_for_admins)],
+    refused: [
+      (signed_out, not_for_visitors),
+      (anonymous(), not_for_visitors),
+      (clerk, only_for_admins),
+    ],
     leavers: [(leaver, admin.new_call(Server.people.set_disabled(leaver_id, true)))],
   }
 }
