@@ -1,0 +1,211 @@
+// Runs the real server beside a plain list of pots that's written from NOTES.md, and compares what
+// each person is told after every step.
+import calls { Edit, Seen }
+import server/scenarios { TestClient, kill, start }
+import ../share/measures { Kiln }
+import ./account { joined }
+import ./firings
+import ./kiln { set_kiln, small_kiln, technician_with_kiln }
+import ./loads { confirm_next, unload_kiln }
+import ./main { play }
+import ./pot { Details }
+import ./pots { SeenPot, sized }
+import ./shelf_list
+import ./whereabouts { Whereabouts }
+
+type Person = ann | bo | tess  // Tess is the technician.
+type Ticket = Int where 1 <= it <= 6
+
+table Sample | height: Int | area: Int | temperature: Int {
+  cup        | 8           | 60        | 1000
+  plate      | 3           | 250       | 1220
+  vase       | 24          | 200       | 1220
+  urn        | 39          | 400       | 1220
+}
+
+type Step =
+  | list(Person, Sample)
+  | correct(Person, Ticket, Sample)
+  | remove(Person, Ticket)
+  | set_aside(Person, Ticket)
+  | put_back(Person, Ticket)
+  | collect(Person, Ticket)
+  | measure(is_tall: Bool)
+  | confirm
+  | unload
+  | crash
+
+type Steps = List<Step> where it.size <= 24
+type Place = queue | aside | kiln | ready | home | removed
+
+data PlainPot { owner: Person, details: Details, place: Place = :queue }
+
+// A pot's ticket is its position, counted from 1.
+data PlainStudio { clients: List<TestClient>, pots: List<PlainPot> = [], kiln: Kiln = small_kiln }
+
+fn details_of(sample: Sample) -> Details {
+  sized(sample.name, sample.height, sample.area, sample.temperature)
+}
+
+fn PlainStudio.client(self, who: Person) -> TestClient { @clients[Int(who)] }
+
+fn PlainStudio.seen(self, ticket: Int) -> Seen<SeenPot> {
+  Seen.of(SeenPot { ticket, details: @pots[ticket - 1].details })
+}
+
+// Whether the pot is theirs, and is in one of these places.
+fn PlainStudio.owns(self, who: Person, ticket: Int, places: [Place]) -> Bool {
+  @pots[ticket - 1].owner == who and places.has(@pots[ticket - 1].place)
+}
+
+// Returns whether the call was accepted. A refusal has to be a deliberate one, and not a fault.
+fn accepts(call: fn() fails calls.CallError) -> Bool {
+  call() catch refusal {
+    expect refusal.kind is :forbidden | :not_found | :invalid
+    return false
+  }
+
+  true
+}
+
+fn PlainStudio.move(edit self, ticket: Int, to: Place, is_allowed: Bool, was_accepted: Bool) {
+  expect was_accepted == is_allowed
+  if is_allowed { @pots[ticket - 1].place = to }
+}
+
+fn PlainStudio.take_step(edit self, step: Step) {
+  is_loaded = @pots.any(pot => pot.place is :kiln)
+  match step {
+    :list(who, sample) => {
+      @pots.push(PlainPot { owner: who, details: details_of(sample) })
+      expect @client(who).send(Server.pots.add(details_of(sample))) == @pots.size
+    }
+    :correct(who, ticket, sample) => {
+      change = Edit.of(@pots[ticket - 1].details, details_of(sample))
+      accepted = accepts(() => _ = @client(who).send(Server.pots.update(ticket, change)))
+      expect accepted == @owns(who, ticket, [:queue, :aside])
+      if accepted { @pots[ticket - 1].details = details_of(sample) }
+    }
+    :remove(who, ticket) => {
+      accepted = accepts(() => @client(who).send(Server.pots.remove(@seen(ticket))))
+      @move(ticket, :removed, @owns(who, ticket, [:queue, :aside]), accepted)
+    }
+    :set_aside(who, ticket) => {
+      accepted =
+        accepts(() => @client(who).send(Server.shelf_list.set_aside(@seen(ticket), "Damp")))
+      @move(ticket, :aside, who is :tess and @pots[ticket - 1].place is :queue, accepted)
+    }
+    :put_back(who, ticket) => {
+      accepted = accepts(() => @client(who).send(Server.shelf_list.put_back(ticket)))
+      pot = copy @pots[ticket - 1]
+      @move(ticket, :queue, pot.place is :aside and (who is :tess or who == pot.owner), accepted)
+    }
+    :collect(who, ticket) => {
+      accepted = accepts(() => @client(who).send(Server.pots.collect(ticket)))
+      @move(ticket, :home, @owns(who, ticket, [:ready, :home]), accepted)
+    }
+    :measure(is_tall) => {
+      @kiln.height = if is_tall { 60 } else { 30 }
+      set_kiln(@client(:tess), @kiln)
+    }
+    :confirm => {
+      tickets = @proposed()
+      if tickets.is_empty() { return }
+      expect accepts(() => confirm_next(@client(:tess))) != is_loaded
+      if not is_loaded {
+        for ticket in tickets { @pots[ticket - 1].place = :kiln }
+      }
+    }
+    :unload => if is_loaded {
+      unload_kiln(@client(:tess))
+      for edit pot in @pots {
+        if pot.place is :kiln { pot.place = :ready }
+      }
+    }
+    :crash => {
+      kill()
+      start([])
+    }
+  }
+}
+
+// Returns the proposal's tickets. Which of the newer pots it takes is left to the planner.
+fn PlainStudio.proposed(self) -> List<Int> {
+  oldest = @pots.find_where(pot => pot.place is :queue and pot.details.height + 2 <= @kiln.height)
+  shelves = @client(:ann).send(Server.loads.proposal())?.shelves else []
+  shown = shelves.flat_map(shelf => shelf.pots)
+  expect shown.map(it => it.ticket - 1).min() == oldest
+  expect shelves.sum(shelf => (shelf.pots.map(it => it.details.height).max() else 0) + 2)
+    <= @kiln.height
+  expect shelves.all(shelf => shelf.pots.sum(it => it.details.area) <= 400)
+  for it in shown {
+    expect @pots[it.ticket - 1].place is :queue and @pots[it.ticket - 1].details == it.details
+    expect it.details.temperature == shown[0].details.temperature
+  }
+
+  shown.map(it => it.ticket)
+}
+
+table place_of(told: Whereabouts) -> Place {
+  :set_aside(_)  => :aside
+  :in_kiln(_, _) => :kiln
+  :ready(_)      => :ready
+  :collected(_)  => :home
+  else           => :queue
+}
+
+// The tickets of the pots that `is_wanted`, oldest first.
+fn PlainStudio.tickets(self, is_wanted: fn(PlainPot) -> Bool) -> List<Int> {
+  var found = List<Int>()
+  for index, pot in @pots {
+    if is_wanted(pot) { found.push(index + 1) }
+  }
+
+  found
+}
+
+fn PlainStudio.compare(self) {
+  next = @proposed()
+  for who in Person.all {
+    own = @client(who).send(Server.pots.mine())
+    expect own.map(it => it.ticket)
+      == @tickets(pot => pot.owner == who and pot.place is not :removed)
+    for it in own {
+      pot = @pots[it.ticket - 1]
+      expect it.details == pot.details and place_of(it.place) == pot.place
+      expect it.may_change == (pot.place is :queue | :aside)
+      expect (it.place == :due(1)) == next.has(it.ticket)
+    }
+  }
+
+  listed = @client(:bo).send(Server.shelf_list.everything())
+  expect listed.map(it => it.ticket) == @tickets(pot => pot.place is :queue | :aside)
+  expect listed.all(
+    it => it.maker == @pots[it.ticket - 1].owner.name
+      and (it.place == :due(1)) == next.has(it.ticket)
+  )
+
+  shelves = @client(:bo).send(Server.firings.in_kiln())?.plan.shelves else []
+  expect shelves.flat_map(shelf => shelf.pots.map(it => it.ticket)).sorted()
+    == @tickets(pot => pot.place is :kiln)
+}
+
+// So that the drawn steps meet pots at every stage. Pots 1 and 3 are ready, 2 is in the kiln, and 5
+// is set aside.
+const opening: List<Step> = [
+  :list(:ann, :vase), :list(:bo, :cup), :list(:bo, :plate), :list(:tess, :urn), :confirm, :unload,
+  :list(:ann, :plate), :list(:bo, :vase), :confirm, :set_aside(:tess, 5),
+]
+
+test "the server agrees with a plain list of pots" (steps: Steps) with scenarios {
+  set_time_limit(3m)
+  play(() => {
+    var studio = PlainStudio { clients: [joined("ann"), joined("bo"), technician_with_kiln()] }
+    for step in opening { studio.take_step(step) }
+    expect studio.pots.map(pot => pot.place) == [:ready, :kiln, :ready, :queue, :aside, :queue]
+    for step in steps {
+      studio.take_step(step)
+      studio.compare()
+    }
+  })
+}
