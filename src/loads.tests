@@ -3,11 +3,12 @@ import tasks
 import test_tabs { css }
 import server/scenarios { TestClient, becomes_true, kill, start, wait }
 import ../share/measures { Kiln }
-import ./account { joined }
+import ./account { joined, signed_in }
 import ./firings
 import ./kiln { set_kiln, small_kiln, technician_with_kiln }
 import ./main { play }
 import ./pots { list_pot, seen_pot, sized }
+import ./shelf_list
 
 with scenarios
 
@@ -187,6 +188,33 @@ test "when two confirmations and an edit race, exactly one of them wins" {
       expect replies.count(reply => reply.status() == 200) == 1
       expect (ann.send(Server.firings.in_kiln()) is none) == (replies[1].status() == 200)
     })
+  })
+}
+
+// One person has every part, which keeps each run short enough to try many orders.
+test "a confirmation that races with a change saves the load that was seen, or nothing" {
+  play(() => {
+    admin = signed_in("admin")
+    set_kiln(admin, small_kiln)
+    jug = seen_pot(admin, list_pot(admin, "Jug", 18, 150))
+    seen = seen_proposal(admin)
+    (change, needs_a_waiting_jug) = each(
+      (admin.new_call(Server.pots.remove(jug)), true),
+      (admin.new_call(Server.shelf_list.set_aside(jug, "Damp")), true),
+      (admin.new_call(Server.pots.add(sized("Cup", 8, 60))), false),
+      (
+        admin.new_call(
+          Server.kiln.measure(Edit.of(some(small_kiln), some(Kiln { ..small_kiln, height: 10 })))
+        ),
+        false,
+      ),
+    )
+
+    calls = [admin.new_call(Server.loads.confirm(seen)), change]
+    accepted = simulate(only: [], () => tasks.map(calls, call => call.send().status() == 200))
+    expect accepted[1] == not (accepted[0] and needs_a_waiting_jug)
+    expect admin.send(Server.firings.in_kiln())?.plan
+      == if accepted[0] { some(seen.value) } else { none }
   })
 }
 

@@ -1,3 +1,4 @@
+import tasks
 import test_tabs { BrowserTab, css }
 import server/scenarios { TestClient, anonymous, kill, start, wait }
 import ./account { joined, signed_in }
@@ -81,6 +82,17 @@ test "a pot is listed once, whatever the network does, and outlasts a restart" w
     kill()
     start([])
     expect ann.send(Server.pots.mine()).size == 1
+  })
+}
+
+test "pots that are listed at the same time each get their own ticket" {
+  play(() => {
+    admin = signed_in("admin")
+    tickets = simulate(only: [], () => tasks.map_index(3, i => list_pot(admin, "Cup {i}", 8, 60)))
+    expect tickets.sorted() == [1, 2, 3]
+    for own in admin.send(Server.pots.mine()) {
+      expect tickets.find(own.ticket) is some(i) and own.details.name == "Cup {i}"
+    }
   })
 }
 

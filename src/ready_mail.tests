@@ -1,8 +1,10 @@
+import tasks
 import server/scenarios { Checkpoint, checkpoint, kill, last_as_reply, set_peer, start, wait }
+import ./kiln { technician_with_kiln }
 import ./loads { Studio, busy_studio, confirm_next, fire_next, unload_kiln }
 import ./main { play }
 import ./people { id_of }
-import ./pots
+import ./pots { list_pot }
 import ./firings
 
 with scenarios
@@ -43,6 +45,24 @@ test "the mail outlasts a crash, and isn't sent to someone who has been disabled
     start([])
     wait(10m)
     expect mail_count(since, "ann") > 0 and mail_count(since, "bo") == 0
+  })
+}
+
+test "when two presses race to unload the kiln, one is refused and each maker gets one mail" {
+  play(() => {
+    tess = technician_with_kiln()
+    _ = list_pot(tess, "Jug", 18, 150)
+    confirm_next(tess)
+    since = checkpoint()
+    replies = simulate(
+      only: [],
+      () => tasks.map_index(2, i => tess.post_call(Server.loads.unload(1, "Press {i}"))),
+    )
+    wait(1m)
+    winner = replies.find_where(reply => reply.status() == 200) else panic("both were refused")
+    expect replies[1 - winner].contains("has already been unloaded")
+    expect tess.send(Server.firings.one(1)).note == "Press {winner}"
+      and mail_count(since, "tess") == 1
   })
 }
 
