@@ -67,6 +67,7 @@ export mutation confirm(technician: Staff, edit db: State, edit tx: Tx, seen: Se
     }
   }
 
+  claim if succeeds { takes_just_its_pots(old db, db, old db.loads.size() + 1) }
   claim if succeeds and records.are_sound(old db) { records.are_sound(db) }
 
   if db.load_in_kiln() is not none {
@@ -101,6 +102,24 @@ export mutation confirm(technician: Staff, edit db: State, edit tx: Tx, seen: Se
   prove if records.are_sound(old db) { records.no_ticket_is_ahead(db) }
   prove if records.are_sound(old db) { records.loads_keep_their_pots(db) }
   prove if records.are_sound(old db) { records.fired_pots_are_on_record(db) }
+}
+
+// The load's pots were waiting and have left the queue, and no other pot has changed.
+spec fn takes_just_its_pots(before: State, after: State, number: Int) -> Bool {
+  load = after.loads.row(number) else return false
+  pieces = pieces_on(load.shelves)
+  (every piece in pieces {
+    before.waiting().has(piece)
+      and pieces.count_of(piece) == 1
+      and after.pots.row(piece.ticket)?.stage == :loaded(number)
+  })
+    and every ticket: Int {
+      if before.pots.row(ticket) is some(pot) and includes(load.shelves, pot.piece(ticket)) {
+        pot.stage is :waiting and after.pots.row(ticket) == Pot { ..pot, stage: :loaded(number) }
+      } else {
+        after.pots.row(ticket) == before.pots.row(ticket)
+      }
+    }
 }
 
 // This names its load, so a screen that's behind can't unload a later one.
