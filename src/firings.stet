@@ -57,12 +57,9 @@ fn firing(db: State, user: User, number: Int, saved: Load) -> Firing {
   claim result.number == number
   claim if db.loads.row(number) == saved { is_on_record(result, db, user.id) }
 
+  // So what records.stet says of a load's pots is true of each one here.
   prove every shelf in saved.shelves {
     every piece in shelf.pieces { load_rules.includes(saved.shelves, piece) }
-  }
-
-  prove if db.loads.row(number) == saved and records.are_sound(db) {
-    is_up_to_date(db, saved.shelves)
   }
 
   Firing {

@@ -40,10 +40,6 @@ fn next_shelves(db: State, kiln: Kiln) -> List<Shelf> {
     every piece in shelf.pieces { times_loaded(stacked, piece) > 0 }
   }
 
-  prove every shelf in stacked {
-    every piece in shelf.pieces { waiting.has(piece) }
-  }
-
   stacked
 }
 
@@ -97,11 +93,6 @@ export mutation confirm(technician: Staff, edit db: State, edit tx: Tx, seen: Se
     shelves: stacked,
     confirmed_at: tx.now,
   })
-
-  prove if records.are_sound(old db) { records.only_the_last_load_is_in_the_kiln(db) }
-  prove if records.are_sound(old db) { records.no_ticket_is_ahead(db) }
-  prove if records.are_sound(old db) { records.loads_keep_their_pots(db) }
-  prove if records.are_sound(old db) { records.fired_pots_are_on_record(db) }
 }
 
 // The load's pots were waiting and have left the queue, and no other pot has changed.

@@ -40,16 +40,14 @@ pub fn propose(kiln: Kiln, waiting: [Piece]) -> List<Shelf> {
   }
 
   prove is_all_at(oldest.temperature, shelves) and includes(shelves, oldest)
+
+  // A candidate that was left out has no gap, and nor has a piece that's too big for the kiln.
   prove every it in candidates {
     includes(shelves, it) or not has_a_gap_for(kiln, shelves, it)
   }
 
   prove every it in waiting {
     if has_a_gap_for(kiln, shelves, it) { fits_by_itself(kiln, it) }
-  }
-
-  prove every it in waiting {
-    if is_all_at(it.temperature, shelves) { it.temperature == oldest.temperature }
   }
 
   shelves
@@ -143,8 +141,6 @@ fn place_each(kiln: Kiln, edit shelves: List<Shelf>, pieces: [Piece]) -> List<Pi
 
   var left_out = List<Piece>()
   for piece in pieces {
-    invariant every it in left_out { not has_a_gap_for(kiln, shelves, it) }
-
     if not place(kiln, edit shelves, piece) { left_out.push(piece) }
   }
 

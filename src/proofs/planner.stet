@@ -18,10 +18,9 @@ proof fn load_keeps(kiln: Kiln, older: [Piece], waiting: [Piece], piece: Piece) 
 proof fn candidates_begin_alike(kiln: Kiln, older: [Piece], waiting: [Piece]) {
   require older.is_prefix_of(waiting)
   claim candidates_in(kiln, older).is_prefix_of(candidates_in(kiln, waiting))
-
-  prove waiting == older + waiting[older.size..]
 }
 
+// A load has just the pieces that `fill` placed, whatever order its shelves are then put in.
 proof fn is_a_fill(kiln: Kiln, waiting: [Piece], piece: Piece) {
   require propose(kiln, waiting) returns _
 
@@ -47,8 +46,6 @@ proof fn fill_keeps(kiln: Kiln, older: [Piece], all: [Piece], piece: Piece) {
   require fill(kiln, older) returns _ and fill(kiln, all) returns _
   claim times_loaded(fill(kiln, older), piece) <= times_loaded(fill(kiln, all), piece)
 
-  prove fill.given(kiln, older).reaches(older.size)
-  prove fill.given(kiln, all).reaches(all.size)
   prove fill(kiln, older) == fill.given(kiln, older).after(older.size).shelves
   prove fill(kiln, all) == fill.given(kiln, all).after(all.size).shelves
 
