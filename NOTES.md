@@ -4,6 +4,7 @@
 - **What if the oldest pot can't be fired,** because it's damp, cracked or missing? Every load has to include it, so it would block the kiln. Here the technician can set a pot aside, with a reason that everyone sees. It then isn't waiting, and gets its old place back when it's returned.
 - **Does "a shelf is as tall as its tallest piece" leave room for the shelf itself?** Here the kiln has a spacing for that, which is counted once for each shelf. It can be 0.
 - **Does editing a pot send it to the back?** Not here, so that nobody is punished for correcting a measurement.
+- **Should a pot that was passed over get a gap that newer pots open?** Here it does, which fills the kiln better. But that place depends on those newer pots, so in rare cases it's lost when one of them is edited, removed, set aside or put back. src/planner.tests has an example. If it never got the gap, no newer pot could affect it at all, but it would always wait for another load.
 - **Who is a member?** Here it's anyone who confirms an email address. share/joining.stet can require an invitation instead.
 
 ## Rules that must always hold
@@ -39,7 +40,7 @@ The kiln:
 - Each pot gets the next ticket number, and the lowest ticket is the oldest. A number is never used again.
 - Shelf area is added up, and not laid out, so the technician should enter the area that's really usable.
 - A pot that doesn't fit the empty kiln keeps its place, holds nobody up, and its owner is told why.
-- After the oldest pot, the others of its temperature are offered a place, oldest first. One that there's no room for is passed over, and a newer pot never pushes an older one out.
+- After the oldest pot, the others of its temperature are offered a place, oldest first. One that there's no room for is passed over, and gets a gap if a later pot opens one. No pot is left out of a gap that it fits, and a newer pot never pushes out one that has been given a place.
 - A load has no more shelves than the studio owns. They're numbered from the bottom, and the tall pots go on top: no shelf is taller than one above it. A load that's on record keeps the order that it was confirmed in.
 - A waiting pot's turn is estimated up to 8 loads ahead, as if nothing else were listed.
 - A second firing is a new pot, with a new ticket.

@@ -14,6 +14,10 @@ fn planned(pots: [(Int, Int, Int)]) -> Text {
     .join(" / ")
 }
 
+fn loaded_tickets(waiting: [Piece]) -> List<Int> {
+  pieces_on(propose(kiln, waiting)).map(piece => piece.ticket).sorted()
+}
+
 test "the oldest pot sets the temperature, however many others want another" {
   expect planned([(5, 50, 1000), (5, 50, 1220), (5, 50, 1220), (5, 50, 1001), (6, 50, 1000)])
     == "6: 5 1"
@@ -54,6 +58,16 @@ test "a pot that was passed over gets a gap that a later one opens" {
   pots = sizes.map(((height, area)) => (height, area, 1220))
   expect not planned(pots[..7]).contains(" 6")
   expect planned(pots) == "18: 5 3 4 / 14: 1 8 6 / 2: 2"
+}
+
+// NOTES.md asks the owner about this. Pot 5 has no room at its turn, and only gets in if 7 opens a
+// gap.
+test "a pot that returns to the middle of the queue can close such a gap" {
+  sizes = [(9, 230), (21, 170), (1, 180), (9, 200), (12, 50), (3, 380), (2, 90)]
+  waiting = queue(sizes.map(((height, area)) => (height, area, 1220)))
+  expect loaded_tickets(waiting[..5]) == [1, 2, 3, 4]
+  expect loaded_tickets(waiting.filter(piece => piece.ticket != 6)) == [1, 2, 3, 4, 5, 7]
+  expect loaded_tickets(waiting) == [1, 2, 3, 4, 6]
 }
 
 test "a load has no more shelves than the studio owns" {
