@@ -9,46 +9,48 @@ Open http://127.0.0.1:8081, sign in as that admin, and measure the kiln. An admi
 [NOTES.md](NOTES.md) has the rules, and the questions that the spec left open.
 
 ## What's proved
-`stet prove` shows these, taking Stet's own libraries on trust.
+`stet prove` shows these for calls that return, taking Stet's own libraries on trust, such as the store and signing in.
 
 **Of the planner, for any kiln and any queue** (src/planner.stet):
 - A load includes the oldest waiting pot that fits, and never mixes temperatures.
-- It stays within the kiln's height, its number of shelves and each shelf's area, and each shelf is as tall as its tallest pot.
+- It stays within the kiln's height, its number of shelves and each shelf's area. Each shelf is as tall as its tallest pot, and no taller than those above it.
 - It has only pots that are waiting, each of them once.
-- No shelf is taller than one above it.
-- No pot of its temperature is left out if it could join a shelf, or have a new one, with nothing else moved.
-- Listing more pots never takes one out of the load.
+- No pot of its temperature is left out if it could join a shelf, or have a new one, with nothing else moved. A load still isn't always the fullest possible.
+- Listing more pots never takes one out of the load. That doesn't cover a change in the middle of the queue, which NOTES.md asks about.
 
 **Of the proposal and its confirmation** (src/loads.stet):
-- The proposal that people are sent has just the planner's shelves and pots, with each pot's saved name, measurements and maker. There is one whenever a pot that fits is waiting.
-- The load that's saved has just the shelves and pots of the plan that the technician sent back. That's accepted if the kiln is empty and the plan is still the proposal, and otherwise refused.
+- The proposal that people are sent has just the planner's shelves and pots, with each pot's saved name, measurements and maker. There is one whenever the kiln has been measured and a pot that fits is waiting.
+- The load that's saved has just the shelves and pots of the plan that the technician sent back. That's accepted if the kiln is empty and the plan is still the proposal, and otherwise refused. This is proved of `loads.confirm`, so another way to load the kiln would need the same claims.
 
-**Of the other mutations** (src/pots.stet, src/shelf_list.stet, src/loads.stet):
-- Listing, editing, removing, collecting, setting aside, putting back and unloading are accepted whenever the rules allow them and the screen was up to date. Each saves what was asked for, and those about a pot change no other pot.
+**Of the other requests about pots** (src/pots.stet, src/shelf_list.stet, src/loads.stet):
+- Listing, editing, removing, collecting, setting aside, putting back and unloading are accepted whenever the rules allow them and the screen was up to date, and each saves what was asked for.
 - A member is refused a new pot just when they have 200 waiting or set aside.
 
 **Of what members are told** (src/firings.stet, src/whereabouts.stet, src/forecast.stet):
-- A firing that they're sent has the saved load's shelves and pots.
-- A loaded pot's shelf is the one that it's on, and it's ready to collect just when its load has been unloaded.
-- A pot's turn is the next load just when it's in the proposal.
+- The load in the kiln and each past firing are sent with the saved load's shelves and pots.
+- The shelf that's worked out for a loaded pot is the one that it's on, and it's ready to collect just when its load has been unloaded. The forecast puts a pot in the next load just when it's in the proposal. Passing these answers to the lists of pots is only tested.
 
-**Of every change to the saved data** (src/rules.stet):
+**Of every change to the saved data,** whichever route or job makes it (src/rules.stet). These are also checked each time that a change is saved:
 - Only its owner edits or removes a pot, and only until its load is confirmed.
 - A pot joins the back of the queue in its lister's name, and keeps its owner and its place.
 - Only a technician sets a pot aside, and only they or its owner put it back. Only its owner collects it, once it's out of the kiln.
 - Only a technician measures, loads or unloads the kiln, and it holds one load at a time.
 - A confirmed load includes the oldest pot that fitted, and only pots that were waiting. It then never changes, except to be unloaded once.
-- So, however long the studio runs, no pot is in two loads, only the latest load can be in the kiln, and a load's pots stay saved as they were measured (src/records.stet).
 
-A load's temperature, height and area are also checked each time that one is saved.
+**Of the saved data as a whole** (src/records.stet): no pot is in two loads, only the latest load can be in the kiln, and a load's pots stay saved as they were measured. That's true of a new studio, and every change keeps it true. Data that another release saved isn't checked when the server starts, and the proof about past firings relies on this.
+
+## What's checked as it runs
+A load's temperature, height and area are checked each time that one is saved, by any route. So are the limits on each measurement, name and note.
 
 ## What's only tested
 `stet test --scripts` covers the rest:
-- That pots of a similar height share a shelf. A load isn't always the fullest possible.
-- That the server accepts what it should, and that the page sends back the plan that it showed.
-- All that the page shows, including the step from the proposal to the drawing, the sheet and each pot's turn.
-- The mail, lost replies, crashes, and people acting at once.
-- That visitors see nothing, and members see no email addresses. Pots and firings are open to every member, so no table is private.
+- That pots of a similar height share a shelf, and each pot's turn beyond the next load.
+- That the lists of pots have the right rows. One test runs drawn steps and crashes on both the server and a plain list of pots, and compares them after each step.
+- The rows of the log of firings, measuring the kiln, accounts and roles.
+- All that the page shows, including the step from the proposal to the drawing and the sheet, and that it sends back the plan that the technician saw.
+- The mail, including one that's delayed until its pots have been collected.
+- Lost replies, crashes, and people acting at once.
+- That every route but those for joining, signing in and resetting a password refuses visitors, and that no reply gives a member someone's email address. For signing in, that's only tried on an address that has been invited. Pots and firings are open to every member, so no table is private.
 
 ## The code
 src/ is the server, site/ is the page, and share/ is for both. Start with src/planner.stet, then src/state.stet for the data and src/access.stet for who may do what. After changing a saved type, run `stet accept`.
