@@ -60,6 +60,12 @@ test "a pot that was passed over gets a gap that a later one opens" {
   expect planned(pots) == "18: 5 3 4 / 14: 1 8 6 / 2: 2"
 }
 
+// Restacking finds no room for pot 4, but finds some for 5, which is the same but taller.
+test "a pot that was passed over gets the room that's made for a newer one" {
+  sizes = [(12, 150), (6, 200), (20, 100), (11, 300), (17, 300)]
+  expect planned(sizes.map(((height, area)) => (height, area, 1220))) == "20: 3 4 / 12: 1 2"
+}
+
 // NOTES.md asks the owner about this. Pot 5 has no room at its turn, and only gets in if 7 opens a
 // gap.
 test "a pot that returns to the middle of the queue can close such a gap" {
