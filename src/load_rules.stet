@@ -72,6 +72,29 @@ pub fn leaves_no_gap(kiln: Kiln, waiting: [Piece], shelves: [Shelf]) -> Bool {
   })
 }
 
+pub spec fn is_oldest_first(pieces: [Piece]) -> Bool {
+  every later in 0..pieces.size {
+    every earlier in 0..later { pieces[earlier].ticket < pieces[later].ticket }
+  }
+}
+
+// It has waited longer than the other, and could be fired in any place where that could.
+pub spec fn goes_before(piece: Piece, other: Piece) -> Bool {
+  piece.ticket < other.ticket
+    and piece.temperature == other.temperature
+    and piece.height <= other.height
+    and piece.area <= other.area
+}
+
+// No piece is left waiting while a newer one goes in that's at least as tall and as wide.
+pub spec fn lets_none_overtake(waiting: [Piece], shelves: [Shelf]) -> Bool {
+  every piece in waiting {
+    every other in waiting {
+      if goes_before(piece, other) and includes(shelves, other) { includes(shelves, piece) }
+    }
+  }
+}
+
 // These two tie the sums in `has_a_gap_for` to `stays_within`, so a gap is any place where the
 // rules would allow the piece.
 pub proof fn room_on_a_shelf_is_a_gap(

@@ -2,7 +2,7 @@
 import ../share/measures { Kiln }
 import ./load_rules {
   fits_by_itself, has_a_gap_for, includes, leaves_no_gap, has_the_tallest_on_top,
-  includes_the_oldest, is_all_at, stays_within, times_loaded,
+  includes_the_oldest, is_all_at, is_oldest_first, lets_none_overtake, stays_within, times_loaded,
 }
 import ./shelves { Piece, Shelf, pieces_on }
 
@@ -24,6 +24,7 @@ pub fn propose(kiln: Kiln, waiting: [Piece]) -> List<Shelf> {
   claim includes_the_oldest(kiln, waiting, result)
   claim stays_within(kiln, result) and has_the_tallest_on_top(result)
   claim leaves_no_gap(kiln, waiting, result)
+  claim if is_oldest_first(waiting) { lets_none_overtake(waiting, result) }
   claim every shelf in result {
     every piece in shelf.pieces { is_all_at(piece.temperature, result) }
   }
