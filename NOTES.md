@@ -40,7 +40,7 @@ The kiln:
 - Each pot gets the next ticket number, and the lowest ticket is the oldest. A number is never used again.
 - Shelf area is added up, and not laid out, so the technician should enter the area that's really usable.
 - A pot that doesn't fit the empty kiln keeps its place, holds nobody up, and its owner is told why.
-- After the oldest pot, the others of its temperature are offered a place, oldest first. One that there's no room for is passed over, and gets a gap if a later pot opens one. No pot is left out of a gap that it fits, and a newer pot never pushes out one that has been given a place.
+- After the oldest pot, the others of its temperature are offered a place, oldest first. One that there's no room for is passed over. If the load is then restacked for a later pot, it's offered any gap that this opens, and then that pot's own place. No pot is left out of a gap that it fits, or while a newer one goes in that's at least as tall and as wide. A newer pot never pushes out one that has been given a place.
 - A load has no more shelves than the studio owns. They're numbered from the bottom, and the tall pots go on top: no shelf is taller than one above it. A load that's on record keeps the order that it was confirmed in.
 - A waiting pot's turn is estimated up to 8 loads ahead, as if nothing else were listed.
 - A second firing is a new pot, with a new ticket.

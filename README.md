@@ -16,6 +16,7 @@ Open http://127.0.0.1:8081, sign in as that admin, and measure the kiln. An admi
 - It stays within the kiln's height, its number of shelves and each shelf's area. Each shelf is as tall as its tallest pot, and no taller than those above it.
 - It has only pots that are waiting, each of them once.
 - No pot of its temperature is left out if it could join a shelf, or have a new one, with nothing else moved. A load still isn't always the fullest possible.
+- No pot is left waiting while a newer one of its temperature goes in that's at least as tall and needs at least as much area.
 - Listing more pots never takes one out of the load. That doesn't cover a change in the middle of the queue, which NOTES.md asks about.
 
 **Of the proposal and its confirmation** (src/loads.stet):

@@ -31,6 +31,7 @@ export query proposal(user: User, db: State) -> Plan? {
 
 fn next_shelves(db: State, kiln: Kiln) -> List<Shelf> {
   claim result == planner.propose(kiln, db.waiting()) and is_up_to_date(db, result)
+  claim load_rules.lets_none_overtake(db.waiting(), result)  // The real queue is in order.
 
   waiting = db.waiting()
   stacked = planner.propose(kiln, waiting)

@@ -1,7 +1,7 @@
 // Builds a kiln load in layers by height, starting with the pots that have waited longest.
 import ../share/measures { Kiln }
 import ./load_rules {
-  fits_by_itself, has_a_gap_for, includes, leaves_no_gap, has_the_tallest_on_top,
+  fits_by_itself, goes_before, has_a_gap_for, includes, leaves_no_gap, has_the_tallest_on_top,
   includes_the_oldest, is_all_at, is_oldest_first, lets_none_overtake, stays_within, times_loaded,
 }
 import ./shelves { Piece, Shelf, pieces_on }
@@ -51,6 +51,8 @@ pub fn propose(kiln: Kiln, waiting: [Piece]) -> List<Shelf> {
     if has_a_gap_for(kiln, shelves, it) { fits_by_itself(kiln, it) }
   }
 
+  prove if is_oldest_first(waiting) { lets_none_overtake(candidates, shelves) }
+
   shelves
 }
 
@@ -68,6 +70,8 @@ pub proof fn newer_pots_push_none_out(kiln: Kiln, older: [Piece], waiting: [Piec
 
 // The pieces that fit and can be fired with the oldest of them, oldest first.
 fn candidates_in(kiln: Kiln, waiting: [Piece]) -> List<Piece> {
+  claim if is_oldest_first(waiting) { is_oldest_first(result) }
+
   fitting = waiting.filter(piece => misfit(kiln, piece) is none)
   oldest = fitting.first() else return []
   fitting.filter(piece => piece.temperature == oldest.temperature)
@@ -95,6 +99,8 @@ fn fill(kiln: Kiln, candidates: [Piece]) -> List<Shelf> {
     times_loaded(result, it) > 0 or not has_a_gap_for(kiln, result, it)
   }
 
+  claim if is_oldest_first(candidates) { lets_none_overtake(candidates, result) }
+
   var shelves = List<Shelf>(), left_out = List<Piece>()
   for done, piece in candidates {
     invariant if done == 0 { shelves.is_empty() } else { times_loaded(shelves, candidates[0]) > 0 }
@@ -103,17 +109,113 @@ fn fill(kiln: Kiln, candidates: [Piece]) -> List<Shelf> {
     }
 
     invariant every it in left_out { not has_a_gap_for(kiln, shelves, it) }
+    invariant if is_oldest_first(candidates) { were_left_in_turn(candidates[..done], left_out) }
 
-    if stack(kiln, pieces_on(shelves) + [piece]) is some(restacked) {
-      // Restacking moves the gaps, so a piece that was left out may fit now.
-      shelves = restacked
-      left_out = place_each(kiln, edit shelves, left_out)
-    } else if not place(kiln, edit shelves, piece) {
-      left_out.push(piece)
-    }
+    prove every it in left_out { candidates[..done].has(it) }
+    prove if is_oldest_first(candidates) { is_oldest_first(left_out + [piece]) }
+
+    spec passed_over = left_out
+    left_out = offer(kiln, edit shelves, piece, left_out)
+    prove every it in left_out { passed_over.has(it) or it == piece }
+  }
+
+  prove if is_oldest_first(candidates) {
+    every it in candidates { candidates.count_of(it) == 1 }
+  }
+
+  prove if is_oldest_first(candidates) {
+    every it in candidates { includes(shelves, it) != left_out.has(it) }
   }
 
   shelves
+}
+
+// Those that were left out are still in order, and include every piece that one of them goes
+// before.
+spec fn were_left_in_turn(offered: [Piece], left_out: [Piece]) -> Bool {
+  is_oldest_first(left_out) and every piece in left_out {
+    every other in offered {
+      if goes_before(piece, other) { left_out.has(other) }
+    }
+  }
+}
+
+// Looks for room for one more piece. Returns the pieces that are then left out, oldest first.
+fn offer(
+  kiln: Kiln,
+  edit shelves: List<Shelf>,
+  newest: Piece,
+  passed_over: [Piece],
+) -> List<Piece> {
+  spec had_no_gap = stays_within(kiln, old shelves)
+    and every it in passed_over { not has_a_gap_for(kiln, old shelves, it) }
+  claim if stays_within(kiln, old shelves) { stays_within(kiln, shelves) }
+  claim if had_no_gap {
+    every it in result { not has_a_gap_for(kiln, shelves, it) }
+  }
+
+  claim every it: Piece {
+    added = times_loaded(shelves, it) - times_loaded(old shelves, it)
+    added >= 0 and added + result.count_of(it) == (passed_over + [newest]).count_of(it)
+  }
+
+  claim if (old shelves).is_empty() and passed_over.is_empty() and fits_by_itself(kiln, newest) {
+    result.is_empty()
+  }
+
+  claim if had_no_gap and is_oldest_first(passed_over + [newest]) {
+    were_left_in_turn(passed_over + [newest], result)
+  }
+
+  restacked = stack(kiln, pieces_on(shelves) + [newest])
+    else return passed_over + place_each(kiln, edit shelves, [newest])
+
+  // Restacking moves the gaps, so a piece that was passed over may fit now.
+  shelves = restacked
+  still_out = place_each(kiln, edit shelves, passed_over)
+  if still_out.is_empty() { return [] }
+
+  // The rest have waited longer than the newest, so they're offered its place too.
+  var refilled = copy shelves
+  take_off(edit refilled, newest)
+  left_out = place_each(kiln, edit refilled, still_out + [newest])
+  if left_out != still_out { shelves = refilled }
+
+  // A piece that's out now was out at the first try too, along with all that it goes before.
+  prove every it in left_out { still_out.has(it) or it == newest }
+  prove if had_no_gap and is_oldest_first(passed_over + [newest]) {
+    were_left_in_turn(passed_over, still_out) and were_left_in_turn(still_out + [newest], left_out)
+  }
+
+  prove if had_no_gap and is_oldest_first(passed_over + [newest]) {
+    every it in left_out {
+      every other in passed_over {
+        if goes_before(it, other) { (still_out + [newest]).has(other) }
+      }
+    }
+  }
+
+  left_out
+}
+
+// Lowers the piece's shelf to the tallest of the rest, or removes it if that leaves it empty.
+fn take_off(edit shelves: List<Shelf>, piece: Piece) {
+  claim every kiln: Kiln {
+    if stays_within(kiln, old shelves) { stays_within(kiln, shelves) }
+  }
+
+  claim every it: Piece {
+    times_loaded(shelves, it) == times_loaded(old shelves, it) - (if it == piece { 1 } else { 0 })
+  }
+
+  level = shelves.find_where(shelf => shelf.pieces.has(piece)) else panic("it's in the load")
+  var rest = shelves[level].pieces
+  _ = rest.remove(rest.find(piece) else panic("it's on this shelf"))
+  if rest.max_by(other => other.height) is some(tallest) {
+    shelves[level] = Shelf { height: tallest.height, pieces: rest }
+  } else {
+    _ = shelves.remove(level)
+  }
 }
 
 // Stacks the pieces tallest first, so that those of a similar height share a shelf. Returns none if
@@ -139,9 +241,20 @@ fn place_each(kiln: Kiln, edit shelves: List<Shelf>, pieces: [Piece]) -> List<Pi
   }
 
   claim every it in result { not has_a_gap_for(kiln, shelves, it) }
+  claim if stays_within(kiln, old shelves) and is_oldest_first(pieces) {
+    were_left_in_turn(pieces, result)
+  }
 
   var left_out = List<Piece>()
-  for piece in pieces {
+  for done, piece in pieces {
+    invariant every it in left_out {
+      pieces[..done].has(it) and not has_a_gap_for(kiln, shelves, it)
+    }
+
+    invariant if stays_within(kiln, old shelves) and is_oldest_first(pieces) {
+      were_left_in_turn(pieces[..done], left_out)
+    }
+
     if not place(kiln, edit shelves, piece) { left_out.push(piece) }
   }
 
@@ -159,6 +272,12 @@ fn place(kiln: Kiln, edit shelves: List<Shelf>, piece: Piece) -> Bool {
   }
 
   claim if not result { not has_a_gap_for(kiln, shelves, piece) }
+  claim if result and stays_within(kiln, old shelves) {
+    every it: Piece {
+      if goes_before(it, piece) { has_a_gap_for(kiln, old shelves, it) }
+    }
+  }
+
   claim if not result { shelves == old shelves }
 
   // Placing one piece never opens a gap for another.
