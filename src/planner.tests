@@ -80,6 +80,12 @@ test "a load has no more shelves than the studio owns" {
   expect planned(List.filled(5, (2, 400, 1220))) == "2: 1 / 2: 2 / 2: 3 / 2: 4"
 }
 
+// This has no time limit of its own, so that it fails on any machine if it takes too many steps.
+test "a load of 7,000 beads is planned quickly" {
+  beads = queue(List.filled(7000, (1, 1, 1220)))
+  expect pieces_on(propose(Kiln { height: 100, shelf_area: 3000 }, beads)) == beads
+}
+
 // ## Generated queues
 // The sizes are close to the kiln's, so that most loads are crowded and some pots are too big.
 
