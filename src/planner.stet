@@ -1,4 +1,5 @@
 // Builds a kiln load in layers by height, starting with the pots that have waited longest.
+import cost
 import ../share/measures { Kiln }
 import ./load_rules {
   fits_by_itself, goes_before, has_a_gap_for, includes, leaves_no_gap, has_the_tallest_on_top,
@@ -264,6 +265,9 @@ fn place_each(kiln: Kiln, edit shelves: List<Shelf>, pieces: [Piece]) -> List<Pi
 // Puts a piece on the first shelf that has room, or else on a new one, and moves nothing else.
 // Returns false if there's no room for it.
 fn place(kiln: Kiln, edit shelves: List<Shelf>, piece: Piece) -> Bool {
+  // Each restacking calls this for every pot, so its work mustn't grow with the pots already there.
+  claim cost.steps() <= 20 * (old shelves.size + 1)
+
   claim if stays_within(kiln, old shelves) { stays_within(kiln, shelves) }
   claim if (old shelves).is_empty() and fits_by_itself(kiln, piece) { result }
   claim every it: Piece {
