@@ -246,8 +246,9 @@ fn place_each(kiln: Kiln, edit shelves: List<Shelf>, pieces: [Piece]) -> List<Pi
     were_left_in_turn(pieces, result)
   }
 
-  var left_out = List<Piece>()
+  var left_out = List<Piece>(), areas = shelves.map(shelf => shelf.area_used())
   for done, piece in pieces {
+    invariant are_the_areas_used(areas, shelves)
     invariant every it in left_out {
       pieces[..done].has(it) and not has_a_gap_for(kiln, shelves, it)
     }
@@ -256,15 +257,23 @@ fn place_each(kiln: Kiln, edit shelves: List<Shelf>, pieces: [Piece]) -> List<Pi
       were_left_in_turn(pieces[..done], left_out)
     }
 
-    if not place(kiln, edit shelves, piece) { left_out.push(piece) }
+    if not place(kiln, edit shelves, edit areas, piece) { left_out.push(piece) }
   }
 
   left_out
 }
 
+spec fn are_the_areas_used(areas: [Int], shelves: [Shelf]) -> Bool {
+  areas.size == shelves.size
+    and every level, shelf in shelves { areas[level] == shelf.pieces.sum(piece => piece.area) }
+}
+
 // Puts a piece on the first shelf that has room, or else on a new one, and moves nothing else.
-// Returns false if there's no room for it.
-fn place(kiln: Kiln, edit shelves: List<Shelf>, piece: Piece) -> Bool {
+// Returns false if there's no room for it. `areas` is a running total for each shelf.
+fn place(kiln: Kiln, edit shelves: List<Shelf>, edit areas: List<Int>, piece: Piece) -> Bool {
+  proved require are_the_areas_used(areas, shelves)
+  claim are_the_areas_used(areas, shelves)
+
   // Each restacking calls this for every pot, so its work mustn't grow with the pots already there.
   claim cost.steps() <= 20 * (old shelves.size + 1)
 
@@ -290,21 +299,20 @@ fn place(kiln: Kiln, edit shelves: List<Shelf>, piece: Piece) -> Bool {
   }
 
   spare_height = kiln.height - shelves.sum(shelf => shelf.height) - shelves.size * kiln.spacing
-  with_room = shelves.find_where(shelf => {
-    shelf.area_used() + piece.area <= kiln.shelf_area
-      and piece.height <= shelf.height + spare_height
-  })
-
-  if with_room is some(level) {
-    edit shelf = shelves[level]
-    shelf.height = max(shelf.height, piece.height)
-    shelf.pieces.push(piece)
-    return true
+  for level, edit shelf in shelves {
+    if areas[level] + piece.area <= kiln.shelf_area
+        and piece.height <= shelf.height + spare_height {
+      shelf.height = max(shelf.height, piece.height)
+      shelf.pieces.push(piece)
+      areas[level] += piece.area
+      return true
+    }
   }
 
   has_room_for_a_shelf =
     shelves.size < kiln.shelf_count and piece.height + kiln.spacing <= spare_height
   if not has_room_for_a_shelf or piece.area > kiln.shelf_area { return false }
   shelves.push(Shelf { height: piece.height, pieces: [piece] })
+  areas.push(piece.area)
   true
 }
