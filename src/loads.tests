@@ -7,6 +7,7 @@ import ./account { joined, signed_in }
 import ./firings
 import ./kiln { set_kiln, small_kiln, technician_with_kiln }
 import ./main { play }
+import ./pot { Details }
 import ./pots { list_pot, seen_pot, sized }
 import ./shelf_list
 
@@ -103,6 +104,23 @@ test "a confirmed load goes in the kiln once, whatever the network does" with te
     expect tab.texts(css(".in-kiln .name")) == ["#2 Vase", "#5 Jug", "#6 Bowl", "#4 Plate"]
     expect tab.texts(css(".next-load .name")) == ["#3 Cup"]
     expect not tab.is_visible("Confirm this load")
+  })
+}
+
+// A control character takes six bytes in JSON, which is the most that any does.
+test "a load of 800 beads with the longest names and notes can be confirmed" {
+  set_time_limit(3m)
+  play(() => {
+    tess = technician_with_kiln()
+    longest = Details { ..sized("\u{1}".repeat(60), 1, 1), note: "\u{1}".repeat(300) }
+    for name in ["ann", "bo", "cy", "di"] {
+      maker = joined(name)
+      _ = maker.send(Server.account.rename(Edit.of(Text(name), "\u{1}".repeat(100))))
+      for _ in 0..200 { _ = maker.send(Server.pots.add(longest)) }
+    }
+
+    confirm_next(tess)
+    expect tess.send(Server.firings.list()).map(row => row.pot_count) == [800]
   })
 }
 
