@@ -20,12 +20,16 @@ pub fn config() -> http.Config {
   }
 }
 
+// Confirming a load sends its whole plan back. A pot with the longest names and note takes under
+// 3 KB, so this has room for 10,000 of those.
+const largest_plan = 30_000_000
+
 // A file's add_routes serves its queries and mutations.
 pub fn add(edit router: backend.Router) {
   account.add_routes(edit router)
   firings.add_routes(edit router)
   kiln.add_routes(edit router)
-  loads.add_routes(edit router)
+  router.with(http.Options { max_body: largest_plan }, group => loads.add_routes(edit group))
   people.add_routes(edit router)
   pots.add_routes(edit router)
   reset.add_routes(edit router)
