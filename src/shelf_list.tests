@@ -1,6 +1,6 @@
 import calls { Edit }
 import test_tabs { css }
-import server/scenarios { TestClient }
+import server/scenarios { TestClient, wait }
 import ./account { joined }
 import ./loads { Studio, busy_studio, confirm_next, seen_proposal }
 import ./main { play }
@@ -45,6 +45,28 @@ test "a pot that's set aside leaves the load, and its maker puts it back in its 
 
     maker = bo.open_tab("/")
     expect maker.is_visible("Still damp") and maker.is_visible("Edit Vase #2")
+    maker.click("Put back Vase #2")
+    expect seen_proposal(tess).value.first_ticket == 2
+  })
+}
+
+test "a pot isn't put back by someone who hasn't seen why it's now set aside" with test_tabs {
+  play(() => {
+    Studio { tess, bo, .. } = busy_studio()
+    tess.send(Server.shelf_list.set_aside(seen_pot(bo, 2), "Still damp"))
+    (maker, kiln_room) = (bo.open_tab(each("/", "/shelf")), tess.open_tab("/shelf"))
+
+    // The maker presses before their page has heard of the new reason, or without noticing it.
+    maker.set_network(:offline)
+    kiln_room.click("Put back Vase #2")
+    tess.send(Server.shelf_list.set_aside(seen_pot(bo, 2), "Wrong clay, so it would melt"))
+    maker.set_network(:ok)
+    wait(each(0s, 1m))
+    maker.click("Put back Vase #2")
+    wait(1m)
+    expect seen_proposal(tess).value.first_ticket == 3
+    expect maker.is_visible("Wrong clay, so it would melt")
+
     maker.click("Put back Vase #2")
     expect seen_proposal(tess).value.first_ticket == 2
   })
