@@ -8,7 +8,7 @@ import ./loads { confirm_next, fire_next }
 import ./main { play }
 import ./people { invited }
 import ./pots { list_pot, seen_pot, sized }
-import ./shelf_list
+import ./shelf_list { return_to_queue }
 
 // This fails if a user can see or change what's another's, or use what's only for staff. It finds
 // each export by itself. What the studio is meant to share is listed here.
@@ -61,7 +61,7 @@ test "a maker's pots don't give away their email address" with scenarios {
 
       use_each_pot_route(bo, "bo")
       for ticket in 1..=5 {
-        expect bo.send(Server.shelf_list.put_back(ticket)) fails e and e.kind is :forbidden
+        expect return_to_queue(bo, ticket, "Damp") fails e and e.kind is :forbidden
         expect bo.send(Server.pots.collect(ticket)) fails e and e.kind is :forbidden
       }
     },

@@ -10,7 +10,7 @@ import ./loads { confirm_next, unload_kiln }
 import ./main { play }
 import ./pot { Details }
 import ./pots { SeenPot, sized }
-import ./shelf_list
+import ./shelf_list { return_to_queue }
 import ./whereabouts { Whereabouts }
 
 type Person = ann | bo | tess  // Tess is the technician.
@@ -96,7 +96,7 @@ fn PlainStudio.take_step(edit self, step: Step) {
       @move(ticket, :aside, who is :tess and @pots[ticket - 1].place is :queue, accepted)
     }
     :put_back(who, ticket) => {
-      accepted = accepts(() => @client(who).send(Server.shelf_list.put_back(ticket)))
+      accepted = accepts(() => return_to_queue(@client(who), ticket, "Damp"))
       pot = copy @pots[ticket - 1]
       @move(ticket, :queue, pot.place is :aside and (who is :tess or who == pot.owner), accepted)
     }

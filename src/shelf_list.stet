@@ -48,15 +48,20 @@ export mutation set_aside(user: User, edit db: State, seen: Seen<SeenPot>, reaso
   db.pots.put(ticket, Pot { ..saved, stage: :set_aside(reason) })
 }
 
-// It keeps its ticket, and so gets its old place back.
-export mutation put_back(user: User, edit db: State, ticket: Int) {
-  claim succeeds
-    == ((old db).pots.row(ticket) is some(saved)
-      and saved.stage is :set_aside(_)
-      and (saved.owner_id == user.id or user.role >= Role.technician.rank()))
-  claim db.pots.differs_only_at(old db.pots, ticket)
-  claim if succeeds { db.pots.row(ticket)?.stage == :waiting }
+// Why a person saw that a pot was set aside.
+pub data SeenAside { ticket: Int, reason: Text }
 
+// It keeps its ticket, and so gets its old place back.
+export mutation put_back(user: User, edit db: State, seen: Seen<SeenAside>) {
+  claim succeeds
+    == ((old db).pots.row(seen.value.ticket) is some(saved)
+      and saved.stage is :set_aside(reason)
+      and reason == seen.value.reason
+      and (saved.owner_id == user.id or user.role >= Role.technician.rank()))
+  claim db.pots.differs_only_at(old db.pots, seen.value.ticket)
+  claim if succeeds { db.pots.row(seen.value.ticket)?.stage == :waiting }
+
+  ticket = seen.value.ticket
   saved = access.pot_for(db, user, ticket, :put_back)
   db.pots.put(ticket, Pot { ..saved, stage: :waiting })
 }

@@ -76,14 +76,18 @@ fn put_aside(asker: TestClient, seen: Seen<SeenPot>) {
   asker.send(Server.shelf_list.set_aside(seen, "Cracked"))
 }
 
+pub fn return_to_queue(asker: TestClient, ticket: Int, reason: Str = "Cracked") {
+  asker.send(Server.shelf_list.put_back(Seen.of(SeenAside { ticket, reason })))
+}
+
 test "only a technician sets aside a waiting pot, and another member can't put it back" {
   play(() => {
     Studio { tess, ann, bo } = busy_studio()
     expect put_aside(bo, seen_pot(ann, 3)) fails e and e.kind is :forbidden
     expect put_aside(ann, seen_pot(ann, 3)) fails e and e.kind is :forbidden
     put_aside(tess, seen_pot(ann, 3))
-    expect bo.send(Server.shelf_list.put_back(3)) fails e and e.kind is :forbidden
-    tess.send(Server.shelf_list.put_back(3))
+    expect return_to_queue(bo, 3) fails e and e.kind is :forbidden
+    return_to_queue(tess, 3)
 
     cup = seen_pot(ann, 3)
     _ = ann.send(Server.pots.update(3, Edit.of(cup.value.details, sized("New cup", 8, 60, 1000))))
@@ -92,8 +96,7 @@ test "only a technician sets aside a waiting pot, and another member can't put i
     confirm_next(tess)
     expect put_aside(tess, seen_pot(ann, 6)) fails e
       and e.message == "That pot is no longer waiting."
-    expect ann.send(Server.shelf_list.put_back(6)) fails e
-      and e.message == "That pot is no longer set aside."
+    expect return_to_queue(ann, 6) fails e and e.message == "That pot is no longer set aside."
   })
 }
 
@@ -105,6 +108,6 @@ test "a disabled member's pots keep their place, until a technician sets them as
     expect seen_proposal(tess).value.first_ticket == 2
     put_aside(tess, vase)
     expect seen_proposal(tess).value.first_ticket == 3
-    expect bo.send(Server.shelf_list.put_back(2)) fails e and e.kind is :signed_out
+    expect return_to_queue(bo, 2) fails e and e.kind is :signed_out
   })
 }

@@ -4,6 +4,7 @@ import icons { Icon }
 import widgets/dialog
 import widgets/relative_time { RelativeTime }
 import ../../src/pots { OwnPot, SeenPot }
+import ../../src/shelf_list { SeenAside }
 import ./pot_forms { OpenForm }
 import ./pot_picture { PotPicture }
 import ./pot_status { Phase, StatusBadge, explanation, phase_of }
@@ -62,8 +63,8 @@ view Buttons(own: OwnPot, on.open: OpenForm) {
         "Collect"
       </button>
     }
-    if own.place is :set_aside(_) {
-      <PutBackButton ticket={own.ticket} name={own.details.name}/>
+    if own.place is :set_aside(reason) {
+      <PutBackButton pot={SeenAside { ticket: own.ticket, reason }} name={own.details.name}/>
     }
     if own.may_change {
       <button

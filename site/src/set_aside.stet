@@ -3,7 +3,7 @@ import calls
 import icons { Icon }
 import widgets/dialog
 import ../../src/pots { SeenPot }
-import ../../src/shelf_list
+import ../../src/shelf_list { SeenAside }
 import ./layout { Field }
 
 pub view SetAsideButton(pot: SeenPot) {
@@ -49,11 +49,13 @@ pub view SetAsideButton(pot: SeenPot) {
   }
 }
 
-pub view PutBackButton(ticket: Int, name: Str) {
+pub view PutBackButton(pot: SeenAside, name: Str) {
+  live decision = calls.deciding_on(pot)
+
   <button
     class="small"
-    aria-label="Put back {name} #{ticket}"
-    on.click={await Server.shelf_list.put_back(ticket)}
+    aria-label="Put back {name} #{pot.ticket}"
+    on.click={await Server.shelf_list.put_back(@decision.seen)}
   >
     "Put back"
   </button>

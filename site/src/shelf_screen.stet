@@ -3,7 +3,7 @@ import fields
 import extra/data_table { DataTable }
 import widgets/relative_time { RelativeTime }
 import ../../src/pots { SeenPot }
-import ../../src/shelf_list { ListedPot }
+import ../../src/shelf_list { ListedPot, SeenAside }
 import ./layout { Studio }
 import ./pot_picture { PotPicture }
 import ./pot_status { StatusBadge, explanation, summary }
@@ -84,7 +84,7 @@ view PotActions(pot: ListedPot) {
   if pot.may_set_aside {
     <SetAsideButton pot={SeenPot { ticket: pot.ticket, details: pot.details }}/>
   }
-  if pot.may_put_back {
-    <PutBackButton ticket={pot.ticket} name={pot.details.name}/>
+  if pot.may_put_back and pot.place is :set_aside(reason) {
+    <PutBackButton pot={SeenAside { ticket: pot.ticket, reason }} name={pot.details.name}/>
   }
 }
