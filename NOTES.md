@@ -19,7 +19,7 @@ A pot:
 
 6. Can only be edited or removed by its owner, and only until its load is confirmed.
 7. Joins the back of the queue, in the name of whoever listed it. Nobody can change its owner or its place.
-8. Is only set aside by a technician, and only put back by a technician or its owner.
+8. Is only set aside by a technician, and only put back by a technician or its owner. If the reason has changed since they saw it, they're asked to look again.
 9. Is fired once, and only collected by its owner, after the kiln has been unloaded.
 
 The kiln:

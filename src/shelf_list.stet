@@ -51,6 +51,9 @@ export mutation set_aside(user: User, edit db: State, seen: Seen<SeenPot>, reaso
 // Why a person saw that a pot was set aside.
 pub data SeenAside { ticket: Int, reason: Text }
 
+const has_a_new_reason =
+  "That pot has been set aside again since you saw it. Read why, and try again."
+
 // It keeps its ticket, and so gets its old place back.
 export mutation put_back(user: User, edit db: State, seen: Seen<SeenAside>) {
   claim succeeds
@@ -63,5 +66,7 @@ export mutation put_back(user: User, edit db: State, seen: Seen<SeenAside>) {
 
   ticket = seen.value.ticket
   saved = access.pot_for(db, user, ticket, :put_back)
+  :set_aside(reason) = saved.stage else panic("only a pot that's set aside may be put back")
+  seen.check_unchanged(SeenAside { ticket, reason }, message: has_a_new_reason)
   db.pots.put(ticket, Pot { ..saved, stage: :waiting })
 }
