@@ -1,6 +1,6 @@
 import test_tabs { css }
 import server/scenarios { TestClient }
-import ./account { joined }
+import ./account { joined, signed_in }
 import ./main { play }
 import ./people { invited }
 
@@ -36,6 +36,22 @@ test "a technician measures the kiln, and a member sees its dimensions" with tes
     tab.click("Save")
     member.reload()
     expect member.is_visible("60 cm tall inside, with 6 shelves of 1256 cm²")
+  })
+}
+
+test "a shelf's area is for all that was typed, and is rounded down" with test_tabs {
+  play(() => {
+    tab = signed_in("admin").open_tab("/kiln")
+    tab.click("Measure the kiln")
+    (field, typed, area) = each(
+      ("Diameter (cm)", "450", "159023"),
+      ("Diameter (cm)", "45.5", "1625"),
+      ("Diameter (cm)", "45 cm", ""),
+      ("Width (cm)", "30.5", "930"),
+    )
+
+    tab.type(field, typed)
+    expect tab.value("Shelf area (cm²)") == area
   })
 }
 

@@ -58,6 +58,22 @@ test "a ruler's measurements and a usual firing fill in the form" with test_tabs
   })
 }
 
+test "a width that's too large doesn't save the area of its first digits" with test_tabs {
+  play(() => {
+    ann = joined("ann")
+    tab = ann.open_tab("/")
+    fill_in_a_jug(tab)
+    tab.type("Width (cm)", "400")
+    tab.click("Add to the queue")
+    expect ann.send(Server.pots.mine()).map(own => own.details.area) == []
+    expect tab.is_visible("Enter an area from 1 to 100,000 cm².")
+
+    tab.type("Width (cm)", "8.8")
+    tab.type("Depth (cm)", "25")
+    expect tab.value("Shelf area (cm²)") == "220"
+  })
+}
+
 test "a wrong measurement is explained, and what was typed stays" with test_tabs {
   play(() => {
     tab = joined("ann").open_tab("/")
