@@ -74,6 +74,35 @@ test "a width that's too large doesn't save the area of its first digits" with t
   })
 }
 
+type Millimeters = Int where -10 <= it <= 5000
+
+fn in_centimeters(length: Int) -> Text {
+  "{if length < 0 { "-" } else { "" }}{length.abs() / 10}.{length.abs() % 10}"
+}
+
+test "a pot's area is the least that covers its width and depth, and a shelf's the most that fits" (
+  width: Millimeters,
+  depth: Millimeters,
+) with test_tabs {
+  play(() => {
+    (address, button) = each(("/", "List a pot"), ("/kiln", "Measure the kiln"))
+    tab = signed_in("admin").open_tab(address)
+    tab.click(button)
+    tab.type("Shelf area (cm²)", "150")
+    tab.type("Width (cm)", in_centimeters(width))
+    tab.type("Depth (cm)", in_centimeters(depth))
+    if width <= 0 or depth <= 0 {
+      tab.press_in("Depth (cm)", "enter")
+      expect tab.is_visible("Enter a length in centimeters, such as 12 or 12.5.")
+      return
+    }
+
+    area = tab.value("Shelf area (cm²)").to_int() else panic("there's no area")
+    spare = area * 100 - width * depth
+    if address == "/" { expect 0 <= spare < 100 } else { expect -100 < spare <= 0 }
+  })
+}
+
 test "a wrong measurement is explained, and what was typed stays" with test_tabs {
   play(() => {
     tab = joined("ann").open_tab("/")
