@@ -38,6 +38,7 @@ The kiln:
 ## Other rules
 - Heights are whole centimeters, areas are square centimeters, and temperatures are °C, from 500 to 1400. Two temperatures that differ by one degree are different.
 - Each pot gets the next ticket number, and the lowest ticket is the oldest. A number is never used again.
+- The forms can work an area out from a width and a depth, or a shelf's from its diameter, each to two decimals. A pot's is rounded up and a shelf's down. Changing one of those replaces the area, and blanks it if there's none to work out.
 - Shelf area is added up, and not laid out, so the technician should enter the area that's really usable.
 - A pot that doesn't fit the empty kiln keeps its place, holds nobody up, and its owner is told why.
 - After the oldest pot, the others of its temperature are offered a place, oldest first. One that there's no room for is passed over. If the load is then restacked for a later pot, it's offered any gap that this opens, and then that pot's own place. No pot is left out of a gap that it fits, or while a newer one goes in that's at least as tall and as wide. A newer pot never pushes out one that has been given a place.

@@ -93,7 +93,7 @@ test "a pot's area is the least that covers its width and depth, and a shelf's t
     tab.type("Depth (cm)", in_centimeters(depth))
     if width <= 0 or depth <= 0 {
       tab.press_in("Depth (cm)", "enter")
-      expect tab.is_visible("Enter a length in centimeters, such as 12 or 12.5.")
+      expect tab.is_visible("This isn't valid.")
       return
     }
 

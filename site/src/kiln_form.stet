@@ -1,10 +1,10 @@
 // The form where a technician enters the kiln's dimensions.
 import editing { Draft }
 import widgets/dialog
-import ../../share/measures { Area, Kiln }
+import ../../share/measures { Kiln }
 import ../../src/kiln
+import ./area_fields { AreaFields, DiameterField }
 import ./layout { Field }
-import ./pot_fields { AreaFields }
 
 pub view KilnDialog(dimensions: Kiln?, on.close) {
   var draft = Draft.of(dimensions)
@@ -43,7 +43,7 @@ pub view KilnDialog(dimensions: Kiln?, on.close) {
       </small>
       <div class="field-row">
         <DiameterField area={edit @draft.shelf_area}/>
-        <AreaFields area={edit @draft.shelf_area}/>
+        <AreaFields area={edit @draft.shelf_area} rounding={:down}/>
       </div>
       <small class="muted">
         "Enter a shelf's diameter, or its width and depth. Then lower its area to leave room for props and gaps."
@@ -54,16 +54,4 @@ pub view KilnDialog(dimensions: Kiln?, on.close) {
       </footer>
     </form>
   </dialog.Dialog>
-}
-
-// Fills in the area of a round shelf, rounded down.
-view DiameterField(edit area: Draft<Area>) {
-  var diameter: u16? = none
-
-  fn fill_in() {
-    across = Int(@diameter else return)
-    if Area.of(across * across * 7853 / 10_000) is some(circle) { @area.set(circle) }
-  }
-
-  <Field label="Diameter (cm)" value={edit @diameter} inputmode="numeric" on.input={fill_in()}/>
 }

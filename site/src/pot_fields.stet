@@ -1,9 +1,9 @@
 // The fields that describe a pot.
 import editing { Draft }
-import locale
 import ../../share/looks { Color, Shape }
-import ../../share/measures { Area, Firing, Temperature }
+import ../../share/measures { Firing, Temperature }
 import ../../src/pot { Details }
+import ./area_fields { AreaFields }
 import ./layout { Field }
 import ./pot_picture { PotPicture }
 
@@ -12,7 +12,7 @@ pub view PotFields(edit pot: Draft<Details>) {
   <LookFields shape={edit @pot.shape} color={edit @pot.color}/>
   <div class="field-row">
     <Field label="Height (cm)" value={edit @pot.height} inputmode="numeric" required/>
-    <AreaFields area={edit @pot.area}/>
+    <AreaFields area={edit @pot.area} rounding={:up}/>
   </div>
   <small class="muted">
     "Round up, and include any handle. The width and depth work out the area."
@@ -38,28 +38,6 @@ view LookFields(edit shape: Draft<Shape>, edit color: Draft<Color>) {
       </label>
     }
   </div>
-}
-
-// People have a ruler and not an area, so a width and a depth fill it in. Only the area is saved.
-pub view AreaFields(edit area: Draft<Area>) {
-  var width: F64? = none
-  var depth: F64? = none
-
-  fn multiply() {
-    across = @width else return
-    product = (across * (@depth else across)).ceil().to_int() else return
-    if Area.of(product) is some(valid) { @area.set(valid) }
-  }
-
-  <Field label="Width (cm)" value={edit @width} inputmode="decimal" on.input={multiply()}/>
-  <Field
-    label="Depth (cm)"
-    value={edit @depth}
-    placeholder={@width.map(across => locale.number(across))}
-    inputmode="decimal"
-    on.input={multiply()}
-  />
-  <Field label="Shelf area (cm²)" value={edit @area} inputmode="numeric" required/>
 }
 
 view TemperatureFields(edit temperature: Draft<Temperature>) {
