@@ -76,6 +76,22 @@ fn put_aside(asker: TestClient, seen: Seen<SeenPot>) {
   asker.send(Server.shelf_list.set_aside(seen, "Cracked"))
 }
 
+const why = "Why? (everyone sees it)"
+
+test "the form to set a pot aside stays open when its shelf is renumbered" with test_tabs {
+  play(() => {
+    Studio { tess, ann, bo } = busy_studio()
+    tab = tess.open_tab("/kiln")
+    tab.click("Set aside Jug #5")
+    tab.type(why, "Cracked")
+    for ticket in [4, 6] { ann.send(Server.pots.remove(seen_pot(ann, ticket))) }
+    wait(1m)
+    expect tab.texts(css(".shelf h3")) == ["Shelf 1 (bottom)"]
+    tab.click("Set it aside")
+    expect bo.send(Server.pots.mine())[1].place == :set_aside("Cracked")
+  })
+}
+
 pub fn return_to_queue(asker: TestClient, ticket: Int, reason: Str = "Cracked") {
   asker.send(Server.shelf_list.put_back(Seen.of(SeenAside { ticket, reason })))
 }
