@@ -2,10 +2,12 @@ import calls { Edit }
 import test_tabs { css }
 import server/scenarios { TestClient, wait }
 import ./account { joined }
+import ./kiln { technician_with_kiln }
 import ./loads { Studio, busy_studio, confirm_next, seen_proposal }
 import ./main { play }
 import ./people { id_of }
-import ./pots { seen_pot, sized }
+import ./planner { Sample }
+import ./pots { list_pot, seen_pot, sized }
 
 with scenarios
 
@@ -89,6 +91,46 @@ test "the form to set a pot aside stays open when its shelf is renumbered" with 
     expect tab.texts(css(".shelf h3")) == ["Shelf 1 (bottom)"]
     tab.click("Set it aside")
     expect bo.send(Server.pots.mine())[1].place == :set_aside("Cracked")
+  })
+}
+
+type Crowd = List<Sample> where it.size <= 6
+
+// The jug is the oldest pot that fits, so it's always in the proposal. The urns ahead of it put it
+// on the shelf list's second page until they're removed.
+test "only a change to the pot itself gets in the way of setting it aside" (
+  others: Crowd,
+  is_edited: Bool,
+) with test_tabs {
+  set_time_limit(2m)
+  play(() => {
+    (tess, ann) = (technician_with_kiln(), joined("ann"))
+    urn_count = each(0, 25)
+    for _ in 0..urn_count { _ = list_pot(ann, "Urn", 39, 100) }
+    jug = seen_pot(ann, list_pot(ann, "Jug", 8, 150)).value
+    tab = tess.open_tab(if urn_count == 0 { "/kiln" } else { "/shelf" })
+    if urn_count > 0 { tab.click("Next page") }
+    tab.click("Set aside Jug #{jug.ticket}")
+    tab.type(why, "Cracked")
+
+    for other in others {
+      _ = list_pot(ann, "Other", other.height, other.width * other.width)
+    }
+
+    if urn_count > 0 { ann.send(Server.pots.remove(seen_pot(ann, 1))) }
+    if is_edited {
+      _ = ann.send(Server.pots.update(jug.ticket, Edit.of(jug.details, sized("Jug", 9, 150))))
+    }
+
+    wait(1m)
+    tab.click("Set it aside")
+    if is_edited {
+      expect tab.screen().contains("this has changed since you opened it")
+      tab.click("Set it aside")
+    }
+
+    own = ann.send(Server.pots.mine()).first_where(it => it.ticket == jug.ticket)
+    expect own?.place == :set_aside("Cracked")
   })
 }
 
