@@ -94,6 +94,34 @@ test "the form to set a pot aside stays open when its shelf is renumbered" with 
   })
 }
 
+test "the form closes if someone else sets its pot aside, and stays closed" with test_tabs {
+  play(() => {
+    Studio { tess, bo, .. } = busy_studio()
+    tab = tess.open_tab(each("/kiln", "/shelf"))
+    tab.click("Set aside Jug #5")
+    tab.type(why, "Chipped")
+    put_aside(tess, seen_pot(bo, 5))
+    wait(1m)
+    expect tab.screen().contains("You had typed: “Chipped”")
+    return_to_queue(bo, 5)
+    wait(1m)
+    expect tab.is_visible("Set aside Jug #5") and not tab.is_visible("Set it aside")
+  })
+}
+
+test "a pot that was edited before its form was opened isn't set aside unnoticed" with test_tabs {
+  play(() => {
+    Studio { tess, bo, .. } = busy_studio()
+    tab = tess.open_tab(each("/kiln", "/shelf"))
+    _ = bo.send(Server.pots.update(5, Edit.of(sized("Jug", 18, 150), sized("Jug", 17, 150))))
+    wait(1m)
+    tab.click("Set aside Jug #5")
+    tab.type(why, "Cracked")
+    tab.click("Set it aside")
+    expect tab.screen().contains("this has changed since you opened it")
+  })
+}
+
 type Crowd = List<Sample> where it.size <= 6
 
 // The jug is the oldest pot that fits, so it's always in the proposal. The urns ahead of it put it

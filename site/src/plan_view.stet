@@ -3,11 +3,13 @@ import ../../src/plans { PlacedPot, Plan, PlanShelf }
 import ../../src/pots { SeenPot }
 import ./kiln_picture { KilnPicture }
 import ./pot_picture { PotPicture }
-import ./set_aside { SetAsideButton }
+import ./set_aside { SetAsideButton, SetAsideDialogs }
 
 pub fn pot_count(plan: Plan) -> Int { plan.shelves.sum(shelf => shelf.pots.size) }
 
 pub view PlanView(plan: Plan, is_hot: Bool = false, may_set_aside: Bool = false) {
+  var setting_aside: Int? = none
+
   <Figures plan={plan}/>
   <div class="plan">
     <figure>
@@ -18,10 +20,22 @@ pub view PlanView(plan: Plan, is_hot: Bool = false, may_set_aside: Bool = false)
     </figure>
     <div class="sheet">
       for shelf in plan.shelves {
-        <ShelfList plan={plan} shelf={shelf} may_set_aside={may_set_aside}/>
+        <ShelfList
+          plan={plan}
+          shelf={shelf}
+          may_set_aside={may_set_aside}
+          setting_aside={edit @setting_aside}
+        />
       }
     </div>
   </div>
+  if may_set_aside {
+    placed = plan.shelves.flat_map(shelf => shelf.pots)
+    <SetAsideDialogs
+      pots={placed.map(pot => SeenPot { ticket: pot.ticket, details: pot.details })}
+      asking_about={edit @setting_aside}
+    />
+  }
 }
 
 view Figures(plan: Plan) {
@@ -35,7 +49,7 @@ view Figures(plan: Plan) {
   </dl>
 }
 
-view ShelfList(plan: Plan, shelf: PlanShelf, may_set_aside: Bool) {
+view ShelfList(plan: Plan, shelf: PlanShelf, may_set_aside: Bool, edit setting_aside: Int?) {
   <div class="shelf">
     <div class="shelf-heading">
       <h3>
@@ -51,13 +65,14 @@ view ShelfList(plan: Plan, shelf: PlanShelf, may_set_aside: Bool) {
           pot={pot}
           is_oldest={pot.ticket == plan.first_ticket}
           may_set_aside={may_set_aside}
+          setting_aside={edit @setting_aside}
         />
       }
     </ul>
   </div>
 }
 
-view PotLine(pot: PlacedPot, is_oldest: Bool, may_set_aside: Bool) {
+view PotLine(pot: PlacedPot, is_oldest: Bool, may_set_aside: Bool, edit setting_aside: Int?) {
   <li>
     <PotPicture shape={pot.details.shape} color={pot.details.color}/>
     <div class="words">
@@ -68,7 +83,11 @@ view PotLine(pot: PlacedPot, is_oldest: Bool, may_set_aside: Bool) {
     if is_oldest { <span class="badge warning">"Waited longest"</span> }
     if pot.is_mine { <span class="badge primary">"Yours"</span> }
     if may_set_aside {
-      <SetAsideButton pot={SeenPot { ticket: pot.ticket, details: pot.details }}/>
+      <SetAsideButton
+        ticket={pot.ticket}
+        name={pot.details.name}
+        asking_about={edit @setting_aside}
+      />
     }
   </li>
 }

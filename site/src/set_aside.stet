@@ -6,47 +6,65 @@ import ../../src/pots { SeenPot }
 import ../../src/shelf_list { SeenAside }
 import ./layout { Field }
 
-pub view SetAsideButton(pot: SeenPot) {
-  live label = "{pot.details.name} #{pot.ticket}"
-  live decision = calls.deciding_on(pot)
-  var is_asking = false
-
+pub view SetAsideButton(ticket: Int, name: Str, edit asking_about: Int?) {
   <button
     class="ghost small icon"
-    aria-label="Set aside {@label}"
+    aria-label="Set aside {name} #{ticket}"
     data-tip="Set aside"
-    on.click={@is_asking = true}
+    on.click={@asking_about = ticket}
   >
     <Icon name={icons.circle_pause}/>
   </button>
-  if @is_asking {
-    <dialog.Dialog aria-label="Set a pot aside" class="form-dialog" on.close={@is_asking = false}>
-      <form
-        on.submit={
-          await Server.shelf_list.set_aside(@decision.seen, form)
-          @is_asking = false
-        }
-      >
-        <hgroup>
-          <h2>"Set aside {@label}"</h2>
-          <p>
-            "It's left out of every load until you or its maker puts it back, in its old place."
-          </p>
-        </hgroup>
-        <Field
-          label="Why? (everyone sees it)"
-          name="reason"
-          placeholder="Still damp"
-          required
-          autofocus
-        />
-        <footer>
-          <button type="button" on.click={@is_asking = false}>"Cancel"</button>
-          <button class="primary">"Set it aside"</button>
-        </footer>
-      </form>
-    </dialog.Dialog>
+}
+
+// This goes outside a shelf or a table's page, so that a form stays open if its pot moves to
+// another. Each pot has a view from when it's shown, which notices a change from before its form
+// was opened.
+pub view SetAsideDialogs(pots: List<SeenPot>, edit asking_about: Int?) {
+  // Otherwise the form would open by itself if its pot came back.
+  task forget_a_pot_that_left {
+    run while @asking_about is some(ticket) and not pots.any(pot => pot.ticket == ticket)
+
+    @asking_about = none
   }
+
+  for pot in pots key pot.ticket {
+    <SetAsideDialog
+      pot={pot}
+      is_open={@asking_about == pot.ticket}
+      on.close={@asking_about = none}
+    />
+  }
+}
+
+view SetAsideDialog(pot: SeenPot, is_open: Bool, on.close) {
+  live decision = calls.deciding_on(pot)
+
+  if not is_open { return }
+  <dialog.Dialog aria-label="Set a pot aside" class="form-dialog" on.close={on.close()}>
+    <form
+      on.submit={
+        await Server.shelf_list.set_aside(@decision.seen, form)
+        await on.close()
+      }
+    >
+      <hgroup>
+        <h2>"Set aside {pot.details.name} #{pot.ticket}"</h2>
+        <p>"It's left out of every load until you or its maker puts it back, in its old place."</p>
+      </hgroup>
+      <Field
+        label="Why? (everyone sees it)"
+        name="reason"
+        placeholder="Still damp"
+        required
+        autofocus
+      />
+      <footer>
+        <button type="button" on.click={on.close()}>"Cancel"</button>
+        <button class="primary">"Set it aside"</button>
+      </footer>
+    </form>
+  </dialog.Dialog>
 }
 
 pub view PutBackButton(pot: SeenAside, name: Str) {

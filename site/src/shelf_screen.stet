@@ -7,7 +7,7 @@ import ../../src/shelf_list { ListedPot, SeenAside }
 import ./layout { Studio }
 import ./pot_picture { PotPicture }
 import ./pot_status { StatusBadge, explanation, summary }
-import ./set_aside { PutBackButton, SetAsideButton }
+import ./set_aside { PutBackButton, SetAsideButton, SetAsideDialogs }
 
 // The table filters by `status`.
 data Row { pot: ListedPot, status: Text }
@@ -29,6 +29,7 @@ view ShelfScreen() at "/shelf" in Studio {
   ]
   live table =
     data_table.table(@rows, row => "{row.pot.ticket}", @columns, default_sort: "pot.listed_at")
+  var setting_aside: Int? = none
 
   <title>"Shelf list"</title>
   <header>
@@ -38,8 +39,16 @@ view ShelfScreen() at "/shelf" in Studio {
   </header>
   <Totals waiting={@listed.filter(pot => pot.place is not :set_aside(_))}/>
   <DataTable table={@table} label="Shelf list" empty="The shelves are empty.">
-    view cell(row, field) { <PotCell pot={row.pot} field={field}/> }
+    view cell(row, field) {
+      <PotCell pot={row.pot} field={field} setting_aside={edit @setting_aside}/>
+    }
   </DataTable>
+  <SetAsideDialogs
+    pots={@listed
+      .filter(pot => pot.may_set_aside)
+      .map(pot => SeenPot { ticket: pot.ticket, details: pot.details })}
+    asking_about={edit @setting_aside}
+  />
 }
 
 fn count_by_temperature(waiting: [ListedPot]) -> Map<Int, Int> {
@@ -59,7 +68,7 @@ view Totals(waiting: List<ListedPot>) {
   </dl>
 }
 
-view PotCell(pot: ListedPot, field: Str) {
+view PotCell(pot: ListedPot, field: Str, edit setting_aside: Int?) {
   match field {
     "pot.details.name" => <span class="pot-name">
       <PotPicture shape={pot.details.shape} color={pot.details.color}/>
@@ -71,7 +80,7 @@ view PotCell(pot: ListedPot, field: Str) {
     "pot.details.area" => "{pot.details.area} cm²"
     "pot.listed_at" => <RelativeTime at={pot.listed_at} is_past={true}/>
     "status" => <TurnCell pot={pot}/>
-    else => <PotActions pot={pot}/>
+    else => <PotActions pot={pot} setting_aside={edit @setting_aside}/>
   }
 }
 
@@ -80,9 +89,9 @@ view TurnCell(pot: ListedPot) {
   if explanation(pot.place) is some(why) { <small class="why muted">{why}</small> }
 }
 
-view PotActions(pot: ListedPot) {
+view PotActions(pot: ListedPot, edit setting_aside: Int?) {
   if pot.may_set_aside {
-    <SetAsideButton pot={SeenPot { ticket: pot.ticket, details: pot.details }}/>
+    <SetAsideButton ticket={pot.ticket} name={pot.details.name} asking_about={edit @setting_aside}/>
   }
   if pot.may_put_back and pot.place is :set_aside(reason) {
     <PutBackButton pot={SeenAside { ticket: pot.ticket, reason }} name={pot.details.name}/>
