@@ -30,6 +30,14 @@ test "the list has every unfired pot, oldest first, with a count for each temper
   })
 }
 
+test "a pot is found by its ticket, as that's written everywhere" with test_tabs {
+  play(() => {
+    tab = busy_studio().bo.open_tab("/shelf")
+    tab.type("Search", "#5")
+    expect tab.texts(css(".pot-name")) == ["#5 Jug"]
+  })
+}
+
 test "a pot that's set aside leaves the load, and its maker puts it back in its old place"
     with test_tabs {
   play(() => {
