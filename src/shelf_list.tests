@@ -3,7 +3,7 @@ import test_tabs { css }
 import server/scenarios { TestClient, wait }
 import ./account { joined }
 import ./kiln { technician_with_kiln }
-import ./loads { Studio, busy_studio, confirm_next, seen_proposal }
+import ./loads { Studio, busy_studio, confirm_next, fire_next, seen_proposal }
 import ./main { play }
 import ./people { id_of }
 import ./planner { Sample }
@@ -35,6 +35,26 @@ test "a pot is found by its ticket, as that's written everywhere" with test_tabs
     tab = busy_studio().bo.open_tab("/shelf")
     tab.type("Search", "#5")
     expect tab.texts(css(".pot-name")) == ["#5 Jug"]
+  })
+}
+
+// The times are left out, since only the page knows how they're worded.
+test "a row of either table is found by what any of its cells says" with test_tabs {
+  play(() => {
+    Studio { tess, bo, .. } = busy_studio()
+    fire_next(tess, "All came out well")
+    confirm_next(tess)
+    (address, time_column) = each(("/shelf", 6), ("/firings", 2))
+    tab = bo.open_tab(address)
+    first_cells = css("tbody tr > :first-child")
+    for row, name in tab.texts(first_cells) {
+      tab.type("Search", "")
+      cells = css("tbody tr:nth-child({row + 1}) > :not(:nth-child({time_column}))")
+      for words in tab.texts(cells) {
+        tab.type("Search", words)
+        expect tab.texts(first_cells).has(name)
+      }
+    }
   })
 }
 
