@@ -1,6 +1,5 @@
 // The record of the loads that have been confirmed.
 import calls
-import fields
 import server/backend { User }
 import ./load { Load }
 import ./plan_rules { is_up_to_date, labels_its_pots, shows }
@@ -20,8 +19,6 @@ pub data FiringRow {
   is_in_kiln: Bool,
   note: Text,
 }
-
-pub FiringRow is fields.Fields
 
 export query in_kiln(user: User, db: State) -> Firing? {
   claim succeeds and result?.number == db.load_in_kiln()

@@ -9,16 +9,23 @@ import ./pot_picture { PotPicture }
 import ./pot_status { StatusBadge, explanation, summary }
 import ./set_aside { PutBackButton, SetAsideButton, SetAsideDialogs }
 
-// The table filters by `status`.
-data Row { pot: ListedPot, status: Text }
+// The table filters by `status`. It searches its data and not its cells, so `words` has the rest of
+// what they say.
+data Row { pot: ListedPot, status: Text, words: Text }
 
 Row is fields.Fields
 
+fn row_of(pot: ListedPot) -> Row {
+  measures = "{pot.details.temperature} °C {pot.details.height} cm {pot.details.area} cm²"
+  why = explanation(pot.place) else ""
+  Row { pot, status: summary(pot.place), words: "#{pot.ticket} {measures} {why}" }
+}
+
 view ShelfScreen() at "/shelf" in Studio {
   live listed = await Server.shelf_list.everything()
-  live rows = @listed.map(pot => Row { pot, status: summary(pot.place) })
+  live rows = @listed.map(row_of)
   live columns = [
-    data_table.column("pot.details.name", "Pot", cell_class: "wrap", also_shows: ["pot.ticket"]),
+    data_table.column("pot.details.name", "Pot", cell_class: "wrap", also_shows: ["words"]),
     data_table.column("pot.maker", "Maker", filter: true),
     data_table.column("pot.details.temperature", "Temperature", filter: true),
     data_table.column("pot.details.height", "Height", cell_class: "wide-only"),
