@@ -46,6 +46,7 @@ spec fn is_on_record(shown: Firing, db: State, viewer_id: Str) -> Bool {
   db.loads.row(shown.number) is some(saved)
     and shown.confirmed_at == saved.confirmed_at
     and shown.unloaded_at == saved.unloading?.at
+    and shown.note == (saved.unloading?.note else "")
     and labels_its_pots(shown.plan, db, viewer_id)
     and if records.are_sound(db) { shows(shown.plan, saved.kiln, saved.shelves) }
 }

@@ -74,6 +74,15 @@ export mutation update(user: User, edit db: State, ticket: Int, change: Edit<Det
     }
   }
 
+  // An edit from a screen that's behind never overwrites a newer one.
+  claim every was: Details {
+    every now: Details {
+      if change == Edit.of(was, now) and (old db).pots.row(ticket)?.details != was {
+        db.pots.row(ticket) == (old db).pots.row(ticket)
+      }
+    }
+  }
+
   saved = access.pot_for(db, user, ticket, :change)
   details = change.over(saved.details)
   db.pots.put(ticket, Pot { ..saved, details })

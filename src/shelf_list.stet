@@ -3,7 +3,7 @@ import calls { Seen }
 import server/backend { User }
 import ./access
 import ./account
-import ./pot { Details, Pot, Reason }
+import ./pot { Details, Pot, Reason, Stage }
 import ./pots { SeenPot }
 import ./roles { Role }
 import ./state { State }
@@ -32,6 +32,10 @@ export query everything(user: User, db: State) -> List<ListedPot> {
   })
 }
 
+spec fn only_moves(before: State, after: State, ticket: Int, stage: Stage) -> Bool {
+  before.pots.row(ticket) is some(was) and after.pots.row(ticket) == Pot { ..was, stage }
+}
+
 // This is for a pot that's damp, cracked or missing, which would otherwise hold up every load.
 export mutation set_aside(user: User, edit db: State, seen: Seen<SeenPot>, reason: Reason) {
   claim succeeds
@@ -40,7 +44,9 @@ export mutation set_aside(user: User, edit db: State, seen: Seen<SeenPot>, reaso
       and saved.stage is :waiting
       and saved.details == seen.value.details)
   claim db.pots.differs_only_at(old db.pots, seen.value.ticket)
-  claim if succeeds { db.pots.row(seen.value.ticket)?.stage == :set_aside(reason) }
+  claim if succeeds {
+    only_moves(old db, db, seen.value.ticket, :set_aside(reason))
+  }
 
   ticket = seen.value.ticket
   saved = access.pot_for(db, user, ticket, :set_aside)
@@ -62,7 +68,7 @@ export mutation put_back(user: User, edit db: State, seen: Seen<SeenAside>) {
       and reason == seen.value.reason
       and (saved.owner_id == user.id or user.role >= Role.technician.rank()))
   claim db.pots.differs_only_at(old db.pots, seen.value.ticket)
-  claim if succeeds { db.pots.row(seen.value.ticket)?.stage == :waiting }
+  claim if succeeds { only_moves(old db, db, seen.value.ticket, :waiting) }
 
   ticket = seen.value.ticket
   saved = access.pot_for(db, user, ticket, :put_back)

@@ -1,7 +1,7 @@
 // Where a pot is, or when its turn will come.
 import ./forecast
 import ./planner
-import ./pot { Pot }
+import ./pot { Pot, Reason }
 import ./state { State }
 
 pub type Whereabouts =
@@ -25,6 +25,14 @@ pub fn locate(db: State, turns_by_ticket: Map<Int, Int>, ticket: Int, pot: Pot) 
   claim every number: Int {
     (result == :ready(number))
       == (pot.stage == :loaded(number) and db.loads.row(number)?.unloading is not none)
+  }
+
+  // A pot is said to be in the kiln, collected or set aside just when it is.
+  claim (result is :in_kiln(_, _))
+    == (pot.stage is :loaded(number) and db.loads.row(number)?.unloading is none)
+  claim (result is :collected(_)) == (pot.stage is :collected(_))
+  claim every reason: Reason {
+    (result == :set_aside(reason)) == (pot.stage == :set_aside(reason))
   }
 
   // Shelves are numbered from the bottom.

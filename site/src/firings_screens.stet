@@ -27,7 +27,8 @@ view FiringsScreen() at "/firings" in Studio {
     data_table.column("firing.own_count", "Yours"),
     data_table.column("firing.note", "How it went", sortable: false, cell_class: "wrap"),
   ]
-  live table = data_table.table(@rows, row => "{row.firing.number}", @columns, default_sort: "-firing.number")
+  live table =
+    data_table.table(@rows, row => "{row.firing.number}", @columns, default_sort: "-firing.number")
 
   <title>"Firings"</title>
   <header><hgroup><h1>"Firings"</h1><p>"Every load that has gone in the kiln."</p></hgroup></header>
