@@ -168,13 +168,26 @@ fn offer(
     were_left_in_turn(passed_over + [newest], result)
   }
 
-  restacked = stack(kiln, pieces_on(shelves) + [newest])
-    else return passed_over + place_each(kiln, edit shelves, [newest])
+  restacked = stack(kiln, pieces_on(shelves) + [newest]) else {
+    refused = place_each(kiln, edit shelves, [newest])
+
+    // If the newest took a gap, none of the others goes before it, or that would have had the gap.
+    prove refused.is_empty() or refused == [newest]
+    prove if had_no_gap and refused.is_empty() {
+      every it in passed_over { not goes_before(it, newest) }
+    }
+
+    return passed_over + refused
+  }
 
   // Restacking moves the gaps, so a piece that was passed over may fit now.
   shelves = restacked
   still_out = place_each(kiln, edit shelves, passed_over)
   if still_out.is_empty() { return [] }
+  prove every it in still_out { passed_over.has(it) }
+  prove if had_no_gap and is_oldest_first(passed_over + [newest]) {
+    is_oldest_first(still_out + [newest])
+  }
 
   // The rest have waited longer than the newest, so they're offered its place too.
   var refilled = copy shelves
