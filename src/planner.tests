@@ -66,6 +66,12 @@ test "a pot that was passed over gets the room that's made for a newer one" {
   expect planned(sizes.map(((height, area)) => (height, area, 1220))) == "20: 3 4 / 12: 1 2"
 }
 
+// Pot 4 needs more area than 5, so the claim about newer pots that are as big doesn't cover it.
+test "it gets that room even if the newer pot is narrower" {
+  sizes = [(8, 100), (19, 200), (11, 250), (5, 200), (13, 150)]
+  expect planned(sizes.map(((height, area)) => (height, area, 1220))) == "19: 2 4 / 11: 3 1"
+}
+
 // NOTES.md asks the owner about this. Pot 5 has no room at its turn, and only gets in if 7 opens a
 // gap.
 test "a pot that returns to the middle of the queue can close such a gap" {
