@@ -1,11 +1,13 @@
 # Notes
 
 ## Open questions about the spec
-- **What if the oldest pot can't be fired,** because it's damp, cracked or missing? Every load has to include it, so it would block the kiln. Here the technician can set a pot aside, with a reason that everyone sees. It then isn't waiting, and gets its old place back when it's returned.
+- **Should the proposal hold still while the kiln is being loaded?** Here it follows the shelf list until it's confirmed, so a pot that's listed, edited or set aside meanwhile can restack it, and the load that's really in the kiln can then no longer be confirmed. The technician is warned if their screen stayed open, but not after a reload or after setting a pot aside themselves. They could then confirm a pot that they never put in, and its maker would be told that it was fired. A "start loading" step would prevent that, but would lock pots before the confirmation, which the spec doesn't provide for.
+- **What if the oldest pot can't be fired,** because it's damp, cracked or missing? Every load has to include it, so it would block the kiln. Here the technician can set a pot aside, with a reason that everyone sees. It then isn't waiting, and gets its old place back when it's returned. Its maker can return it without asking, even if the reason is "wrong clay". The alternative is that only a technician can.
 - **Does "a shelf is as tall as its tallest piece" leave room for the shelf itself?** Here the kiln has a spacing for that, which is counted once for each shelf. It can be 0.
-- **Does editing a pot send it to the back?** Not here, so that nobody is punished for correcting a measurement.
+- **Does editing a pot send it to the back?** Not here, so that nobody is punished for correcting a measurement. But a member can list a pot that's too tall to hold a place, and later edit it into one that they made today, which then goes first and sets the temperature. The alternative is a new ticket when the temperature changes, or when a pot that didn't fit is made to.
 - **Should a pot that was passed over get a gap that newer pots open?** Here it does, which fills the kiln better. But that place depends on those newer pots, so in rare cases it's lost when one of them is edited, removed, set aside or put back. src/planner.tests has an example. If it never got the gap, no newer pot could affect it at all, but it would always wait for another load.
-- **Who is a member?** Here it's anyone who confirms an email address. share/joining.stet can require an invitation instead.
+- **Who is a member?** Here it's anyone who confirms an email address. share/joining.stet can require an invitation instead. With open joining, a stranger can fill the queue with pots that don't exist, 200 for each address, and can take another member's name. Disabling them leaves those pots in the queue, and a technician has to set each aside, after which it stays on the shelf list for good. Should disabling set them all aside?
+- **Is area enough to say that a pot fits?** Here it is, as the spec has it, so a tray of 60 by 6 cm is planned for a shelf of 400 cm², however narrow. The alternative is to save widths and depths.
 
 ## Rules that must always hold
 A load, whether it's proposed or confirmed:
@@ -46,6 +48,7 @@ The kiln:
 - A waiting pot's turn is estimated up to 8 loads ahead, as if nothing else were listed.
 - A second firing is a new pot, with a new ticket.
 - When the kiln is unloaded, each maker gets one email that lists their pots, unless they've been disabled. After a crash it may come twice.
-- A mail that can't be sent is tried again for three days. It lists only the pots that haven't been collected by then, and isn't sent if that's none.
+- A mail that can't be sent is tried again for three days, unless the relay refuses it for good, as it may for a full mailbox. It lists only the pots that haven't been collected by then, and isn't sent if that's none.
 - A disabled member's pots stay in the queue, and a technician can set them aside.
 - A member can have up to 200 pots waiting or set aside, so that one account can't slow the planner down for everyone.
+- A load can be confirmed if its plan is under 30 MB, which has room for 10,000 pots with the longest names and notes.

@@ -18,18 +18,20 @@ Open http://127.0.0.1:8081, sign in as that admin, and measure the kiln. An admi
 - No pot of its temperature is left out if it could join a shelf, or have a new one, with nothing else moved. A load still isn't always the fullest possible.
 - No pot is left waiting while a newer one of its temperature goes in that's at least as tall and needs at least as much area.
 - Listing more pots never takes one out of the load. That doesn't cover a change in the middle of the queue, which NOTES.md asks about.
+- The work of trying one pot on the shelves doesn't grow with the pots that are already there. The time for a whole load is only tested.
 
 **Of the proposal and its confirmation** (src/loads.stet):
 - The proposal that people are sent has just the planner's shelves and pots, with each pot's saved name, measurements and maker. There is one whenever the kiln has been measured and a pot that fits is waiting.
-- The load that's saved has just the shelves and pots of the plan that the technician sent back. That's accepted if the kiln is empty and the plan is still the proposal, and otherwise refused. This is proved of `loads.confirm`, so another way to load the kiln would need the same claims.
+- The load that's saved has just the shelves and pots of the plan that the technician sent back. That's accepted if the kiln is empty and the plan is still the proposal, and otherwise refused. That a large plan gets past the limit on a request's size is only tested. This is proved of `loads.confirm`, so another way to load the kiln would need the same claims.
 
 **Of the other requests about pots** (src/pots.stet, src/shelf_list.stet, src/loads.stet):
 - Listing, editing, removing, collecting, setting aside, putting back and unloading are accepted whenever the rules allow them and the screen was up to date, and each saves what was asked for.
+- An edit never overwrites a newer one, and a pot is only put back if the request has the reason that it's now set aside for.
 - A member is refused a new pot just when they have 200 waiting or set aside.
 
 **Of what members are told** (src/firings.stet, src/whereabouts.stet, src/forecast.stet):
 - The load in the kiln and each past firing are sent with the saved load's shelves and pots.
-- The shelf that's worked out for a loaded pot is the one that it's on, and it's ready to collect just when its load has been unloaded. The forecast puts a pot in the next load just when it's in the proposal. Passing these answers to the lists of pots is only tested.
+- A pot is said to be set aside, in the kiln, ready or collected just when it is, and the shelf that's given for it is the one that it's on. The forecast puts a pot in the next load just when it's in the proposal. Passing these answers to the lists of pots is only tested.
 
 **Of every change to the saved data,** whichever route or job makes it (src/rules.stet). These are also checked each time that a change is saved:
 - Only its owner edits or removes a pot, and only until its load is confirmed.
@@ -45,10 +47,10 @@ A load's temperature, height and area are checked each time that one is saved, b
 
 ## What's only tested
 `stet test --scripts` covers the rest:
-- That pots of a similar height share a shelf, and each pot's turn beyond the next load.
+- That pots of a similar height share a shelf, that an older pot is offered the place of a newer one of another shape, why a pot is said not to fit, and each pot's turn beyond the next load.
 - That the lists of pots have the right rows. One test runs drawn steps and crashes on both the server and a plain list of pots, and compares them after each step.
 - The rows of the log of firings, measuring the kiln, accounts and roles.
-- All that the page shows, including the step from the proposal to the drawing and the sheet, and that it sends back the plan that the technician saw.
+- All that the page shows, including the area that it works out from a ruler's measurements, the step from the proposal to the drawing and the sheet, and that it sends back the plan that the technician saw.
 - The mail, including one that's delayed until its pots have been collected.
 - Lost replies, crashes, and people acting at once.
 - That every route but those for joining, signing in and resetting a password refuses visitors, and that no reply gives a member someone's email address. For signing in, that's only tried on an address that has been invited. Pots and firings are open to every member, so no table is private.
