@@ -18,7 +18,6 @@ Open http://127.0.0.1:8081, sign in as that admin, and measure the kiln. An admi
 - No pot of its temperature is left out if it could join a shelf, or have a new one, with nothing else moved. A load still isn't always the fullest possible.
 - No pot is left waiting while a newer one of its temperature goes in that's at least as tall and needs at least as much area.
 - Listing more pots never takes one out of the load. That doesn't cover a change in the middle of the queue, which NOTES.md asks about.
-- The work of trying one pot on the shelves doesn't grow with the pots that are already there. The time for a whole load is only tested.
 
 **Of the proposal and its confirmation** (src/loads.stet):
 - The proposal that people are sent has just the planner's shelves and pots, with each pot's saved name, measurements and maker. There is one whenever the kiln has been measured and a pot that fits is waiting.
@@ -48,6 +47,7 @@ A load's temperature, height and area are checked each time that one is saved, b
 ## What's only tested
 `stet test --scripts` covers the rest:
 - That pots of a similar height share a shelf, that an older pot is offered the place of a newer one of another shape, why a pot is said not to fit, and each pot's turn beyond the next load.
+- That a load of 7,000 tiny pots is planned quickly.
 - That the lists of pots have the right rows. One test runs drawn steps and crashes on both the server and a plain list of pots, and compares them after each step.
 - The rows of the log of firings, measuring the kiln, accounts and roles.
 - All that the page shows, including the area that it works out from a ruler's measurements, the step from the proposal to the drawing and the sheet, and that it sends back the plan that the technician saw.

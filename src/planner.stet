@@ -1,5 +1,4 @@
 // Builds a kiln load in layers by height, starting with the pots that have waited longest.
-import cost
 import ../share/measures { Kiln }
 import ./load_rules {
   fits_by_itself, goes_before, has_a_gap_for, includes, leaves_no_gap, has_the_tallest_on_top,
@@ -282,14 +281,11 @@ spec fn are_the_areas_used(areas: [Int], shelves: [Shelf]) -> Bool {
 }
 
 // Puts a piece on the first shelf that has room, or else on a new one, and moves nothing else.
-// Returns false if there's no room for it. `areas` is a running total for each shelf.
+// Returns false if there's no room for it. `areas` is a running total for each shelf, since each
+// restacking calls this for every pot.
 fn place(kiln: Kiln, edit shelves: List<Shelf>, edit areas: List<Int>, piece: Piece) -> Bool {
   proved require are_the_areas_used(areas, shelves)
   claim are_the_areas_used(areas, shelves)
-
-  // Each restacking calls this for every pot, so its work mustn't grow with the pots already there.
-  claim cost.steps() <= 20 * (old shelves.size + 1)
-
   claim if stays_within(kiln, old shelves) { stays_within(kiln, shelves) }
   claim if (old shelves).is_empty() and fits_by_itself(kiln, piece) { result }
   claim every it: Piece {

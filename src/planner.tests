@@ -86,10 +86,16 @@ test "a load has no more shelves than the studio owns" {
   expect planned(List.filled(5, (2, 400, 1220))) == "2: 1 / 2: 2 / 2: 3 / 2: 4"
 }
 
-// This has no time limit of its own, so that it fails on any machine if it takes too many steps.
+// These two have no time limit, so that they fail on any machine if they take too many steps.
 test "a load of 7,000 beads is planned quickly" {
   beads = queue(List.filled(7000, (1, 1, 1220)))
   expect pieces_on(propose(Kiln { height: 100, shelf_area: 3000 }, beads)) == beads
+}
+
+test "a load is planned quickly from 7,000 mixed beads that overflow the kiln" {
+  beads = queue(List.filled_by(7000, i => (1 + i % 3, 1 + i % 5, 1220)))
+  shelves = propose(Kiln { height: 100, shelf_area: 3000 }, beads)
+  expect shelves.map(shelf => shelf.area_used()) == List.filled(6, 3000)
 }
 
 // ## Generated queues
