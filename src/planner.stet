@@ -145,10 +145,11 @@ fn offer(
   kiln: Kiln,
   edit shelves: List<Shelf>,
   newest: Piece,
-  passed_over: [Piece],
+  take passed_over: List<Piece>,
 ) -> List<Piece> {
+  spec offered = (old passed_over) + [newest]
   spec had_no_gap = stays_within(kiln, old shelves)
-    and every it in passed_over { not has_a_gap_for(kiln, old shelves, it) }
+    and every it in old passed_over { not has_a_gap_for(kiln, old shelves, it) }
   claim if stays_within(kiln, old shelves) { stays_within(kiln, shelves) }
   claim if had_no_gap {
     every it in result { not has_a_gap_for(kiln, shelves, it) }
@@ -156,16 +157,16 @@ fn offer(
 
   claim every it: Piece {
     added = times_loaded(shelves, it) - times_loaded(old shelves, it)
-    added >= 0 and added + result.count_of(it) == (passed_over + [newest]).count_of(it)
+    added >= 0 and added + result.count_of(it) == offered.count_of(it)
   }
 
-  claim if (old shelves).is_empty() and passed_over.is_empty() and fits_by_itself(kiln, newest) {
+  claim if (old shelves).is_empty()
+      and (old passed_over).is_empty()
+      and fits_by_itself(kiln, newest) {
     result.is_empty()
   }
 
-  claim if had_no_gap and is_oldest_first(passed_over + [newest]) {
-    were_left_in_turn(passed_over + [newest], result)
-  }
+  claim if had_no_gap and is_oldest_first(offered) { were_left_in_turn(offered, result) }
 
   restacked = stack(kiln, pieces_on(shelves) + [newest]) else {
     refused = place_each(kiln, edit shelves, [newest])
@@ -184,9 +185,7 @@ fn offer(
   still_out = place_each(kiln, edit shelves, passed_over)
   if still_out.is_empty() { return [] }
   prove every it in still_out { passed_over.has(it) }
-  prove if had_no_gap and is_oldest_first(passed_over + [newest]) {
-    is_oldest_first(still_out + [newest])
-  }
+  prove if had_no_gap and is_oldest_first(offered) { is_oldest_first(still_out + [newest]) }
 
   // The rest have waited longer than the newest, so they're offered its place too.
   var refilled = copy shelves
@@ -196,11 +195,11 @@ fn offer(
 
   // A piece that's out now was out at the first try too, along with all that it goes before.
   prove every it in left_out { still_out.has(it) or it == newest }
-  prove if had_no_gap and is_oldest_first(passed_over + [newest]) {
+  prove if had_no_gap and is_oldest_first(offered) {
     were_left_in_turn(passed_over, still_out) and were_left_in_turn(still_out + [newest], left_out)
   }
 
-  prove if had_no_gap and is_oldest_first(passed_over + [newest]) {
+  prove if had_no_gap and is_oldest_first(offered) {
     every it in left_out {
       every other in passed_over {
         if goes_before(it, other) { (still_out + [newest]).has(other) }
