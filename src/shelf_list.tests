@@ -1,8 +1,8 @@
 import calls { Edit }
 import test_tabs { css }
 import server/scenarios { TestClient, wait }
-import ./account { joined }
-import ./kiln { technician_with_kiln }
+import ./account { joined, signed_in }
+import ./kiln { set_kiln, small_kiln }
 import ./loads { Studio, busy_studio, confirm_next, fire_next, seen_proposal }
 import ./main { play }
 import ./people { id_of }
@@ -160,12 +160,17 @@ test "only a change to the pot itself gets in the way of setting it aside" (
 ) with test_tabs {
   set_time_limit(2m)
   play(() => {
-    (tess, ann) = (technician_with_kiln(), joined("ann"))
-    urn_count = each(0, 25)
+    (tess, ann) = (signed_in("admin"), joined("ann"))
+    set_kiln(tess, small_kiln)
+    urn_count = each(0, 10)
     for _ in 0..urn_count { _ = list_pot(ann, "Urn", 39, 100) }
     jug = seen_pot(ann, list_pot(ann, "Jug", 8, 150)).value
     tab = tess.open_tab(if urn_count == 0 { "/kiln" } else { "/shelf" })
-    if urn_count > 0 { tab.click("Next page") }
+    if urn_count > 0 {
+      tab.type("Rows per page", "10")
+      tab.click("Next page")
+    }
+
     tab.click("Set aside Jug #{jug.ticket}")
     tab.type(why, "Cracked")
 
@@ -178,7 +183,7 @@ test "only a change to the pot itself gets in the way of setting it aside" (
       _ = ann.send(Server.pots.update(jug.ticket, Edit.of(jug.details, sized("Jug", 9, 150))))
     }
 
-    wait(1m)
+    wait(5s)
     tab.click("Set it aside")
     if is_edited {
       expect tab.screen().contains("this has changed since you opened it")
