@@ -1,12 +1,17 @@
+import calls { Edit, Seen }
 import test_tabs { BrowserTab, css }
 import server/scenarios { kill, start }
 import ../share/measures { Kiln }
 import ./account { joined }
+import ./firings
 import ./kiln { set_kiln }
-import ./loads { Studio }
+import ./loads { Studio, seen_proposal }
 import ./main { play }
 import ./people { invited }
-import ./pots { list_pot }
+import ./plans { PlacedPot, Plan }
+import ./pot { Details }
+import ./pots { SeenPot, list_pot, sized }
+import ./shelf_list { SeenAside }
 
 with scenarios
 
@@ -42,5 +47,107 @@ test "a cup that's listed while the kiln is being stacked waits for the next loa
     tab.click("Confirm this load")
     tab.click("Confirm")
     expect sheet(tab, ".in-kiln") == all_four
+  })
+}
+
+// ## Whatever happens meanwhile
+
+// Coarse sizes, so that shelves fill up and heights tie.
+type Steps = Int where 1 <= it <= 4
+
+data Sample { height: Steps, width: Steps }
+
+type Ticket = Int where 1 <= it <= 7
+
+type Event =
+  | list(Sample)
+  | correct(Ticket, Sample)
+  | remove(Ticket)
+  | set_aside(Ticket)
+  | put_back(Ticket)
+  | measure(Steps)
+  | crash
+
+type Extras = List<Sample> where it.size <= 3
+type Events = List<Event> where it.size <= 10
+
+fn details_of(sample: Sample) -> Details { sized("Pot", 4 * sample.height, 70 * sample.width) }
+
+// Returns the ticket that was set aside, if any. Only the load is judged, so a refusal is let by.
+fn go_through(studio: Studio, event: Event) -> Int? {
+  match event {
+    :list(sample) => _ = studio.bo.send(Server.pots.add(details_of(sample)))
+    :correct(ticket, sample) => {
+      change = Edit.of((try look_up(studio, ticket)).details, details_of(sample))
+      for maker in [studio.ann, studio.bo] {
+        _ = maker.post_call(Server.pots.update(ticket, change))
+      }
+    }
+    :remove(ticket) => {
+      seen = Seen.of(try look_up(studio, ticket))
+      for maker in [studio.ann, studio.bo] { _ = maker.post_call(Server.pots.remove(seen)) }
+    }
+    :set_aside(ticket) => {
+      reply = studio.tess.post_call(
+        Server.shelf_list.set_aside(Seen.of(try look_up(studio, ticket)), "Damp")
+      )
+      if reply.status() == 200 { return ticket }
+    }
+    :put_back(ticket) => {
+      _ = studio.tess.post_call(Server.shelf_list.put_back(Seen.of(SeenAside {
+        ticket,
+        reason: "Damp",
+      })))
+    }
+    :measure(size) => {
+      was = studio.tess.send(Server.kiln.dimensions())
+      now = Kiln { ..plain_kiln, height: 15 * size }
+      _ = studio.tess.post_call(Server.kiln.measure(Edit.of(was, some(now))))
+    }
+    :crash => {
+      kill()
+      start([])
+    }
+  }
+
+  none
+}
+
+fn look_up(studio: Studio, ticket: Int) -> SeenPot? {
+  listed = studio.tess.send(Server.shelf_list.everything())
+  SeenPot { ticket, details: (try listed.first_where(it => it.ticket == ticket)).details }
+}
+
+fn pots_by_shelf(plan: Plan) -> List<List<PlacedPot>> { plan.shelves.map(shelf => shelf.pots) }
+
+test "a confirmed load is what loading started with, less the pots set aside since" (
+  extras: Extras,
+  events: Events,
+) with test_tabs {
+  set_time_limit(3m)
+  play(() => {
+    studio = four_pots()
+    for sample in extras { _ = go_through(studio, :list(sample)) }
+    var in_the_kiln = pots_by_shelf(seen_proposal(studio.tess).value)
+    tab = studio.tess.open_tab("/kiln")
+    if tab.is_visible("Start loading") { tab.click("Start loading") }
+
+    for event in events {
+      taken_out = go_through(studio, event) else continue
+      for edit shelf in in_the_kiln { shelf.retain(pot => pot.ticket != taken_out) }
+      in_the_kiln.retain(shelf => not shelf.is_empty())
+    }
+
+    tab.reload()
+    expect tab.is_visible("Confirm this load") != in_the_kiln.is_empty()
+    if in_the_kiln.is_empty() { return }
+    tab.click("Confirm this load")
+    tab.click("Confirm")
+    fired = studio.tess.send(Server.firings.one(1)).plan
+    expect pots_by_shelf(fired) == in_the_kiln and fired.kiln == plain_kiln
+    for i, shelf in fired.shelves {
+      expect shelf.number == fired.shelves.size - i
+      expect shelf.height == shelf.pots.map(pot => pot.details.height).max()
+    }
   })
 }
