@@ -44,11 +44,12 @@ pub fn pot_refusal(user: User, pot: Pot, action: PotAction) -> Str? {
 table pot_rules(action: PotAction, is_own: Bool, is_technician: Bool, stage: Stage) -> Str? {
   :change    | false | _     | _                         => "You can only change your own pots."
   :change    | true  | _     | :waiting or :set_aside(_) => none
+  :change    | true  | _     | :being_loaded             => "That pot is being loaded into the kiln, so it can't be changed."
   :change    | true  | _     | _                         => "That pot's load has been confirmed, so it can't be changed."
   :collect   | false | _     | _                         => "You can only collect your own pots."
   :collect   | true  | _     | _                         => none
   :set_aside | _     | false | _                         => "Only a technician can set a pot aside."
-  :set_aside | _     | true  | :waiting                  => none
+  :set_aside | _     | true  | :waiting or :being_loaded => none
   :set_aside | _     | true  | _                         => "That pot is no longer waiting."
   :put_back  | false | false | _                         => "Only its maker or a technician can put a pot back."
   :put_back  | _     | _     | :set_aside(_)             => none

@@ -4,7 +4,7 @@ import server/scenarios { Reply, TestClient, anonymous }
 import server/two_worlds
 import ./account { joined, signed_in }
 import ./kiln { set_kiln, small_kiln }
-import ./loads { confirm_next, fire_next }
+import ./loads { confirm_held, confirm_next, fire_next, start_next }
 import ./main { play }
 import ./people { invited }
 import ./pots { list_pot, seen_pot, sized }
@@ -18,6 +18,7 @@ test "each route keeps users apart" with scenarios {
     :shared("/_calls/account/join"),
     :shared("/_calls/reset/*"),
     :shared("/_calls/loads/proposal"),
+    :shared("/_calls/loads/held"),
     :shared("/_calls/firings/*"),
     :shared("/_calls/shelf_list/everything"),
   ])
@@ -38,7 +39,9 @@ test "only staff can tell what a member's email address is" with scenarios {
 
     use_each_pot_route(bo, "bo")
     set_kiln(admin, small_kiln)
-    expect confirm_next(bo) fails e and e.kind is :forbidden
+    expect start_next(bo) fails e and e.kind is :forbidden
+    start_next(admin)
+    expect confirm_held(bo) fails e and e.kind is :forbidden
   })
 }
 
@@ -110,8 +113,8 @@ fn set_up_users(name: Str) -> Customer {
     people: [user],
     staff: [copy admin, copy clerk],  // They may see every user's data.
     staff_only: [
-      "/_calls/people/*", "/_calls/kiln/measure", "/_calls/loads/confirm", "/_calls/loads/unload",
-      "/_calls/shelf_list/set_aside",
+      "/_calls/people/*", "/_calls/kiln/measure", "/_calls/loads/start_loading",
+      "/_calls/loads/confirm", "/_calls/loads/unload", "/_calls/shelf_list/set_aside",
     ],
     refused: [
       (signed_out, not_for_visitors),

@@ -1,8 +1,13 @@
-// A confirmed load, as it's saved under its number.
+// A load, as it's saved when loading starts and when it's confirmed.
 import ../share/measures { Kiln, Temperature }
 import ./load_rules { is_all_at, stays_within }
 import ./pot { Note }
 import ./shelves { Shelf }
+
+// The proposal that loading started with. It never changes: a pot that's taken off just moves to
+// another stage.
+pub data Loading { kiln: Kiln, temperature: Temperature, shelves: List<Shelf> }
+  where can_be_fired(kiln, temperature, shelves)
 
 // The note says how the firing went.
 pub data Unloading { at: Moment, note: Note }

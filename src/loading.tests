@@ -39,7 +39,7 @@ test "a cup that's listed while the kiln is being stacked waits for the next loa
   play(() => {
     Studio { tess, bo, .. } = four_pots()
     tab = tess.open_tab("/kiln")
-    if tab.is_visible("Start loading") { tab.click("Start loading") }
+    tab.click("Start loading")
     _ = list_pot(bo, "Cup", 9, 100)
     kill()
     start([])
@@ -130,7 +130,7 @@ test "a confirmed load is what loading started with, less the pots set aside sin
     for sample in extras { _ = go_through(studio, :list(sample)) }
     var in_the_kiln = pots_by_shelf(seen_proposal(studio.tess).value)
     tab = studio.tess.open_tab("/kiln")
-    if tab.is_visible("Start loading") { tab.click("Start loading") }
+    tab.click("Start loading")
 
     for event in events {
       taken_out = go_through(studio, event) else continue

@@ -1,13 +1,13 @@
-// Proposing a load, confirming it and unloading it.
+// Proposing a load, holding it while it's stacked, confirming it and unloading it.
 import calls { Seen }
 import server/backend { Staff, Tx, User }
 import ../share/measures { Kiln }
-import ./load { Load, Unloading }
+import ./load { Load, Loading, Unloading }
 import ./load_rules { includes, times_loaded }
 import ./plan_rules { is_up_to_date, labels_its_pots, shows }
 import ./planner
 import ./plans { Plan }
-import ./pot { Note, Pot, Pots }
+import ./pot { Note, Pot, Pots, Stage }
 import ./ready_mail
 import ./records
 import ./shelves { Piece, Shelf, pieces_on }
@@ -44,33 +44,43 @@ fn next_shelves(db: State, kiln: Kiln) -> List<Shelf> {
   stacked
 }
 
-const has_changed = "The load has changed since you saw it. Check the new one, and confirm again."
+// The number tells this from the same plan, if loading has stopped and started again.
+pub data HeldLoad { number: Int, plan: Plan }
+
+export query held(user: User, db: State) -> HeldLoad? { held_load(db, user.id) }
+
+fn held_load(db: State, viewer_id: Str) -> HeldLoad? {
+  plan = try plans.describe(db, viewer_id, try db.kiln, db.held_shelves())
+  HeldLoad { number: db.loadings.size(), plan }
+}
+
+const has_changed = "The load has changed since you saw it. Check the new one, and try again."
 
 // The load is planned again here. What the technician saw is only compared with it.
 // allow(mass-assignment): the Kiln in `seen` is only compared.
-export mutation confirm(technician: Staff, edit db: State, edit tx: Tx, seen: Seen<Plan>) {
-  // What's saved is what the technician saw.
+export mutation start_loading(technician: Staff, edit db: State, seen: Seen<Plan>) {
+  // What's held is what the technician saw.
   claim if succeeds { labels_its_pots(seen.value, old db, technician.id) }
   claim if succeeds {
-    db.loads.row(old db.loads.size() + 1) is some(load)
-      and shows(seen.value, load.kiln, load.shelves)
-      and load.temperature == seen.value.temperature
+    db.loadings.row(old db.loadings.size() + 1) is some(loading)
+      and shows(seen.value, loading.kiln, loading.shelves)
+      and loading.temperature == seen.value.temperature
+      and moves_just(old db, db, loading.shelves, :waiting, :being_loaded)
   }
 
-  // It's accepted just when the kiln is empty, and they saw the proposal as it is now.
+  // It's accepted just when the kiln is free, and they saw the proposal as it is now.
   claim every viewer: User {
     if viewer.id == technician.id and proposal(viewer, old db) returns proposed {
-      succeeds == (old db.load_in_kiln() is none and proposed == seen.value)
+      succeeds
+        == (old db.load_in_kiln() is none and not old db.is_loading() and proposed == seen.value)
     }
   }
-
-  claim if succeeds { takes_just_its_pots(old db, db, old db.loads.size() + 1) }
-  claim if succeeds and records.are_sound(old db) { records.are_sound(db) }
 
   if db.load_in_kiln() is not none {
     fail calls.invalid("There's already a load in the kiln. Mark that unloaded first.")
   }
 
+  if db.is_loading() { fail calls.invalid("The kiln is already being loaded.") }
   kiln = db.kiln else fail calls.invalid("Measure the kiln first.")
   spec waiting = db.waiting()
   stacked = next_shelves(db, kiln)
@@ -78,7 +88,6 @@ export mutation confirm(technician: Staff, edit db: State, edit tx: Tx, seen: Se
     else fail calls.invalid("No pot that fits the kiln is waiting any more.")
   seen.check_unchanged(plan, message: has_changed)
 
-  number = db.loads.size() + 1
   pieces = pieces_on(stacked)
 
   // These steps take the planner's claims to the rule that a load has only waiting pots, once each.
@@ -87,27 +96,60 @@ export mutation confirm(technician: Staff, edit db: State, edit tx: Tx, seen: Se
   prove every piece in pieces { waiting.count_of(piece) == 1 }
   prove every it: Piece { pieces.has(it) == includes(stacked, it) }
 
-  mark_loaded(edit db.pots, pieces, number)
-  db.loads.insert(number, Load {
+  move_all(edit db.pots, pieces, :being_loaded)
+  db.loadings.insert(db.loadings.size() + 1, Loading {
     kiln,
     temperature: plan.temperature,
+    shelves: stacked,
+  })
+}
+
+// allow(mass-assignment): the Kiln in `seen` is only compared.
+export mutation confirm(technician: Staff, edit db: State, edit tx: Tx, seen: Seen<HeldLoad>) {
+  // What's saved is what the technician saw.
+  claim if succeeds { labels_its_pots(seen.value.plan, old db, technician.id) }
+  claim if succeeds {
+    db.loads.row(old db.loads.size() + 1) is some(load)
+      and shows(seen.value.plan, load.kiln, load.shelves)
+      and load.temperature == seen.value.plan.temperature
+      and moves_just(old db, db, load.shelves, :being_loaded, :loaded(old db.loads.size() + 1))
+  }
+
+  // It's accepted just when the kiln is empty, and they saw the held load as it is now.
+  claim every viewer: User {
+    if viewer.id == technician.id and held(viewer, old db) returns shown {
+      succeeds == (old db.load_in_kiln() is none and shown == seen.value)
+    }
+  }
+
+  claim if succeeds and records.are_sound(old db) { records.are_sound(db) }
+
+  if db.load_in_kiln() is not none {
+    fail calls.invalid("There's already a load in the kiln. Mark that unloaded first.")
+  }
+
+  current = held_load(db, technician.id)
+    else fail calls.invalid("Nothing is being loaded. Start loading first.")
+  seen.check_unchanged(current, message: has_changed)
+
+  (number, stacked) = (db.loads.size() + 1, db.held_shelves())
+  move_all(edit db.pots, pieces_on(stacked), :loaded(number))
+  db.loads.insert(number, Load {
+    kiln: current.plan.kiln,
+    temperature: current.plan.temperature,
     shelves: stacked,
     confirmed_at: tx.now,
   })
 }
 
-// The load's pots were waiting and have left the queue, and no other pot has changed.
-spec fn takes_just_its_pots(before: State, after: State, number: Int) -> Bool {
-  load = after.loads.row(number) else return false
-  pieces = pieces_on(load.shelves)
-  (every piece in pieces {
-    before.waiting().has(piece)
-      and pieces.count_of(piece) == 1
-      and after.pots.row(piece.ticket)?.stage == :loaded(number)
+// The shelves' pots have gone from one stage to the other, and no other pot has changed.
+spec fn moves_just(before: State, after: State, stacked: [Shelf], from: Stage, to: Stage) -> Bool {
+  (every piece in pieces_on(stacked) {
+    before.pots.row(piece.ticket) is some(pot) and pot.piece(piece.ticket) == piece
   })
     and every ticket: Int {
-      if before.pots.row(ticket) is some(pot) and includes(load.shelves, pot.piece(ticket)) {
-        pot.stage is :waiting and after.pots.row(ticket) == Pot { ..pot, stage: :loaded(number) }
+      if before.pots.row(ticket) is some(pot) and includes(stacked, pot.piece(ticket)) {
+        pot.stage == from and after.pots.row(ticket) == Pot { ..pot, stage: to }
       } else {
         after.pots.row(ticket) == before.pots.row(ticket)
       }
@@ -131,19 +173,19 @@ export mutation unload(_: Staff, edit db: State, edit tx: Tx, number: Int, note:
   ready_mail.tell_makers(db, edit tx, number)
 }
 
-fn mark_loaded(edit pots: Pots, pieces: [Piece], number: Int) {
+fn move_all(edit pots: Pots, pieces: [Piece], stage: Stage) {
   claim every ticket: Int {
-    pots.row(ticket) == marked((old pots).row(ticket), ticket, pieces, number)
+    pots.row(ticket) == moved((old pots).row(ticket), ticket, pieces, stage)
   }
 
   for piece in pieces {
-    _ = pots.update(piece.ticket, pot => { pot.stage = :loaded(number) })
+    _ = pots.update(piece.ticket, pot => { pot.stage = stage })
   }
 }
 
-spec fn marked(row: Pot?, ticket: Int, pieces: [Piece], number: Int) -> Pot? {
+spec fn moved(row: Pot?, ticket: Int, pieces: [Piece], stage: Stage) -> Pot? {
   if row is some(pot) and pieces.any(piece => piece.ticket == ticket) {
-    Pot { ..pot, stage: :loaded(number) }
+    Pot { ..pot, stage }
   } else {
     row
   }

@@ -81,19 +81,35 @@ test "an open proposal follows the shelf list and the kiln's size" with test_tab
   })
 }
 
-// ## Confirming
+// ## Starting to load, and confirming
 
 pub fn seen_proposal(viewer: TestClient) -> Seen<Plan> {
   Seen.of(viewer.send(Server.loads.proposal()) else panic("nothing is proposed"))
 }
 
+pub fn start_next(technician: TestClient) {
+  technician.send(Server.loads.start_loading(seen_proposal(technician)))
+}
+
+pub fn seen_held(viewer: TestClient) -> Seen<HeldLoad> {
+  Seen.of(viewer.send(Server.loads.held()) else panic("nothing is being loaded"))
+}
+
+pub fn confirm_held(technician: TestClient) {
+  technician.send(Server.loads.confirm(seen_held(technician)))
+}
+
 pub fn confirm_next(technician: TestClient) {
-  technician.send(Server.loads.confirm(seen_proposal(technician)))
+  start_next(technician)
+  confirm_held(technician)
 }
 
 test "a confirmed load goes in the kiln once, whatever the network does" with test_tabs {
   play(() => {
     tab = busy_studio().tess.open_tab("/kiln")
+    tab.set_network(each(:ok, :lost_reply(1), :repeat(5s)))
+    tab.click("Start loading")
+    wait(45s)
     tab.click("Confirm this load")
     tab.set_network(each(:ok, :lost_reply(1), :repeat(5s)))
     tab.click("Confirm")
@@ -103,7 +119,7 @@ test "a confirmed load goes in the kiln once, whatever the network does" with te
     tab.reload()
     expect tab.texts(css(".in-kiln .name")) == ["#2 Vase", "#5 Jug", "#6 Bowl", "#4 Plate"]
     expect tab.texts(css(".next-load .name")) == ["#3 Cup"]
-    expect not tab.is_visible("Confirm this load")
+    expect not tab.is_visible("Confirm this load") and not tab.is_visible("Start loading")
   })
 }
 
@@ -124,17 +140,20 @@ test "a load of 800 beads with the longest names and notes can be confirmed" {
   })
 }
 
-test "a member can't confirm a load, and a full kiln takes no other" with test_tabs {
+test "a member can't start or confirm a load, and a full kiln takes no other" with test_tabs {
   play(() => {
     Studio { tess, ann, .. } = busy_studio()
+    expect not ann.open_tab("/kiln").is_visible("Start loading")
+    expect start_next(ann) fails e and e.kind is :forbidden
+    start_next(tess)
     expect not ann.open_tab("/kiln").is_visible("Confirm this load")
-    expect confirm_next(ann) fails e and e.kind is :forbidden
-    confirm_next(tess)
+    expect confirm_held(ann) fails e and e.kind is :forbidden
+    confirm_held(tess)
     expect confirm_next(tess) fails e and e.message.contains("already a load in the kiln")
   })
 }
 
-test "a proposal that has changed isn't confirmed unseen" {
+test "a proposal that has changed isn't held unseen" {
   play(() => {
     Studio { tess, ann, .. } = busy_studio()
     (seen, bowl) = (seen_proposal(tess), seen_pot(ann, 6))
@@ -145,9 +164,24 @@ test "a proposal that has changed isn't confirmed unseen" {
       else => set_kiln(tess, Kiln { ..small_kiln, height: 39 })
     }
 
-    expect tess.send(Server.loads.confirm(seen)) fails e and e.message == has_changed
+    expect tess.send(Server.loads.start_loading(seen)) fails e and e.message == has_changed
     _ = list_pot(ann, "Another temperature", 2, 4, 1060)
     confirm_next(tess)
+  })
+}
+
+test "loading doesn't start with a change that the technician may not have noticed" with test_tabs {
+  play(() => {
+    Studio { tess, ann, .. } = busy_studio()
+    tab = tess.open_tab("/kiln")
+    _ = list_pot(ann, "Thimble", 2, 4)
+    (delay, refusal) = each((0s, has_changed), (1m, "this has changed since you opened it"))
+    wait(delay)
+    tab.click("Start loading")
+    expect tab.screen().contains(refusal) and ann.send(Server.loads.held()) is none
+
+    tab.click("Start loading")
+    expect tab.texts(css(".being-loaded .name")).has("#8 Thimble")
   })
 }
 
@@ -156,11 +190,12 @@ test "a change that comes while the technician is being asked isn't confirmed un
   play(() => {
     Studio { tess, ann, .. } = busy_studio()
     tab = tess.open_tab("/kiln")
+    tab.click("Start loading")
     tab.click("Confirm this load")
     expect tab.is_visible("Fire 4 pots at 1220 °C?")
-    _ = list_pot(ann, "Thimble", 2, 4)
+    tess.send(Server.shelf_list.set_aside(seen_pot(ann, 6), "Cracked"))
 
-    // If the page behind the question has the thimble by then, it refuses without asking the
+    // If the page behind the question has lost the bowl by then, it refuses without asking the
     // server.
     (delay, refusal) = each((0s, has_changed), (1m, "this has changed since you opened it"))
     wait(delay)
@@ -168,9 +203,9 @@ test "a change that comes while the technician is being asked isn't confirmed un
     expect tab.screen().contains(refusal) and ann.send(Server.firings.in_kiln()) is none
 
     tab.click("Confirm this load")
-    expect tab.is_visible("Fire 5 pots at 1220 °C?")
+    expect tab.is_visible("Fire 3 pots at 1220 °C?")
     tab.click("Confirm")
-    expect tab.texts(css(".in-kiln .name")).has("#8 Thimble")
+    expect tab.texts(css(".in-kiln .name")) == ["#2 Vase", "#5 Jug", "#4 Plate"]
   })
 }
 
@@ -191,48 +226,76 @@ test "a pot can't be edited once its load is confirmed, even by a form that was 
   })
 }
 
-test "when two confirmations and an edit race, exactly one of them wins" {
+test "when two starts and an edit race, exactly one of them wins" {
   play(() => {
     Studio { tess, ann, .. } = busy_studio()
-    confirming = Server.loads.confirm(seen_proposal(tess))
+    starting = Server.loads.start_loading(seen_proposal(tess))
     editing = Server.pots.update(6, Edit.of(sized("Bowl", 6, 100), sized("Bowl", 30, 100)))
     simulate(only: [], () => {
       replies = tasks.map_index(3, i => if i == 1 {
         ann.post_call(editing)
       } else {
-        tess.post_call(confirming)
+        tess.post_call(starting)
       })
 
       expect replies.count(reply => reply.status() == 200) == 1
-      expect (ann.send(Server.firings.in_kiln()) is none) == (replies[1].status() == 200)
+      expect (ann.send(Server.loads.held()) is none) == (replies[1].status() == 200)
     })
   })
 }
 
+test "when two confirmations race with setting a pot aside, exactly one of them wins" {
+  play(() => {
+    Studio { tess, ann, .. } = busy_studio()
+    start_next(tess)
+    calls = [
+      tess.new_call(Server.loads.confirm(seen_held(tess))),
+      tess.new_call(Server.shelf_list.set_aside(seen_pot(ann, 6), "Cracked")),
+      tess.new_call(Server.loads.confirm(seen_held(tess))),
+    ]
+    accepted = simulate(only: [], () => tasks.map(calls, call => call.send().status() == 200))
+    expect accepted.count(it => it) == 1
+    expect (ann.send(Server.firings.in_kiln()) is none) == accepted[1]
+  })
+}
+
 // One person has every part, which keeps each run short enough to try many orders.
-test "a confirmation that races with a change saves the load that was seen, or nothing" {
+test "a start that races with a change holds the load that was seen, or nothing" {
   play(() => {
     admin = signed_in("admin")
     set_kiln(admin, small_kiln)
     jug = seen_pot(admin, list_pot(admin, "Jug", 18, 150))
     seen = seen_proposal(admin)
-    (change, needs_a_waiting_jug) = each(
-      (admin.new_call(Server.pots.remove(jug)), true),
-      (admin.new_call(Server.shelf_list.set_aside(jug, "Damp")), true),
-      (admin.new_call(Server.pots.add(sized("Cup", 8, 60))), false),
+    (change, is_locked_out, takes_the_jug_off) = each(
+      (admin.new_call(Server.pots.remove(jug)), true, false),
+      (admin.new_call(Server.shelf_list.set_aside(jug, "Damp")), false, true),
+      (admin.new_call(Server.pots.add(sized("Cup", 8, 60))), false, false),
       (
         admin.new_call(
           Server.kiln.measure(Edit.of(some(small_kiln), some(Kiln { ..small_kiln, height: 10 })))
         ),
+        true,
         false,
       ),
     )
 
-    calls = [admin.new_call(Server.loads.confirm(seen)), change]
+    calls = [admin.new_call(Server.loads.start_loading(seen)), change]
     accepted = simulate(only: [], () => tasks.map(calls, call => call.send().status() == 200))
-    expect accepted[1] == not (accepted[0] and needs_a_waiting_jug)
-    expect admin.send(Server.firings.in_kiln())?.plan
-      == if accepted[0] { some(seen.value) } else { none }
+    expect accepted[1] == not (accepted[0] and is_locked_out)
+    expect admin.send(Server.loads.held())?.plan
+      == if accepted[0] and not takes_the_jug_off { some(seen.value) } else { none }
+  })
+}
+
+test "a load is held whole or not at all, even if the server crashes or its disk fails" {
+  set_time_limit(2m)
+  play(() => {
+    Studio { tess, ann, .. } = busy_studio()
+    starting = Server.loads.start_loading(seen_proposal(tess))
+    _ = simulate(() => tess.post_call(starting))
+    is_held = ann.send(Server.loads.held()) is not none
+    locked = ann.send(Server.pots.mine()).filter(own => not own.may_change).map(own => own.ticket)
+    if is_held { expect locked == [4, 6] } else { expect locked.is_empty() }
   })
 }
 
@@ -240,11 +303,14 @@ test "a load is confirmed whole or not at all, even if the server crashes or its
   set_time_limit(2m)
   play(() => {
     Studio { tess, ann, .. } = busy_studio()
-    confirming = Server.loads.confirm(seen_proposal(tess))
+    start_next(tess)
+    confirming = Server.loads.confirm(seen_held(tess))
     _ = simulate(() => tess.post_call(confirming))
     is_loaded = ann.send(Server.firings.in_kiln()) is not none
-    locked = ann.send(Server.pots.mine()).filter(own => not own.may_change).map(own => own.ticket)
-    if is_loaded { expect locked == [4, 6] } else { expect locked.is_empty() }
+    expect (ann.send(Server.loads.held()) is none) == is_loaded
+    fired =
+      ann.send(Server.pots.mine()).filter(own => own.place is :in_kiln(_, _)).map(own => own.ticket)
+    if is_loaded { expect fired == [4, 6] } else { expect fired.is_empty() }
   })
 }
 
@@ -269,6 +335,7 @@ test "once the kiln is unloaded, the next load can be confirmed" with test_tabs 
     tab.click("Mark unloaded")
     tab.click("It's unloaded")
     expect tab.count(css(".in-kiln")) == 0
+    tab.click("Start loading")
     tab.click("Confirm this load")
     expect tab.is_visible("Fire 1 pot at 1000 °C?")
     tab.click("Confirm")

@@ -24,9 +24,9 @@ pub data Details {
 }
 
 // The number is that of the pot's load, which says whether it's still in the kiln.
-pub type Stage = waiting | set_aside(Reason) | loaded(Int) | collected(Int)
+pub type Stage = waiting | set_aside(Reason) | being_loaded | loaded(Int) | collected(Int)
 
-pub fn Stage.is_unfired(self) -> Bool { self is :waiting | :set_aside(_) }
+pub fn Stage.is_unfired(self) -> Bool { self is :waiting | :set_aside(_) | :being_loaded }
 
 pub data Pot { owner_id: Text, listed_at: Moment, details: Details, stage: Stage = :waiting }
 
@@ -40,12 +40,18 @@ pub fn Pot.piece(self, ticket: Int) -> Piece {
 
 pub type Pots = store.Table<Int, Pot, store.InMemory, PotIndexes>
 
-pub data PotIndexes { owner: store.Index<Text>, unfired: store.Index<Int>, load: store.Index<Int> }
+pub data PotIndexes {
+  owner: store.Index<Text>,
+  unfired: store.Index<Int>,
+  being_loaded: store.Index<Bool>,
+  load: store.Index<Int>,
+}
 
 pub PotIndexes is store.Indexes<Int, Pot> {
   fn add_keys(edit self, ticket: Int, pot: Pot) {
     @owner.add(pot.owner_id)
     if pot.stage.is_unfired() { @unfired.add(ticket) }
+    if pot.stage is :being_loaded { @being_loaded.add(true) }
     if pot.stage is :loaded(number) { @load.add(number) }
   }
 }

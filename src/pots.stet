@@ -18,12 +18,12 @@ pub data OwnPot {
 }
 
 export query mine(user: User, db: State) -> List<OwnPot> {
-  turns = whereabouts.turns(db)
+  (turns, held) = (whereabouts.turns(db), db.held_shelves())
   access.own_pots(db, user).map(((ticket, saved)) => OwnPot {
     ticket,
     details: saved.details,
     listed_at: saved.listed_at,
-    place: whereabouts.locate(db, turns, ticket, saved),
+    place: whereabouts.locate(db, turns, held, ticket, saved),
     may_change: access.pot_refusal(user, saved, :change) is none,
   })
 }
@@ -35,7 +35,8 @@ const most_unfired = 200
 // Returns the pot's ticket number.
 export mutation add(user: User, edit db: State, edit tx: Tx, details: Details) -> Int {
   spec own = access.own_pots(old db, user)
-  claim succeeds == (own.count(((_, pot)) => pot.stage is :waiting | :set_aside(_)) < 200)
+  claim succeeds
+    == (own.count(((_, pot)) => pot.stage is :waiting | :set_aside(_) | :being_loaded) < 200)
   claim if succeeds {
     db.pots.row(result) == Pot { owner_id: user.id, listed_at: tx.now, details, stage: :waiting }
       and db.pots.differs_only_at(old db.pots, result)

@@ -1,6 +1,6 @@
 // The rules that every change has to pass. `State.rules` gives each one its name.
 import server/saved_state { Tx }
-import ./load { Load }
+import ./load { Load, Loading }
 import ./load_rules
 import ./pot { Pot }
 import ./roles { Role }
@@ -15,7 +15,9 @@ pub fn people_name_themselves(before: State, after: State, tx: Tx) -> Bool {
 
 pub fn technicians_run_the_kiln(before: State, after: State, tx: Tx) -> Bool {
   is_technician(tx)
-    or (after.kiln == before.kiln and after.loads.all_changes(before.loads, (_, _, _) => false))
+    or (after.kiln == before.kiln
+      and after.loadings.all_changes(before.loadings, (_, _, _) => false)
+      and after.loads.all_changes(before.loads, (_, _, _) => false))
 }
 
 pub fn pots_keep_their_place(before: State, after: State, tx: Tx) -> Bool {
@@ -45,15 +47,24 @@ pub fn pots_move_in_order(before: State, after: State, tx: Tx) -> Bool {
   after.pots.all_changes(before.pots, (ticket, old_pot, new_pot) => {
     (some(was), some(pot)) = (old_pot, new_pot) else return true
     match (was.stage, pot.stage) {
-      (:waiting, :set_aside(_)) => is_technician(tx)
+      (:waiting | :being_loaded, :set_aside(_)) => is_technician(tx)
       (:set_aside(_), :waiting) => is_technician(tx) or was.owner_id == tx.user_id
-      (:waiting, :loaded(number)) => is_in_load(after, number, ticket, pot)
+      (:waiting, :being_loaded) => is_in_new_loading(before, after, ticket, pot)
+      (:being_loaded, :loaded(number)) => is_in_load(after, number, ticket, pot)
       (:loaded(number), :collected(_)) => pot.stage == :collected(number)
         and was.owner_id == tx.user_id
         and before.loads.get(number)?.unloading is not none
       else => was.stage == pot.stage
     }
   })
+}
+
+// So no pot joins a load once it's held.
+fn is_in_new_loading(before: State, after: State, ticket: Int, pot: Pot) -> Bool {
+  number = before.loadings.size() + 1
+  not before.loadings.has(number)
+    and after.loadings.get(number) is some(loading)
+    and load_rules.includes(loading.shelves, pot.piece(ticket))
 }
 
 fn is_in_load(after: State, number: Int, ticket: Int, pot: Pot) -> Bool {
@@ -74,28 +85,48 @@ pub fn loads_stay_on_record(before: State, after: State) -> Bool {
   })
 }
 
-// A Load's own type keeps it within its kiln, and at one temperature.
-pub fn loads_start_with_the_oldest(before: State, after: State) -> Bool {
-  all_new_loads(before, after, (_, load) => {
-    before.kiln == load.kiln
-      and load_rules.includes_the_oldest(load.kiln, before.waiting(), load.shelves)
+pub fn loadings_hold_still(before: State, after: State) -> Bool {
+  (after.kiln == before.kiln or not (before.is_loading() or after.is_loading()))
+    and after.loadings.all_changes(before.loadings, (number, old_loading, _) => {
+      old_loading is none
+        and number == before.loadings.size() + 1
+        and not before.is_loading()
+        and before.load_in_kiln() is none
+    })
+}
+
+// A Loading's own type keeps it within its kiln, and at one temperature, and so does a Load's.
+pub fn loadings_start_with_the_oldest(before: State, after: State) -> Bool {
+  all_new_loadings(before, after, loading => {
+    before.kiln == loading.kiln
+      and load_rules.includes_the_oldest(loading.kiln, before.waiting(), loading.shelves)
   })
 }
 
-pub fn loads_take_waiting_pots(before: State, after: State) -> Bool {
-  all_new_loads(before, after, (number, load) => {
-    (waiting, pieces) = (before.waiting(), pieces_on(load.shelves))
+pub fn loadings_take_waiting_pots(before: State, after: State) -> Bool {
+  all_new_loadings(before, after, loading => {
+    (waiting, pieces) = (before.waiting(), pieces_on(loading.shelves))
     pieces.all(piece => {
       waiting.has(piece)
         and times_in(pieces, piece) == 1
-        and after.pots.get(piece.ticket)?.stage == :loaded(number)
+        and after.pots.get(piece.ticket)?.stage == :being_loaded
     })
   })
 }
 
-fn all_new_loads(before: State, after: State, passes: fn(Int, Load) -> Bool) -> Bool {
+fn all_new_loadings(before: State, after: State, passes: fn(Loading) -> Bool) -> Bool {
+  after.loadings.all_changes(before.loadings, (_, old_loading, new_loading) => {
+    if old_loading is none and new_loading is some(loading) { passes(loading) } else { true }
+  })
+}
+
+pub fn loads_are_what_was_held(before: State, after: State) -> Bool {
   after.loads.all_changes(before.loads, (number, old_load, new_load) => {
-    if old_load is none and new_load is some(load) { passes(number, load) } else { true }
+    (none, some(load)) = (old_load, new_load) else return true
+    before.kiln == load.kiln
+      and load.shelves == before.held_shelves()
+      and pieces_on(load.shelves)
+        .all(piece => after.pots.get(piece.ticket)?.stage == :loaded(number))
   })
 }
 

@@ -1,4 +1,4 @@
-// Every pot that hasn't been loaded yet, and setting one aside.
+// Every pot that isn't in a confirmed load, and setting one aside.
 import calls { Seen }
 import server/backend { User }
 import ./access
@@ -20,13 +20,13 @@ pub data ListedPot {
 }
 
 export query everything(user: User, db: State) -> List<ListedPot> {
-  turns = whereabouts.turns(db)
+  (turns, held) = (whereabouts.turns(db), db.held_shelves())
   access.unfired_pots(db).map(((ticket, saved)) => ListedPot {
     ticket,
     details: saved.details,
     maker: account.name_of(db, saved.owner_id),
     listed_at: saved.listed_at,
-    place: whereabouts.locate(db, turns, ticket, saved),
+    place: whereabouts.locate(db, turns, held, ticket, saved),
     may_set_aside: access.pot_refusal(user, saved, :set_aside) is none,
     may_put_back: access.pot_refusal(user, saved, :put_back) is none,
   })
@@ -41,7 +41,7 @@ export mutation set_aside(user: User, edit db: State, seen: Seen<SeenPot>, reaso
   claim succeeds
     == (user.role >= Role.technician.rank()
       and (old db).pots.row(seen.value.ticket) is some(saved)
-      and saved.stage is :waiting
+      and saved.stage is :waiting | :being_loaded
       and saved.details == seen.value.details)
   claim db.pots.differs_only_at(old db.pots, seen.value.ticket)
   claim if succeeds {

@@ -17,3 +17,16 @@ pub fn pieces_on(shelves: [Shelf]) -> List<Piece> {
   for shelf in shelves { pieces.extend(shelf.pieces) }
   pieces
 }
+
+// Takes off the pieces that don't stay. Each shelf is lowered to the tallest that's left on it, or
+// goes if that's none, and nothing else moves.
+pub fn keep_only(shelves: [Shelf], stays: fn(Piece) -> Bool) -> List<Shelf> {
+  var kept = List<Shelf>()
+  for shelf in shelves {
+    pieces = shelf.pieces.filter(stays)
+    tallest = pieces.max_by(piece => piece.height) else continue
+    kept.push(Shelf { height: tallest.height, pieces })
+  }
+
+  kept
+}

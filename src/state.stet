@@ -4,16 +4,16 @@ import server/members
 import server/saved_state
 import server/store
 import ../share/measures { Kiln }
-import ./load { Load }
+import ./load { Load, Loading }
 import ./pot { Pots }
 import ./records
 import ./roles { Role }
 import ./rules {
-  loads_start_with_the_oldest, loads_stay_on_record, loads_take_waiting_pots, one_load_at_a_time,
-  only_owners_edit, pots_keep_their_place, pots_move_in_order, people_name_themselves,
-  technicians_run_the_kiln,
+  loadings_start_with_the_oldest, loadings_take_waiting_pots, loads_are_what_was_held,
+  loads_stay_on_record, loadings_hold_still, one_load_at_a_time, only_owners_edit,
+  pots_keep_their_place, pots_move_in_order, people_name_themselves, technicians_run_the_kiln,
 }
-import ./shelves { Piece }
+import ./shelves { Piece, Shelf, keep_only }
 
 // A form shows the message that follows each `where`.
 pub type UserName = Text
@@ -29,6 +29,9 @@ pub type State {
   pub last_ticket: Int = 0,
   pub kiln: Kiln? = none,
   pub loads: store.Table<Int, Load> = store.Table(),  // numbered from 1
+
+  // Numbered from 1 too, but these aren't firings, since loading may stop with nothing confirmed.
+  pub loadings: store.Table<Int, Loading> = store.Table(),
 }
 
 pub State is store.Tables
@@ -68,6 +71,15 @@ pub fn State.load_in_kiln(self) -> Int? {
   if latest.unloading is none { @loads.size() } else { none }
 }
 
+pub fn State.is_loading(self) -> Bool { @pots.count_by(it => it.being_loaded, true) > 0 }
+
+// The load that's being stacked, from the top down. It's empty if nothing is being loaded.
+pub fn State.held_shelves(self) -> List<Shelf> {
+  if not @is_loading() { return [] }
+  latest = @loadings.get(@loadings.size()) else panic("a loading is never removed")
+  keep_only(latest.shelves, piece => @pots.get(piece.ticket)?.stage == :being_loaded)
+}
+
 pub fn State.is_unloaded(self, number: Int) -> Bool { @loads.get(number)?.unloading is not none }
 
 pub const database = saved_state.Database<State>.new()
@@ -92,7 +104,7 @@ pub State is saved_state.Stored {
   // nothing is saved. state.tests breaks each of them on purpose.
   fn rules(before: State, after: State, edit tx: saved_state.Tx) {
     // A new field won't compile until it's listed here, as a reminder to give it a rule.
-    State { names: _, pots: _, last_ticket: _, kiln: _, loads: _ } = after
+    State { names: _, pots: _, last_ticket: _, kiln: _, loads: _, loadings: _ } = after
 
     kept_names = tx.keeps_rule(
       "only a technician can set someone else's name",
@@ -130,15 +142,25 @@ pub State is saved_state.Stored {
 
     kept_oldest = tx.keeps_rule(
       "a load has the oldest pot that fits",
-      loads_start_with_the_oldest(before, after),
+      loadings_start_with_the_oldest(before, after),
     )
     proved require kept_oldest
 
     kept_waiting = tx.keeps_rule(
       "a load has only waiting pots, once each",
-      loads_take_waiting_pots(before, after),
+      loadings_take_waiting_pots(before, after),
     )
     proved require kept_waiting
+
+    kept_still = tx.keeps_rule(
+      "loading starts in an empty kiln, and its plan and the kiln then stay as they are",
+      loadings_hold_still(before, after),
+    )
+    proved require kept_still
+
+    kept_held =
+      tx.keeps_rule("only the held load is confirmed", loads_are_what_was_held(before, after))
+    proved require kept_held
 
     // This is only proved, and never runs. The `if` leaves out the tests that break a rule on
     // purpose.

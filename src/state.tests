@@ -81,12 +81,26 @@ fn two_mugs() -> State {
   sample
 }
 
-// Saves a load of one shelf, without any of the mutation's checks.
+fn one_shelf(tickets: [Int]) -> List<Shelf> {
+  [Shelf { height: 10, pieces: tickets.map(ticket => pot_of("ann").piece(ticket)) }]
+}
+
+// These two save a load of one shelf, without any of the mutations' checks.
+fn force_start(edit db: State, number: Int, tickets: [Int], kiln: Kiln = small_kiln) {
+  db.loadings.put(number, Loading { kiln, temperature: 1220, shelves: one_shelf(tickets) })
+  for ticket in tickets { move_to(edit db, ticket, :being_loaded) }
+}
+
 fn force_load(edit db: State, number: Int, tickets: [Int], kiln: Kiln = small_kiln) {
-  pieces = tickets.map(ticket => pot_of("ann").piece(ticket))
-  shelves: List<Shelf> = [Shelf { height: 10, pieces }]
+  shelves = one_shelf(tickets)
   db.loads.put(number, Load { kiln, temperature: 1220, shelves, confirmed_at: Moment.epoch() })
   for ticket in tickets { move_to(edit db, ticket, :loaded(number)) }
+}
+
+// The studio once it has started loading these pots.
+fn holding(take db: State, tickets: [Int]) -> State {
+  force_start(edit db, db.loadings.size() + 1, tickets)
+  db
 }
 
 fn move_to(edit db: State, ticket: Int, stage: pot.Stage) {
@@ -95,7 +109,7 @@ fn move_to(edit db: State, ticket: Int, stage: pot.Stage) {
 
 // Ann's mug is in the kiln, and Bo's is waiting.
 fn firing() -> State {
-  var sample = two_mugs()
+  var sample = holding(two_mugs(), [2])
   force_load(edit sample, 1, [2])
   sample
 }
@@ -105,29 +119,64 @@ fn tess_breaks(before: State, make_edit: fn(edit State)) -> Text {
 }
 
 test "only a technician loads the kiln" {
-  expect tess_breaks(two_mugs(), db => force_load(edit db, 1, [2, 3])) == "nothing"
-  expect not is_allowed(two_mugs(), "ann", db => force_load(edit db, 1, [2, 3]))
+  expect tess_breaks(two_mugs(), db => force_start(edit db, 1, [2, 3])) == "nothing"
+  expect not is_allowed(two_mugs(), "ann", db => force_start(edit db, 1, [2, 3]))
+  expect tess_breaks(holding(two_mugs(), [2, 3]), db => force_load(edit db, 1, [2, 3])) == "nothing"
+  expect not is_allowed(holding(two_mugs(), [2, 3]), "ann", db => force_load(edit db, 1, [2, 3]))
 }
 
+const bigger = Kiln { ..small_kiln, height: 90 }
+
 test "a load has the oldest pot that fits the kiln as it was measured" {
-  (rule, bigger) = ("a load has the oldest pot that fits", Kiln { ..small_kiln, height: 90 })
-  expect tess_breaks(two_mugs(), db => force_load(edit db, 1, [3])) == rule
-  expect tess_breaks(two_mugs(), db => force_load(edit db, 1, [2], bigger)) == rule
+  rule = "a load has the oldest pot that fits"
+  expect tess_breaks(two_mugs(), db => force_start(edit db, 1, [3])) == rule
+  expect tess_breaks(two_mugs(), db => force_start(edit db, 1, [2], bigger)) == rule
 }
 
 test "a load has only waiting pots, once each, and they all leave the queue" {
   rule = "a load has only waiting pots, once each"
-  expect tess_breaks(two_mugs(), db => force_load(edit db, 1, [2, each(2, 9)])) == rule
+  expect tess_breaks(two_mugs(), db => force_start(edit db, 1, [2, each(2, 9)])) == rule
   expect tess_breaks(two_mugs(), db => {
-    force_load(edit db, 1, [2, 3])
+    force_start(edit db, 1, [2, 3])
     move_to(edit db, 3, :waiting)
   }) == rule
 }
 
+test "loading starts in a free kiln, and the plan, its pots and the kiln then hold still" {
+  rule = "loading starts in an empty kiln, and its plan and the kiln then stay as they are"
+  held = holding(two_mugs(), [2])
+  expect tess_breaks(each(firing(), copy held), db => force_start(edit db, 2, [3])) == rule
+  expect tess_breaks(held, db => force_start(edit db, 1, [2], bigger)) == rule
+  expect tess_breaks(held, db => db.loadings.remove(1)) == rule
+  expect tess_breaks(held, db => { db.kiln = bigger }) == rule
+  expect tess_breaks(held, db => move_to(edit db, 3, :being_loaded)) != "nothing"
+  expect not is_allowed(held, "ann", each(Role.all), db => stretch(edit db, 2))
+  expect not is_allowed(held, "ann", db => db.pots.remove(2))
+}
+
+test "only the held load is confirmed, less the pots that have been set aside" {
+  rule = "only the held load is confirmed"
+  expect tess_breaks(two_mugs(), db => force_load(edit db, 1, [2, 3])) != "nothing"
+
+  var held = holding(two_mugs(), [2, 3])
+  expect tess_breaks(held, db => force_load(edit db, 1, each([2], [3], [3, 2]))) == rule
+  expect tess_breaks(held, db => force_load(edit db, 1, [2, 3], bigger)) == rule
+  expect tess_breaks(held, db => {
+    force_load(edit db, 1, [2, 3])
+    move_to(edit db, 3, :being_loaded)
+  }) == rule
+
+  expect tess_breaks(held, db => move_to(edit db, 2, :set_aside("Damp"))) == "nothing"
+  expect not is_allowed(held, "ann", db => move_to(edit db, 2, :set_aside("Damp")))
+  move_to(edit held, 2, each(:set_aside("Damp"), :waiting))
+  expect tess_breaks(held, db => move_to(edit db, 2, :being_loaded)) != "nothing"
+  expect tess_breaks(held, db => force_load(edit db, 1, [3])) == "nothing"
+}
+
 test "the kiln holds one load at a time, which stays as it was" {
   rule = "the kiln holds one load at a time"
-  expect tess_breaks(firing(), db => force_load(edit db, 2, [3])) == rule
-  expect tess_breaks(two_mugs(), db => force_load(edit db, 5, [2])) == rule
+  expect tess_breaks(holding(firing(), [3]), db => force_load(edit db, 2, [3])) == rule
+  expect tess_breaks(holding(two_mugs(), [2]), db => force_load(edit db, 5, [2])) == rule
   expect tess_breaks(firing(), db => force_load(edit db, 1, [2, 3])) != "nothing"
   expect tess_breaks(firing(), db => db.loads.remove(1)) == "a load only changes by being unloaded"
 }
@@ -157,7 +206,8 @@ fn unloaded() -> State {
 test "a technician unloads the kiln once, and it then takes another load" {
   expect tess_breaks(firing(), db => force_unload(edit db)) == "nothing"
   expect not is_allowed(firing(), "ann", db => force_unload(edit db))
-  expect tess_breaks(unloaded(), db => force_load(edit db, 2, [3])) == "nothing"
+  expect tess_breaks(unloaded(), db => force_start(edit db, 2, [3])) == "nothing"
+  expect tess_breaks(holding(unloaded(), [3]), db => force_load(edit db, 2, [3])) == "nothing"
 
   rule = "a load only changes by being unloaded"
   expect tess_breaks(unloaded(), db => force_unload(edit db, "Rewritten")) == rule
@@ -180,8 +230,8 @@ test "a technician sets a pot aside, and it stays out of loads until they or its
 
   var held = two_mugs()
   move_to(edit held, 2, aside)
-  expect tess_breaks(held, db => force_load(edit db, 1, [3])) == "nothing"
-  expect tess_breaks(held, db => force_load(edit db, 1, [2, 3])) != "nothing"
+  expect tess_breaks(held, db => force_start(edit db, 1, [3])) == "nothing"
+  expect tess_breaks(held, db => force_start(edit db, 1, [2, 3])) != "nothing"
   expect is_allowed(held, "ann", db => move_to(edit db, 2, :waiting))
   expect not is_allowed(held, "bo", db => move_to(edit db, 2, :waiting))
 }

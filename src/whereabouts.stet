@@ -2,6 +2,7 @@
 import ./forecast
 import ./planner
 import ./pot { Pot, Reason }
+import ./shelves { Shelf }
 import ./state { State }
 
 pub type Whereabouts =
@@ -11,6 +12,7 @@ pub type Whereabouts =
   | set_aside(reason: Text)
   | due(turn: Int)
   | due_after(loads: Int)
+  | being_loaded(shelf: Int)
   | in_kiln(firing: Int, shelf: Int)
   | ready(firing: Int)
   | collected(firing: Int)
@@ -20,7 +22,14 @@ pub fn turns(db: State) -> Map<Int, Int> {
   if db.kiln is some(kiln) { forecast.turns(kiln, db.waiting()) } else { Map() }
 }
 
-pub fn locate(db: State, turns_by_ticket: Map<Int, Int>, ticket: Int, pot: Pot) -> Whereabouts {
+// `held` is `db.held_shelves()`, which is worked out once too.
+pub fn locate(
+  db: State,
+  turns_by_ticket: Map<Int, Int>,
+  held: [Shelf],
+  ticket: Int,
+  pot: Pot,
+) -> Whereabouts {
   // Nobody is sent for a pot that's still in the kiln, or left waiting for one that's out.
   claim every number: Int {
     (result == :ready(number))
@@ -50,6 +59,7 @@ pub fn locate(db: State, turns_by_ticket: Map<Int, Int>, ticket: Int, pot: Pot) 
       why_not_due(db, ticket, pot)
     }
     :set_aside(reason) => :set_aside(reason)
+    :being_loaded => :being_loaded(shelf_number(held, ticket))
     :loaded(number) => in_load(db, number, ticket)
     :collected(number) => :collected(number)
   }
@@ -67,7 +77,11 @@ fn why_not_due(db: State, ticket: Int, pot: Pot) -> Whereabouts {
 fn in_load(db: State, number: Int, ticket: Int) -> Whereabouts {
   load = db.loads.get(number) else panic("a load is never removed")
   if load.unloading is not none { return :ready(number) }
-  level = load.shelves.find_where(shelf => shelf.pieces.any(piece => piece.ticket == ticket))
-    else panic("a loaded pot is on a shelf")
-  :in_kiln(number, load.shelves.size - level)
+  :in_kiln(number, shelf_number(load.shelves, ticket))
+}
+
+fn shelf_number(stacked: [Shelf], ticket: Int) -> Int {
+  level = stacked.find_where(shelf => shelf.pieces.any(piece => piece.ticket == ticket))
+    else panic("a load's pot is on a shelf")
+  stacked.size - level
 }

@@ -20,7 +20,9 @@ pub view KilnDialog(dimensions: Kiln?, on.close) {
     >
       <hgroup>
         <h2>"The kiln's dimensions"</h2>
-        <p>"A load that has been confirmed stays as it is."</p>
+        <p>
+          "These can't change while the kiln is being loaded, and a confirmed load stays as it is."
+        </p>
       </hgroup>
       <div class="field-row">
         <Field

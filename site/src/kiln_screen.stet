@@ -1,4 +1,4 @@
-// The kiln, and the load that's in it or is next.
+// The kiln, and the loads that are in it, going in or next.
 import icons { Icon }
 import ../../share/measures { Kiln }
 import ../../src/account
@@ -7,11 +7,12 @@ import ../../src/kiln
 import ../../src/loads
 import ./kiln_form { KilnDialog }
 import ./layout { Studio }
-import ./load_sections { LoadInKiln, NextLoad }
+import ./load_sections { BeingLoaded, LoadInKiln, NextLoad }
 
 view KilnScreen() at "/kiln" in Studio {
   live dimensions = await Server.kiln.dimensions()
   live in_kiln = await Server.firings.in_kiln()
+  live held = await Server.loads.held()
   live proposal = await Server.loads.proposal()
   live is_technician = await Server.account.is_technician()
   var is_measuring = false
@@ -35,7 +36,14 @@ view KilnScreen() at "/kiln" in Studio {
     if @in_kiln is some(load) {
       <LoadInKiln key={load.number} load={load} may_unload={@is_technician}/>
     }
-    <NextLoad proposal={@proposal} is_technician={@is_technician} is_kiln_empty={@in_kiln is none}/>
+    if @held is some(held) {
+      <BeingLoaded key={held.number} held={held} is_technician={@is_technician}/>
+    }
+    <NextLoad
+      proposal={@proposal}
+      is_technician={@is_technician}
+      is_kiln_empty={@in_kiln is none and @held is none}
+    />
   }
   if @is_measuring {
     <KilnDialog dimensions={@dimensions} on.close={@is_measuring = false}/>

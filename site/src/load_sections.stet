@@ -1,10 +1,10 @@
-// The load that's in the kiln and the one that's next, with the technician's buttons.
+// The loads that are in the kiln, being loaded and next, with the technician's buttons.
 import calls
 import icons { Icon }
 import widgets/dialog
 import widgets/relative_time { RelativeTime }
 import ../../src/firings { Firing }
-import ../../src/loads
+import ../../src/loads { HeldLoad }
 import ../../src/plans { Plan }
 import ./layout { Field }
 import ./plan_view { PlanView, pot_count }
@@ -58,14 +58,27 @@ view UnloadDialog(number: Int, on.close) {
   </dialog.Dialog>
 }
 
+pub view BeingLoaded(held: HeldLoad, is_technician: Bool) {
+  <section class="being-loaded">
+    <header>
+      <hgroup>
+        <h2>"Being loaded"</h2>
+        <p>"It's held as it is until it's confirmed, except for pots that are set aside."</p>
+      </hgroup>
+      if is_technician { <ConfirmButton held={held}/> }
+    </header>
+    <PlanView plan={held.plan} may_set_aside={is_technician}/>
+  </section>
+}
+
 pub view NextLoad(proposal: Plan?, is_technician: Bool, is_kiln_empty: Bool) {
   <section class="next-load">
     <header>
       <hgroup>
         <h2>"Next load"</h2>
-        <p>"It starts with the oldest pot that fits, and can change until it's confirmed."</p>
+        <p>"It starts with the oldest pot that fits, and can change until loading starts."</p>
       </hgroup>
-      if is_technician and is_kiln_empty and proposal is some(plan) { <ConfirmButton plan={plan}/> }
+      if is_technician and is_kiln_empty and proposal is some(plan) { <StartButton plan={plan}/> }
     </header>
     if proposal is some(plan) {
       <PlanView plan={plan} may_set_aside={is_technician}/>
@@ -75,15 +88,24 @@ pub view NextLoad(proposal: Plan?, is_technician: Bool, is_kiln_empty: Bool) {
   </section>
 }
 
-view ConfirmButton(plan: Plan) {
+view StartButton(plan: Plan) {
   live decision = calls.deciding_on(plan)
+
+  <button class="primary" on.click={await Server.loads.start_loading(@decision.seen)}>
+    <Icon name={icons.layers}/>
+    "Start loading"
+  </button>
+}
+
+view ConfirmButton(held: HeldLoad) {
+  live decision = calls.deciding_on(held)
 
   <button
     class="primary"
     on.click={
       is_sure = await dialog.confirm(
-        "Fire {pot_count(plan).with_noun("pot", "pots")} at {plan.temperature} °C?",
-        detail: "Confirm once they're all in the kiln. This can't be undone, and their makers can no longer edit them.",
+        "Fire {pot_count(held.plan).with_noun("pot", "pots")} at {held.plan.temperature} °C?",
+        detail: "Confirm once they're all in the kiln. This can't be undone.",
         accept: "Confirm",
       )
       if is_sure { await Server.loads.confirm(@decision.seen) }

@@ -17,7 +17,7 @@ view MyPots() at "/" in Studio {
     <hgroup>
       <h1>"My pots"</h1>
       <p>
-        "Each load starts with the pot that has waited longest. Turns are estimates until it's confirmed."
+        "Each load starts with the pot that has waited longest. Turns are estimates until loading starts."
       </p>
     </hgroup>
     <button class="primary" on.click={@open_form = :adding(none)}>

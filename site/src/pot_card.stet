@@ -44,9 +44,9 @@ view Progress(own: OwnPot) {
 
 // The button that lists a new pot like this one.
 table copy_label(phase: Phase) -> Str? {
-  :waiting             => "List another"
-  :ready or :collected => "Fire again"
-  :in_kiln or :held_up => none
+  :waiting                              => "List another"
+  :ready or :collected                  => "Fire again"
+  :being_loaded or :in_kiln or :held_up => none
 }
 
 view Buttons(own: OwnPot, on.open: OpenForm) {

@@ -5,6 +5,7 @@ import ../../src/whereabouts { Whereabouts }
 pub table Phase | title: Str {
   ready         | "Ready to collect"
   in_kiln       | "In the kiln"
+  being_loaded  | "Being loaded"
   held_up       | "Needs attention"
   waiting       | "Waiting"
   collected     | "Collected"
@@ -13,6 +14,7 @@ pub table Phase | title: Str {
 pub table phase_of(place: Whereabouts) -> Phase {
   :kiln_not_measured or :due(_) or :due_after(_) => :waiting
   :too_tall(_) or :too_wide(_) or :set_aside(_)  => :held_up
+  :being_loaded(_)                               => :being_loaded
   :in_kiln(_, _)                                 => :in_kiln
   :ready(_)                                      => :ready
   :collected(_)                                  => :collected
@@ -27,6 +29,7 @@ pub fn summary(place: Whereabouts) -> Text {
     :due(1) => "In the next load"
     :due(turn) => "After {(turn - 1).with_noun("other load", "other loads")}"
     :due_after(loads) => "After {loads} loads or more"
+    :being_loaded(shelf) => "Being loaded on shelf {shelf}"
     :in_kiln(_, shelf) => "On shelf {shelf}"
     :ready(_) => "Fired"
     :collected(_) => "Collected"
@@ -49,7 +52,7 @@ pub view StatusBadge(place: Whereabouts) {
   <span
     class="badge"
     class.success={phase is :ready}
-    class.warning={phase is :in_kiln}
+    class.warning={phase is :being_loaded | :in_kiln}
     class.danger={phase is :held_up}
     class.next={place is :due(1)}
   >
