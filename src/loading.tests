@@ -1,16 +1,17 @@
 import calls { Edit, Seen }
+import tasks
 import test_tabs { BrowserTab, css }
-import server/scenarios { kill, start }
+import server/scenarios { TestClient, checkpoint, kill, start, wait }
 import ../share/measures { Kiln }
 import ./account { joined }
 import ./firings
 import ./kiln { set_kiln }
-import ./loads { Studio, seen_proposal }
+import ./loads { Studio, confirm_held, seen_held, seen_proposal, start_next }
 import ./main { play }
 import ./people { invited }
 import ./plans { PlacedPot, Plan }
 import ./pot { Details }
-import ./pots { SeenPot, list_pot, sized }
+import ./pots { SeenPot, list_pot, seen_pot, sized }
 import ./shelf_list { SeenAside }
 
 with scenarios
@@ -47,6 +48,75 @@ test "a cup that's listed while the kiln is being stacked waits for the next loa
     tab.click("Confirm this load")
     tab.click("Confirm")
     expect sheet(tab, ".in-kiln") == all_four
+  })
+}
+
+// ## Stopping
+
+pub fn stop_held(technician: TestClient) {
+  technician.send(Server.loads.stop_loading(seen_held(technician).value.number))
+}
+
+test "a held load is locked until any technician stops loading, which leaves no trace"
+    with test_tabs {
+  play(() => {
+    Studio { tess, ann, .. } = four_pots()
+    (tom, _) = invited("tom", :technician)
+    (at_first, mug, since) = (seen_proposal(tess), seen_pot(ann, 2), checkpoint())
+    editing = Server.pots.update(2, Edit.of(mug.value.details, sized("Mug", 11, 200)))
+    expect start_next(ann) fails e and e.kind is :forbidden
+    start_next(tess)
+
+    is_locked = "That pot is being loaded into the kiln, so it can't be changed."
+    expect ann.send(editing) fails e and e.message == is_locked
+    expect ann.send(Server.pots.remove(mug)) fails e and e.message == is_locked
+    expect stop_held(ann) fails e and e.kind is :forbidden
+    expect not ann.open_tab("/kiln").is_visible("Stop loading")
+    expect set_kiln(tess, Kiln { ..plain_kiln, height: 50 }) fails e
+      and e.message == "The kiln is being loaded, so it can't be measured."
+    expect tom.send(Server.loads.start_loading(at_first)) fails e
+      and e.message == "The kiln is already being loaded."
+
+    tab = tom.open_tab("/kiln")
+    for button in ["Stop loading", "Keep loading", "Stop loading", "Stop"] { tab.click(button) }
+    expect tab.count(css(".being-loaded")) == 0 and seen_proposal(tess).value == at_first.value
+    wait(10m)
+    expect tess.send(Server.firings.list()).is_empty() and since.outgoing_calls("MAIL").is_empty()
+    expect ann.send(editing).height == 11
+
+    start_next(tess)
+    confirm_held(tom)
+    expect tess.send(Server.firings.in_kiln())?.number == 1
+  })
+}
+
+test "a screen that's behind can't stop or confirm a later loading, even of the same pots" {
+  play(() => {
+    tess = four_pots().tess
+    start_next(tess)
+    earlier = seen_held(tess)
+    stop_held(tess)
+    expect tess.send(Server.loads.confirm(earlier)) fails e
+      and e.message == "Nothing is being loaded. Start loading first."
+    start_next(tess)
+    expect tess.send(Server.loads.stop_loading(earlier.value.number)) fails e
+      and e.message == "That load is no longer being loaded."
+    expect tess.send(Server.loads.confirm(earlier)) fails e and e.code == "changed_elsewhere"
+  })
+}
+
+test "when stopping races with confirming, exactly one of them wins" {
+  play(() => {
+    tess = four_pots().tess
+    start_next(tess)
+    calls = [
+      tess.new_call(Server.loads.confirm(seen_held(tess))),
+      tess.new_call(Server.loads.stop_loading(1)),
+    ]
+    accepted = simulate(only: [], () => tasks.map(calls, call => call.send().status() == 200))
+    expect accepted[0] != accepted[1] and tess.send(Server.loads.held()) is none
+    expect (tess.send(Server.firings.in_kiln()) is none) == accepted[1]
+    expect (tess.send(Server.loads.proposal()) is none) == accepted[0]
   })
 }
 

@@ -104,6 +104,30 @@ export mutation start_loading(technician: Staff, edit db: State, seen: Seen<Plan
   })
 }
 
+// This names its loading, so a screen that's behind can't stop a later one. The pots keep their
+// tickets, and so get their old places back.
+export mutation stop_loading(_: Staff, edit db: State, number: Int) {
+  claim succeeds == (old db.is_loading() and number == old db.loadings.size())
+  claim if succeeds {
+    every ticket: Int {
+      if (old db).pots.row(ticket) is some(pot) and pot.stage is :being_loaded {
+        db.pots.row(ticket) == Pot { ..pot, stage: :waiting }
+      } else {
+        db.pots.row(ticket) == (old db).pots.row(ticket)
+      }
+    }
+  }
+
+  claim identical(db.loads, old db.loads)
+
+  if not db.is_loading() or number != db.loadings.size() {
+    fail calls.invalid("That load is no longer being loaded.")
+  }
+
+  held_pots = db.pots.all_with_key(it => it.being_loaded, true).to_list()
+  move_all(edit db.pots, held_pots.map(((ticket, pot)) => pot.piece(ticket)), :waiting)
+}
+
 // allow(mass-assignment): the Kiln in `seen` is only compared.
 export mutation confirm(technician: Staff, edit db: State, edit tx: Tx, seen: Seen<HeldLoad>) {
   // What's saved is what the technician saw.

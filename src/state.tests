@@ -154,6 +154,13 @@ test "loading starts in a free kiln, and the plan, its pots and the kiln then ho
   expect not is_allowed(held, "ann", db => db.pots.remove(2))
 }
 
+test "only a technician stops loading, and for all of its pots at once" {
+  (one, both) = (holding(two_mugs(), [2]), holding(two_mugs(), [2, 3]))
+  expect tess_breaks(one, db => move_to(edit db, 2, :waiting)) == "nothing"
+  expect not is_allowed(one, "ann", db => move_to(edit db, 2, :waiting))
+  expect tess_breaks(both, db => move_to(edit db, 2, :waiting)) == "a pot moves one stage at a time"
+}
+
 test "only the held load is confirmed, less the pots that have been set aside" {
   rule = "only the held load is confirmed"
   expect tess_breaks(two_mugs(), db => force_load(edit db, 1, [2, 3])) != "nothing"

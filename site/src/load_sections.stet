@@ -65,7 +65,9 @@ pub view BeingLoaded(held: HeldLoad, is_technician: Bool) {
         <h2>"Being loaded"</h2>
         <p>"It's held as it is until it's confirmed, except for pots that are set aside."</p>
       </hgroup>
-      if is_technician { <ConfirmButton held={held}/> }
+      if is_technician {
+        <div class="row"><StopButton number={held.number}/><ConfirmButton held={held}/></div>
+      }
     </header>
     <PlanView plan={held.plan} may_set_aside={is_technician}/>
   </section>
@@ -94,6 +96,22 @@ view StartButton(plan: Plan) {
   <button class="primary" on.click={await Server.loads.start_loading(@decision.seen)}>
     <Icon name={icons.layers}/>
     "Start loading"
+  </button>
+}
+
+view StopButton(number: Int) {
+  <button
+    on.click={
+      is_sure = await dialog.confirm(
+        "Stop loading?",
+        detail: "Its pots go back to their old places in the queue, and the plan can change again.",
+        accept: "Stop",
+        decline: "Keep loading",
+      )
+      if is_sure { await Server.loads.stop_loading(number) }
+    }
+  >
+    "Stop loading"
   </button>
 }
 
