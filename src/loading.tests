@@ -6,13 +6,14 @@ import ../share/measures { Kiln }
 import ./account { joined }
 import ./firings
 import ./kiln { set_kiln }
-import ./loads { Studio, confirm_held, seen_held, seen_proposal, start_next }
+import ./loads { HeldLoad, Studio, confirm_held, seen_held, seen_proposal, start_next, unload_kiln }
 import ./main { play }
 import ./people { invited }
 import ./plans { PlacedPot, Plan }
 import ./pot { Details }
 import ./pots { SeenPot, list_pot, seen_pot, sized }
-import ./shelf_list { SeenAside }
+import ./ready_mail { mailed_pots }
+import ./shelf_list { SeenAside, return_to_queue }
 
 with scenarios
 
@@ -36,18 +37,96 @@ pub fn sheet(tab: BrowserTab, section: Str) -> Text {
 
 const all_four = "Shelf 2 | #1 Vase | #4 Tile | Shelf 1 (bottom) | #2 Mug | #3 Bowl"
 
+fn shelf_sizes(tab: BrowserTab) -> List<Text> {
+  tab.texts(css(".being-loaded .shelf-heading small"))
+}
+
 test "a cup that's listed while the kiln is being stacked waits for the next load" with test_tabs {
   play(() => {
     Studio { tess, bo, .. } = four_pots()
+    unheld = Seen.of(HeldLoad { number: each(0, 1), plan: seen_proposal(tess).value })
+    expect tess.send(Server.loads.confirm(unheld)) fails e and e.kind is :invalid
     tab = tess.open_tab("/kiln")
+    expect not tab.is_visible("Confirm this load")
     tab.click("Start loading")
     _ = list_pot(bo, "Cup", 9, 100)
     kill()
     start([])
+
+    onlooker = bo.open_tab("/kiln")
+    expect onlooker.texts(css("h2")) == ["Being loaded", "Next load"]
+    expect sheet(onlooker, ".being-loaded") == all_four
+    expect onlooker.count(css(".being-loaded svg.kiln .level")) == 2
+    expect sheet(onlooker, ".next-load") == "Shelf 1 (bottom) | #5 Cup"
+    statuses: List<Text> = [
+      "Being loaded on shelf 1",
+      "Being loaded on shelf 2",
+      "In the next load",
+    ]
+    onlooker.click("Shelf list")
+    expect onlooker.texts(css("tbody .badge"))[2..] == statuses
+    onlooker.click("My pots")
+    expect onlooker.texts(css("h2")) == ["Being loaded (2)", "Waiting (1)"]
+    expect onlooker.texts(css(".pot .badge")) == statuses
+      and not onlooker.is_visible("Edit Tile #4")
+
     tab.reload()
+    expect not tab.is_visible("Start loading")
     tab.click("Confirm this load")
     tab.click("Confirm")
-    expect sheet(tab, ".in-kiln") == all_four
+    expect sheet(tab, ".in-kiln") == all_four and tab.screen().contains("Firing 1,")
+
+    since = checkpoint()
+    unload_kiln(tess)
+    wait(1m)
+    expect mailed_pots(since, "bo") == ["#3 Bowl, #4 Tile"]
+    expect bo.send(Server.pots.mine())[2].place == :due(1)
+  })
+}
+
+// ## Setting aside
+
+pub fn take_off(tab: BrowserTab, pot: Str, reason: Str) {
+  tab.click("Set aside {pot}")
+  tab.type("Why? (everyone sees it)", reason)
+  tab.click("Set it aside")
+}
+
+test "setting a pot aside takes just that one off, and it doesn't rejoin" with test_tabs {
+  play(() => {
+    Studio { tess, bo, .. } = four_pots()
+    tab = tess.open_tab("/kiln")
+    tab.click("Start loading")
+    with_vase = seen_held(tess)
+    take_off(tab, "Vase #1", "damp")
+    the_rest = "Shelf 2 | #4 Tile | Shelf 1 (bottom) | #2 Mug | #3 Bowl"
+    expect sheet(tab, ".being-loaded") == the_rest
+    expect shelf_sizes(tab) == ["2 cm tall · 100 of 400 cm²", "10 cm tall · 400 of 400 cm²"]
+    expect tess.send(Server.loads.confirm(with_vase)) fails e and e.code == "changed_elsewhere"
+
+    return_to_queue(tess, 1, "damp")
+    tab.reload()
+    expect sheet(tab, ".being-loaded") == the_rest
+    expect sheet(tab, ".next-load") == "Shelf 1 (bottom) | #1 Vase"
+    tab.click("Confirm this load")
+    tab.click("Confirm")
+    expect sheet(tab, ".in-kiln") == the_rest
+    expect bo.send(Server.pots.mine())[1].place == :in_kiln(1, 2)
+  })
+}
+
+test "an emptied shelf goes, and loading stops when the last one does" with test_tabs {
+  play(() => {
+    Studio { tess, bo, .. } = four_pots()
+    tab = tess.open_tab("/kiln")
+    tab.click("Start loading")
+    for pot in ["Mug #2", "Bowl #3"] { take_off(tab, pot, "damp") }
+    expect sheet(tab, ".being-loaded") == "Shelf 1 (bottom) | #1 Vase | #4 Tile"
+    expect bo.send(Server.pots.mine())[1].place == :being_loaded(1)
+
+    for pot in ["Vase #1", "Tile #4"] { take_off(tab, pot, "damp") }
+    expect tab.texts(css("h2")) == ["Next load"] and tess.send(Server.firings.list()).is_empty()
+    set_kiln(tess, Kiln { ..plain_kiln, height: 50 })
   })
 }
 

@@ -3,7 +3,7 @@ import test_tabs { BrowserTab, css }
 import server/scenarios { TestClient, anonymous, kill, start, wait }
 import ./account { joined, signed_in }
 import ./kiln { technician_with_kiln }
-import ./loads { confirm_next }
+import ./loads { confirm_held, start_next }
 import ./main { play }
 
 with scenarios
@@ -196,14 +196,16 @@ test "a screen that's behind can't overwrite or remove a pot that has been edite
   })
 }
 
-test "a member can have 200 pots waiting, and lists more once some are in the kiln" {
+test "a member can have 200 pots waiting or being loaded, and lists more once some are in the kiln" {
   set_time_limit(2m)
   play(() => {
     (tess, ann) = (technician_with_kiln(), joined("ann"))
     for _ in 0..200 { _ = list_pot(ann, "Urn", 38, 400) }
     expect list_pot(ann, "Urn", 38, 400) fails e and e.message.contains("already have 200 pots")
     expect list_pot(tess, "Jug", 18, 150) == 201
-    confirm_next(tess)
+    start_next(tess)
+    expect list_pot(ann, "Urn", 38, 400) fails e and e.message.contains("already have 200 pots")
+    confirm_held(tess)
     expect list_pot(ann, "Urn", 38, 400) == 202
   })
 }

@@ -69,7 +69,7 @@ test "when two presses race to unload the kiln, one is refused and each maker ge
 // ## Delayed mail
 
 // Returns the pots that each of their mails lists.
-fn mailed_pots(since: Checkpoint, name: Str) -> List<Text> {
+pub fn mailed_pots(since: Checkpoint, name: Str) -> List<Text> {
   since.outgoing_calls("MAIL {name}@example.com").map(call => {
     last_as_reply([call]).body.lines().filter(line => line.starts_with("#")).join(", ")
   })

@@ -6,8 +6,10 @@ import ../share/measures { Kiln }
 import ./account { joined }
 import ./firings
 import ./kiln { set_kiln, small_kiln, technician_with_kiln }
-import ./loads { confirm_next, unload_kiln }
+import ./loading { stop_held }
+import ./loads { confirm_held, start_next, unload_kiln }
 import ./main { play }
+import ./plans { Plan }
 import ./pot { Details }
 import ./pots { SeenPot, sized }
 import ./shelf_list { return_to_queue }
@@ -31,12 +33,14 @@ type Step =
   | put_back(Person, Ticket)
   | collect(Person, Ticket)
   | measure(is_tall: Bool)
+  | start
+  | stop
   | confirm
   | unload
   | crash
 
 type Steps = List<Step> where it.size <= 24
-type Place = queue | aside | kiln | ready | home | removed
+type Place = queue | aside | held | kiln | ready | home | removed
 
 data PlainPot { owner: Person, details: Details, place: Place = :queue }
 
@@ -73,8 +77,15 @@ fn PlainStudio.move(edit self, ticket: Int, to: Place, is_allowed: Bool, was_acc
   if is_allowed { @pots[ticket - 1].place = to }
 }
 
+fn PlainStudio.move_all(edit self, from: Place, to: Place) {
+  for edit pot in @pots {
+    if pot.place == from { pot.place = to }
+  }
+}
+
 fn PlainStudio.take_step(edit self, step: Step) {
   is_loaded = @pots.any(pot => pot.place is :kiln)
+  is_loading = @pots.any(pot => pot.place is :held)
   match step {
     :list(who, sample) => {
       @pots.push(PlainPot { owner: who, details: details_of(sample) })
@@ -93,7 +104,7 @@ fn PlainStudio.take_step(edit self, step: Step) {
     :set_aside(who, ticket) => {
       accepted =
         accepts(() => @client(who).send(Server.shelf_list.set_aside(@seen(ticket), "Damp")))
-      @move(ticket, :aside, who is :tess and @pots[ticket - 1].place is :queue, accepted)
+      @move(ticket, :aside, who is :tess and @pots[ticket - 1].place is :queue | :held, accepted)
     }
     :put_back(who, ticket) => {
       accepted = accepts(() => return_to_queue(@client(who), ticket, "Damp"))
@@ -105,22 +116,29 @@ fn PlainStudio.take_step(edit self, step: Step) {
       @move(ticket, :home, @owns(who, ticket, [:ready, :home]), accepted)
     }
     :measure(is_tall) => {
-      @kiln.height = if is_tall { 60 } else { 30 }
-      set_kiln(@client(:tess), @kiln)
+      measured = Kiln { ..@kiln, height: if is_tall { 60 } else { 30 } }
+      expect accepts(() => set_kiln(@client(:tess), measured)) != is_loading
+      if not is_loading { @kiln = measured }
     }
-    :confirm => {
+    :start => {
       tickets = @proposed()
       if tickets.is_empty() { return }
-      expect accepts(() => confirm_next(@client(:tess))) != is_loaded
-      if not is_loaded {
-        for ticket in tickets { @pots[ticket - 1].place = :kiln }
+      accepted = accepts(() => start_next(@client(:tess)))
+      for ticket in tickets {
+        @move(ticket, :held, not is_loaded and not is_loading, accepted)
       }
+    }
+    :stop => if is_loading {
+      stop_held(@client(:tess))
+      @move_all(:held, :queue)
+    }
+    :confirm => if is_loading {
+      confirm_held(@client(:tess))
+      @move_all(:held, :kiln)
     }
     :unload => if is_loaded {
       unload_kiln(@client(:tess))
-      for edit pot in @pots {
-        if pot.place is :kiln { pot.place = :ready }
-      }
+      @move_all(:kiln, :ready)
     }
     :crash => {
       kill()
@@ -147,11 +165,12 @@ fn PlainStudio.proposed(self) -> List<Int> {
 }
 
 table place_of(told: Whereabouts) -> Place {
-  :set_aside(_)  => :aside
-  :in_kiln(_, _) => :kiln
-  :ready(_)      => :ready
-  :collected(_)  => :home
-  else           => :queue
+  :set_aside(_)    => :aside
+  :being_loaded(_) => :held
+  :in_kiln(_, _)   => :kiln
+  :ready(_)        => :ready
+  :collected(_)    => :home
+  else             => :queue
 }
 
 // The tickets of the pots that `is_wanted`, oldest first.
@@ -179,30 +198,42 @@ fn PlainStudio.compare(self) {
   }
 
   listed = @client(:bo).send(Server.shelf_list.everything())
-  expect listed.map(it => it.ticket) == @tickets(pot => pot.place is :queue | :aside)
+  expect listed.map(it => it.ticket) == @tickets(pot => pot.place is :queue | :aside | :held)
   expect listed.all(
     it => it.maker == @pots[it.ticket - 1].owner.name
       and (it.place == :due(1)) == next.has(it.ticket)
   )
 
-  shelves = @client(:bo).send(Server.firings.in_kiln())?.plan.shelves else []
-  expect shelves.flat_map(shelf => shelf.pots.map(it => it.ticket)).sorted()
+  expect tickets_in(@client(:bo).send(Server.loads.held())?.plan)
+    == @tickets(pot => pot.place is :held)
+  expect tickets_in(@client(:bo).send(Server.firings.in_kiln())?.plan)
     == @tickets(pot => pot.place is :kiln)
+}
+
+fn tickets_in(plan: Plan?) -> List<Int> {
+  (plan?.shelves else []).flat_map(shelf => shelf.pots.map(it => it.ticket)).sorted()
 }
 
 // So that the drawn steps meet pots at every stage. Pots 1 and 3 are ready, 2 is in the kiln, and 5
 // is set aside.
 const opening: List<Step> = [
-  :list(:ann, :vase), :list(:bo, :cup), :list(:bo, :plate), :list(:tess, :urn), :confirm, :unload,
-  :list(:ann, :plate), :list(:bo, :vase), :confirm, :set_aside(:tess, 5),
+  :list(:ann, :vase), :list(:bo, :cup), :list(:bo, :plate), :list(:tess, :urn), :start, :confirm,
+  :unload, :list(:ann, :plate), :list(:bo, :vase), :start, :confirm, :set_aside(:tess, 5),
 ]
 
-test "the server agrees with a plain list of pots" (steps: Steps) with scenarios {
+test "the server agrees with a plain list of pots" (starts_loading: Bool, steps: Steps)
+    with scenarios {
   set_time_limit(3m)
   play(() => {
     var studio = PlainStudio { clients: [joined("ann"), joined("bo"), technician_with_kiln()] }
     for step in opening { studio.take_step(step) }
     expect studio.pots.map(pot => pot.place) == [:ready, :kiln, :ready, :queue, :aside, :queue]
+
+    // Few draws would get as far as loading by themselves.
+    if starts_loading {
+      for step in [Step.unload, :put_back(:tess, 5), :start] { studio.take_step(step) }
+    }
+
     for step in steps {
       studio.take_step(step)
       studio.compare()
