@@ -18,7 +18,7 @@ test "each route keeps users apart" with scenarios {
     :shared("/_calls/account/join"),
     :shared("/_calls/reset/*"),
     :shared("/_calls/loads/proposal"),
-    :shared("/_calls/loads/held"),
+    :shared("/_calls/loads/upcoming"),
     :shared("/_calls/firings/*"),
     :shared("/_calls/shelf_list/everything"),
   ])

@@ -130,6 +130,22 @@ test "an emptied shelf goes, and loading stops when the last one does" with test
   })
 }
 
+test "the form to set a pot aside stays open when someone else starts or stops loading"
+    with test_tabs {
+  play(() => {
+    Studio { tess, bo, .. } = four_pots()
+    was_held = each(false, true)
+    if was_held { start_next(tess) }
+    tab = tess.open_tab("/kiln")
+    tab.click("Set aside Tile #4")
+    tab.type("Why? (everyone sees it)", "cracked")
+    if was_held { stop_held(tess) } else { start_next(tess) }
+    wait(1m)
+    tab.click("Set it aside")
+    expect bo.send(Server.pots.mine())[1].place == :set_aside("cracked")
+  })
+}
+
 // ## Stopping
 
 pub fn stop_held(technician: TestClient) {
@@ -193,7 +209,7 @@ test "when stopping races with confirming, exactly one of them wins" {
       tess.new_call(Server.loads.stop_loading(1)),
     ]
     accepted = simulate(only: [], () => tasks.map(calls, call => call.send().status() == 200))
-    expect accepted[0] != accepted[1] and tess.send(Server.loads.held()) is none
+    expect accepted[0] != accepted[1] and tess.send(Server.loads.upcoming()).held is none
     expect (tess.send(Server.firings.in_kiln()) is none) == accepted[1]
     expect (tess.send(Server.loads.proposal()) is none) == accepted[0]
   })

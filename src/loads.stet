@@ -47,7 +47,16 @@ fn next_shelves(db: State, kiln: Kiln) -> List<Shelf> {
 // The number tells this from the same plan, if loading has stopped and started again.
 pub data HeldLoad { number: Int, plan: Plan }
 
-export query held(user: User, db: State) -> HeldLoad? { held_load(db, user.id) }
+pub data Upcoming { held: HeldLoad?, proposal: Plan? }
+
+// These are sent together, so that a pot which moves between them is never in both or in neither.
+export query upcoming(user: User, db: State) -> Upcoming {
+  claim if succeeds {
+    result.held == held_load(db, user.id) and result.proposal == proposal(user, db)
+  }
+
+  Upcoming { held: held_load(db, user.id), proposal: proposal(user, db) }
+}
 
 fn held_load(db: State, viewer_id: Str) -> HeldLoad? {
   plan = try plans.describe(db, viewer_id, try db.kiln, db.held_shelves())
@@ -140,10 +149,8 @@ export mutation confirm(technician: Staff, edit db: State, edit tx: Tx, seen: Se
   }
 
   // It's accepted just when the kiln is empty, and they saw the held load as it is now.
-  claim every viewer: User {
-    if viewer.id == technician.id and held(viewer, old db) returns shown {
-      succeeds == (old db.load_in_kiln() is none and shown == seen.value)
-    }
+  claim if held_load(old db, technician.id) returns shown {
+    succeeds == (old db.load_in_kiln() is none and shown == seen.value)
   }
 
   claim if succeeds and records.are_sound(old db) { records.are_sound(db) }

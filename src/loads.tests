@@ -92,7 +92,7 @@ pub fn start_next(technician: TestClient) {
 }
 
 pub fn seen_held(viewer: TestClient) -> Seen<HeldLoad> {
-  Seen.of(viewer.send(Server.loads.held()) else panic("nothing is being loaded"))
+  Seen.of(viewer.send(Server.loads.upcoming()).held else panic("nothing is being loaded"))
 }
 
 pub fn confirm_held(technician: TestClient) {
@@ -178,7 +178,7 @@ test "loading doesn't start with a change that the technician may not have notic
     (delay, refusal) = each((0s, has_changed), (1m, "this has changed since you opened it"))
     wait(delay)
     tab.click("Start loading")
-    expect tab.screen().contains(refusal) and ann.send(Server.loads.held()) is none
+    expect tab.screen().contains(refusal) and ann.send(Server.loads.upcoming()).held is none
 
     tab.click("Start loading")
     expect tab.texts(css(".being-loaded .name")).has("#8 Thimble")
@@ -239,7 +239,7 @@ test "when two starts and an edit race, exactly one of them wins" {
       })
 
       expect replies.count(reply => reply.status() == 200) == 1
-      expect (ann.send(Server.loads.held()) is none) == (replies[1].status() == 200)
+      expect (ann.send(Server.loads.upcoming()).held is none) == (replies[1].status() == 200)
     })
   })
 }
@@ -282,7 +282,7 @@ test "a start that races with a change holds the load that was seen, or nothing"
     calls = [admin.new_call(Server.loads.start_loading(seen)), change]
     accepted = simulate(only: [], () => tasks.map(calls, call => call.send().status() == 200))
     expect accepted[1] == not (accepted[0] and is_locked_out)
-    expect admin.send(Server.loads.held())?.plan
+    expect admin.send(Server.loads.upcoming()).held?.plan
       == if accepted[0] and not takes_the_jug_off { some(seen.value) } else { none }
   })
 }
@@ -293,7 +293,7 @@ test "a load is held whole or not at all, even if the server crashes or its disk
     Studio { tess, ann, .. } = busy_studio()
     starting = Server.loads.start_loading(seen_proposal(tess))
     _ = simulate(() => tess.post_call(starting))
-    is_held = ann.send(Server.loads.held()) is not none
+    is_held = ann.send(Server.loads.upcoming()).held is not none
     locked = ann.send(Server.pots.mine()).filter(own => not own.may_change).map(own => own.ticket)
     if is_held { expect locked == [4, 6] } else { expect locked.is_empty() }
   })
@@ -307,7 +307,7 @@ test "a load is confirmed whole or not at all, even if the server crashes or its
     confirming = Server.loads.confirm(seen_held(tess))
     _ = simulate(() => tess.post_call(confirming))
     is_loaded = ann.send(Server.firings.in_kiln()) is not none
-    expect (ann.send(Server.loads.held()) is none) == is_loaded
+    expect (ann.send(Server.loads.upcoming()).held is none) == is_loaded
     fired =
       ann.send(Server.pots.mine()).filter(own => own.place is :in_kiln(_, _)).map(own => own.ticket)
     if is_loaded { expect fired == [4, 6] } else { expect fired.is_empty() }

@@ -204,7 +204,7 @@ fn PlainStudio.compare(self) {
       and (it.place == :due(1)) == next.has(it.ticket)
   )
 
-  expect tickets_in(@client(:bo).send(Server.loads.held())?.plan)
+  expect tickets_in(@client(:bo).send(Server.loads.upcoming()).held?.plan)
     == @tickets(pot => pot.place is :held)
   expect tickets_in(@client(:bo).send(Server.firings.in_kiln())?.plan)
     == @tickets(pot => pot.place is :kiln)

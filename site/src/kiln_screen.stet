@@ -4,18 +4,20 @@ import ../../share/measures { Kiln }
 import ../../src/account
 import ../../src/firings
 import ../../src/kiln
-import ../../src/loads
+import ../../src/loads { Upcoming }
+import ../../src/pots { SeenPot }
 import ./kiln_form { KilnDialog }
 import ./layout { Studio }
 import ./load_sections { BeingLoaded, LoadInKiln, NextLoad }
+import ./set_aside { SetAsideDialogs }
 
 view KilnScreen() at "/kiln" in Studio {
   live dimensions = await Server.kiln.dimensions()
   live in_kiln = await Server.firings.in_kiln()
-  live held = await Server.loads.held()
-  live proposal = await Server.loads.proposal()
+  live upcoming = await Server.loads.upcoming()
   live is_technician = await Server.account.is_technician()
   var is_measuring = false
+  var setting_aside: Int? = none
 
   <title>"The kiln"</title>
   <header>
@@ -36,18 +38,34 @@ view KilnScreen() at "/kiln" in Studio {
     if @in_kiln is some(load) {
       <LoadInKiln key={load.number} load={load} may_unload={@is_technician}/>
     }
-    if @held is some(held) {
-      <BeingLoaded key={held.number} held={held} is_technician={@is_technician}/>
+    if @upcoming.held is some(held) {
+      <BeingLoaded
+        key={held.number}
+        held={held}
+        is_technician={@is_technician}
+        on.set_aside={@setting_aside = value}
+      />
     }
     <NextLoad
-      proposal={@proposal}
+      proposal={@upcoming.proposal}
       is_technician={@is_technician}
-      is_kiln_empty={@in_kiln is none and @held is none}
+      is_kiln_empty={@in_kiln is none and @upcoming.held is none}
+      on.set_aside={@setting_aside = value}
     />
+  }
+  if @is_technician {
+    <SetAsideDialogs pots={pots_in(@upcoming)} asking_about={edit @setting_aside}/>
   }
   if @is_measuring {
     <KilnDialog dimensions={@dimensions} on.close={@is_measuring = false}/>
   }
+}
+
+fn pots_in(upcoming: Upcoming) -> List<SeenPot> {
+  shelves = (upcoming.held?.plan.shelves else []) + (upcoming.proposal?.shelves else [])
+  shelves
+    .flat_map(shelf => shelf.pots)
+    .map(pot => SeenPot { ticket: pot.ticket, details: pot.details })
 }
 
 fn describe(dimensions: Kiln) -> Text {

@@ -58,7 +58,7 @@ view UnloadDialog(number: Int, on.close) {
   </dialog.Dialog>
 }
 
-pub view BeingLoaded(held: HeldLoad, is_technician: Bool) {
+pub view BeingLoaded(held: HeldLoad, is_technician: Bool, on.set_aside: Int) {
   <section class="being-loaded">
     <header>
       <hgroup>
@@ -69,11 +69,11 @@ pub view BeingLoaded(held: HeldLoad, is_technician: Bool) {
         <div class="row"><StopButton number={held.number}/><ConfirmButton held={held}/></div>
       }
     </header>
-    <PlanView plan={held.plan} may_set_aside={is_technician}/>
+    <PlanView plan={held.plan} may_set_aside={is_technician} on.set_aside={on.set_aside(value)}/>
   </section>
 }
 
-pub view NextLoad(proposal: Plan?, is_technician: Bool, is_kiln_empty: Bool) {
+pub view NextLoad(proposal: Plan?, is_technician: Bool, is_kiln_empty: Bool, on.set_aside: Int) {
   <section class="next-load">
     <header>
       <hgroup>
@@ -83,7 +83,7 @@ pub view NextLoad(proposal: Plan?, is_technician: Bool, is_kiln_empty: Bool) {
       if is_technician and is_kiln_empty and proposal is some(plan) { <StartButton plan={plan}/> }
     </header>
     if proposal is some(plan) {
-      <PlanView plan={plan} may_set_aside={is_technician}/>
+      <PlanView plan={plan} may_set_aside={is_technician} on.set_aside={on.set_aside(value)}/>
     } else {
       <p class="empty">"No pot that fits the kiln is waiting."</p>
     }

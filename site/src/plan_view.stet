@@ -1,15 +1,17 @@
 // A load's figures, its drawing, and a sheet to load it from.
 import ../../src/plans { PlacedPot, Plan, PlanShelf }
-import ../../src/pots { SeenPot }
 import ./kiln_picture { KilnPicture }
 import ./pot_picture { PotPicture }
-import ./set_aside { SetAsideButton, SetAsideDialogs }
+import ./set_aside { SetAsideButton }
 
 pub fn pot_count(plan: Plan) -> Int { plan.shelves.sum(shelf => shelf.pots.size) }
 
-pub view PlanView(plan: Plan, is_hot: Bool = false, may_set_aside: Bool = false) {
-  var setting_aside: Int? = none
-
+pub view PlanView(
+  plan: Plan,
+  is_hot: Bool = false,
+  may_set_aside: Bool = false,
+  on.set_aside: Int,
+) {
   <Figures plan={plan}/>
   <div class="plan">
     <figure>
@@ -24,18 +26,11 @@ pub view PlanView(plan: Plan, is_hot: Bool = false, may_set_aside: Bool = false)
           plan={plan}
           shelf={shelf}
           may_set_aside={may_set_aside}
-          setting_aside={edit @setting_aside}
+          on.set_aside={on.set_aside(value)}
         />
       }
     </div>
   </div>
-  if may_set_aside {
-    placed = plan.shelves.flat_map(shelf => shelf.pots)
-    <SetAsideDialogs
-      pots={placed.map(pot => SeenPot { ticket: pot.ticket, details: pot.details })}
-      asking_about={edit @setting_aside}
-    />
-  }
 }
 
 view Figures(plan: Plan) {
@@ -49,7 +44,7 @@ view Figures(plan: Plan) {
   </dl>
 }
 
-view ShelfList(plan: Plan, shelf: PlanShelf, may_set_aside: Bool, edit setting_aside: Int?) {
+view ShelfList(plan: Plan, shelf: PlanShelf, may_set_aside: Bool, on.set_aside: Int) {
   <div class="shelf">
     <div class="shelf-heading">
       <h3>
@@ -65,14 +60,14 @@ view ShelfList(plan: Plan, shelf: PlanShelf, may_set_aside: Bool, edit setting_a
           pot={pot}
           is_oldest={pot.ticket == plan.first_ticket}
           may_set_aside={may_set_aside}
-          setting_aside={edit @setting_aside}
+          on.set_aside={on.set_aside(value)}
         />
       }
     </ul>
   </div>
 }
 
-view PotLine(pot: PlacedPot, is_oldest: Bool, may_set_aside: Bool, edit setting_aside: Int?) {
+view PotLine(pot: PlacedPot, is_oldest: Bool, may_set_aside: Bool, on.set_aside: Int) {
   <li>
     <PotPicture shape={pot.details.shape} color={pot.details.color}/>
     <div class="words">
@@ -86,7 +81,7 @@ view PotLine(pot: PlacedPot, is_oldest: Bool, may_set_aside: Bool, edit setting_
       <SetAsideButton
         ticket={pot.ticket}
         name={pot.details.name}
-        asking_about={edit @setting_aside}
+        on.ask={on.set_aside(pot.ticket)}
       />
     }
   </li>

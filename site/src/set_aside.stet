@@ -6,19 +6,19 @@ import ../../src/pots { SeenPot }
 import ../../src/shelf_list { SeenAside }
 import ./layout { Field }
 
-pub view SetAsideButton(ticket: Int, name: Str, edit asking_about: Int?) {
+pub view SetAsideButton(ticket: Int, name: Str, on.ask) {
   <button
     class="ghost small icon"
     aria-label="Set aside {name} #{ticket}"
     data-tip="Set aside"
-    on.click={@asking_about = ticket}
+    on.click={on.ask()}
   >
     <Icon name={icons.circle_pause}/>
   </button>
 }
 
-// This goes outside a shelf or a table's page, so that a form stays open if its pot moves to
-// another. Each pot has a view from when it's shown, which notices a change from before its form
+// This goes outside a load, a shelf or a table's page, so that a form stays open if its pot moves
+// to another. Each pot has a view from when it's shown, which notices a change from before its form
 // was opened.
 pub view SetAsideDialogs(pots: List<SeenPot>, edit asking_about: Int?) {
   // Otherwise the form would open by itself if its pot came back.

@@ -98,7 +98,11 @@ view TurnCell(pot: ListedPot) {
 
 view PotActions(pot: ListedPot, edit setting_aside: Int?) {
   if pot.may_set_aside {
-    <SetAsideButton ticket={pot.ticket} name={pot.details.name} asking_about={edit @setting_aside}/>
+    <SetAsideButton
+      ticket={pot.ticket}
+      name={pot.details.name}
+      on.ask={@setting_aside = pot.ticket}
+    />
   }
   if pot.may_put_back and pot.place is :set_aside(reason) {
     <PutBackButton pot={SeenAside { ticket: pot.ticket, reason }} name={pot.details.name}/>
