@@ -59,6 +59,14 @@ export query upcoming(user: User, db: State) -> Upcoming {
 }
 
 fn held_load(db: State, viewer_id: Str) -> HeldLoad? {
+  claim if records.are_sound(db) { (result is not none) == db.is_loading() }
+  claim if result is some(held) {
+    db.kiln is some(kiln)
+      and held.number == db.loadings.size()
+      and shows(held.plan, kiln, db.held_shelves())
+      and labels_its_pots(held.plan, db, viewer_id)
+  }
+
   plan = try plans.describe(db, viewer_id, try db.kiln, db.held_shelves())
   HeldLoad { number: db.loadings.size(), plan }
 }
@@ -164,7 +172,10 @@ export mutation confirm(technician: Staff, edit db: State, edit tx: Tx, seen: Se
   seen.check_unchanged(current, message: has_changed)
 
   (number, stacked) = (db.loads.size() + 1, db.held_shelves())
-  move_all(edit db.pots, pieces_on(stacked), :loaded(number))
+  pieces = pieces_on(stacked)
+  prove every it: Piece { pieces.has(it) == includes(stacked, it) }
+
+  move_all(edit db.pots, pieces, :loaded(number))
   db.loads.insert(number, Load {
     kiln: current.plan.kiln,
     temperature: current.plan.temperature,

@@ -1,6 +1,6 @@
 // What's always true of the saved data. Each rule in rules.stet is about one change, and these are
 // what all of them together have to prevent, however long the studio runs.
-import ./load_rules { includes }
+import ./load_rules { includes, times_loaded }
 import ./shelves { Piece }
 import ./state { State }
 
@@ -8,6 +8,7 @@ pub spec fn are_sound(db: State) -> Bool {
   only_the_last_load_is_in_the_kiln(db)
     and loads_keep_their_pots(db)
     and fired_pots_are_on_record(db)
+    and held_pots_are_in_the_latest_loading(db)
     and no_ticket_is_ahead(db)
 }
 
@@ -19,13 +20,14 @@ pub spec fn only_the_last_load_is_in_the_kiln(db: State) -> Bool {
   }
 }
 
-// A load's pots are still saved, with the measurements that it was planned for.
+// A load has each pot once, and they're still saved, with the measurements that it was planned for.
 pub spec fn loads_keep_their_pots(db: State) -> Bool {
   every number: Int {
     every piece: Piece {
       if db.loads.row(number) is some(load) and includes(load.shelves, piece) {
         db.pots.row(piece.ticket) is some(pot)
           and pot.piece(piece.ticket) == piece
+          and times_loaded(load.shelves, piece) == 1
           and (pot.stage == :loaded(number) or pot.stage == :collected(number))
       }
     }
@@ -40,6 +42,18 @@ pub spec fn fired_pots_are_on_record(db: State) -> Bool {
       db.loads.row(number) is some(load)
         and includes(load.shelves, pot.piece(ticket))
         and (pot.stage is :loaded(_) or load.unloading is not none)
+    }
+  }
+}
+
+// A pot that's being loaded is on one shelf of the latest loading, and the kiln is empty for it.
+pub spec fn held_pots_are_in_the_latest_loading(db: State) -> Bool {
+  every ticket: Int {
+    if db.pots.row(ticket) is some(pot) and pot.stage is :being_loaded {
+      db.loadings.row(db.loadings.size()) is some(latest)
+        and times_loaded(latest.shelves, pot.piece(ticket)) == 1
+        and db.kiln == latest.kiln
+        and db.load_in_kiln() is none
     }
   }
 }

@@ -1,5 +1,6 @@
 // What a load is made of.
-import ../share/measures { Area, Height, Temperature }
+import ../share/measures { Area, Height, Kiln, Temperature }
+import ./load_rules { includes, is_as_tall_as_its_tallest, stays_within, times_loaded }
 
 // All that matters about a pot when a load is planned.
 pub data Piece { ticket: Int, height: Height, area: Area, temperature: Temperature }
@@ -21,8 +22,33 @@ pub fn pieces_on(shelves: [Shelf]) -> List<Piece> {
 // Takes off the pieces that don't stay. Each shelf is lowered to the tallest that's left on it, or
 // goes if that's none, and nothing else moves.
 pub fn keep_only(shelves: [Shelf], stays: fn(Piece) -> Bool) -> List<Shelf> {
+  claim result.map(shelf => shelf.pieces)
+    == shelves.map(shelf => shelf.pieces.filter(stays)).filter(pieces => not pieces.is_empty())
+  claim result.all(is_as_tall_as_its_tallest)
+  claim every it: Piece {
+    times_loaded(result, it) == if stays(it) { times_loaded(shelves, it) } else { 0 }
+  }
+
+  claim every it: Piece {
+    includes(result, it) == (stays(it) and includes(shelves, it))
+  }
+
+  // So taking pots off never leaves a load that can't be fired.
+  claim every kiln: Kiln {
+    if stays_within(kiln, shelves) { stays_within(kiln, result) }
+  }
+
   var kept = List<Shelf>()
-  for shelf in shelves {
+  for done, shelf in shelves {
+    invariant kept.size <= done
+    invariant kept.sum(it => i128(it.height)) <= shelves[..done].sum(it => i128(it.height))
+      or not shelves.all(is_as_tall_as_its_tallest)
+    invariant every it in kept {
+      any was in shelves {
+        it.pieces.sum(piece => i128(piece.area)) <= was.pieces.sum(piece => i128(piece.area))
+      }
+    }
+
     pieces = shelf.pieces.filter(stays)
     tallest = pieces.max_by(piece => piece.height) else continue
     kept.push(Shelf { height: tallest.height, pieces })

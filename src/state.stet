@@ -5,6 +5,8 @@ import server/saved_state
 import server/store
 import ../share/measures { Kiln }
 import ./load { Load, Loading }
+import ./load_rules { includes, times_loaded }
+import ./plan_rules { is_up_to_date }
 import ./pot { Pots }
 import ./records
 import ./roles { Role }
@@ -71,13 +73,49 @@ pub fn State.load_in_kiln(self) -> Int? {
   if latest.unloading is none { @loads.size() } else { none }
 }
 
-pub fn State.is_loading(self) -> Bool { @pots.count_by(it => it.being_loaded, true) > 0 }
+pub fn State.is_loading(self) -> Bool {
+  claim result == any ticket: Int { @pots.row(ticket)?.stage == :being_loaded }
 
-// The load that's being stacked, from the top down. It's empty if nothing is being loaded.
+  @pots.count_by(it => it.being_loaded, true) > 0
+}
+
+// The load that's being stacked, from the top down. It's empty if nothing is being loaded. The
+// confirmation and the rule that judges it both read this, so only these claims would notice a
+// slip.
 pub fn State.held_shelves(self) -> List<Shelf> {
+  spec started = @loadings.row(@loadings.size())?.shelves else []
+  claim if @is_loading() {
+    result.map(shelf => shelf.pieces)
+      == started
+        .map(shelf => shelf.pieces.filter(piece => @is_held(piece)))
+        .filter(rest => not rest.is_empty())
+  }
+
+  claim every piece: Piece {
+    includes(result, piece) == (@is_held(piece) and includes(started, piece))
+  }
+
+  claim every piece: Piece { times_loaded(result, piece) <= times_loaded(started, piece) }
+  claim is_up_to_date(self, result)
+
   if not @is_loading() { return [] }
   latest = @loadings.get(@loadings.size()) else panic("a loading is never removed")
-  keep_only(latest.shelves, piece => @pots.get(piece.ticket)?.stage == :being_loaded)
+  left = keep_only(latest.shelves, piece => @is_held(piece))
+
+  // So whatever is left was in the loading, and has its temperature.
+  prove every shelf in left {
+    every piece in shelf.pieces {
+      includes(left, piece) and piece.temperature == latest.temperature
+    }
+  }
+
+  left
+}
+
+pub fn State.is_held(self, piece: Piece) -> Bool {
+  @pots.get(piece.ticket) is some(pot)
+    and pot.stage is :being_loaded
+    and pot.piece(piece.ticket) == piece
 }
 
 pub fn State.is_unloaded(self, number: Int) -> Bool { @loads.get(number)?.unloading is not none }

@@ -44,7 +44,13 @@ pub fn locate(
     (result == :set_aside(reason)) == (pot.stage == :set_aside(reason))
   }
 
+  claim (result is :being_loaded(_)) == (pot.stage is :being_loaded)
+
   // Shelves are numbered from the bottom.
+  claim if result is :being_loaded(shelf) {
+    1 <= shelf <= held.size and held[held.size - shelf].pieces.any(piece => piece.ticket == ticket)
+  }
+
   claim if result is :in_kiln(number, shelf) {
     pot.stage == :loaded(number)
       and db.loads.row(number) is some(load)
