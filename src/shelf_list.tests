@@ -3,6 +3,7 @@ import test_tabs { css }
 import server/scenarios { TestClient, wait }
 import ./account { joined, signed_in }
 import ./kiln { set_kiln, small_kiln }
+import ./loading { four_pots }
 import ./loads { Studio, busy_studio, confirm_next, fire_next, seen_proposal }
 import ./main { play }
 import ./people { id_of }
@@ -77,6 +78,27 @@ test "a pot that's set aside leaves the load, and its maker puts it back in its 
     expect maker.is_visible("Still damp") and maker.is_visible("Edit Vase #2")
     maker.click("Put back Vase #2")
     expect seen_proposal(tess).value.first_ticket == 2
+  })
+}
+
+test "a maker can edit a pot that's set aside, but has to ask a technician to put it back"
+    with test_tabs {
+  play(() => {
+    Studio { tess, ann, .. } = four_pots()
+    tess.send(Server.shelf_list.set_aside(seen_pot(ann, 1), "wrong clay"))
+    expect return_to_queue(ann, 1, "wrong clay") fails e
+      and e.kind is :forbidden
+      and e.message == "Ask a technician to put that pot back."
+    expect not ann.open_tab("/shelf").is_visible("Put back Vase #1")
+    tab = ann.open_tab("/")
+    expect not tab.is_visible("Put back Vase #1") and tab.is_visible("Remove Vase #1")
+    expect tab.is_visible("Ask a technician to put it back.")
+
+    vase = seen_pot(ann, 1).value.details
+    _ = ann.send(Server.pots.update(1, Edit.of(vase, Details { ..vase, note: "It's stoneware" })))
+    expect ann.send(Server.pots.mine())[0].place == :set_aside("wrong clay")
+    tess.open_tab("/shelf").click("Put back Vase #1")
+    expect seen_proposal(tess).value.first_ticket == 1
   })
 }
 
