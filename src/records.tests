@@ -108,8 +108,7 @@ fn PlainStudio.take_step(edit self, step: Step) {
     }
     :put_back(who, ticket) => {
       accepted = accepts(() => return_to_queue(@client(who), ticket, "Damp"))
-      pot = copy @pots[ticket - 1]
-      @move(ticket, :queue, pot.place is :aside and (who is :tess or who == pot.owner), accepted)
+      @move(ticket, :queue, who is :tess and @pots[ticket - 1].place is :aside, accepted)
     }
     :collect(who, ticket) => {
       accepted = accepts(() => @client(who).send(Server.pots.collect(ticket)))

@@ -48,7 +48,7 @@ pub fn pots_move_in_order(before: State, after: State, tx: Tx) -> Bool {
     (some(was), some(pot)) = (old_pot, new_pot) else return true
     match (was.stage, pot.stage) {
       (:waiting | :being_loaded, :set_aside(_)) => is_technician(tx)
-      (:set_aside(_), :waiting) => is_technician(tx) or was.owner_id == tx.user_id
+      (:set_aside(_), :waiting) => is_technician(tx)
       (:waiting, :being_loaded) => is_in_new_loading(before, after, ticket, pot)
       (:being_loaded, :waiting) => is_technician(tx) and not after.is_loading()
       (:being_loaded, :loaded(number)) => is_in_load(after, number, ticket, pot)

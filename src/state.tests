@@ -229,7 +229,7 @@ test "only its owner collects a pot, once it's out of the kiln" {
   expect not is_allowed(firing(), "ann", db => move_to(edit db, 2, :collected(1)))
 }
 
-test "a technician sets a pot aside, and it stays out of loads until they or its owner put it back" {
+test "a technician sets a pot aside, and it stays out of loads until a technician puts it back" {
   aside = pot.Stage.set_aside("Damp")
   expect is_allowed(two_mugs(), "tess", :technician, db => move_to(edit db, 2, aside))
   expect not is_allowed(two_mugs(), each("ann", "bo"), db => move_to(edit db, 2, aside))
@@ -239,6 +239,7 @@ test "a technician sets a pot aside, and it stays out of loads until they or its
   move_to(edit held, 2, aside)
   expect tess_breaks(held, db => force_start(edit db, 1, [3])) == "nothing"
   expect tess_breaks(held, db => force_start(edit db, 1, [2, 3])) != "nothing"
-  expect is_allowed(held, "ann", db => move_to(edit db, 2, :waiting))
-  expect not is_allowed(held, "bo", db => move_to(edit db, 2, :waiting))
+  expect tess_breaks(held, db => move_to(edit db, 2, :waiting)) == "nothing"
+  stage = each(pot.Stage.waiting, :set_aside("Fine"), :being_loaded, :loaded(1), :collected(1))
+  expect not is_allowed(held, each("ann", "bo"), db => move_to(edit db, 2, stage))
 }
