@@ -51,7 +51,7 @@ table pot_rules(action: PotAction, is_own: Bool, is_technician: Bool, stage: Sta
   :set_aside | _     | false | _                         => "Only a technician can set a pot aside."
   :set_aside | _     | true  | :waiting or :being_loaded => none
   :set_aside | _     | true  | _                         => "That pot is no longer waiting."
-  :put_back  | false | false | _                         => "Only its maker or a technician can put a pot back."
+  :put_back  | _     | false | _                         => "Ask a technician to put that pot back."
   :put_back  | _     | _     | :set_aside(_)             => none
   :put_back  | _     | _     | _                         => "That pot is no longer set aside."
 }

@@ -118,7 +118,7 @@ fn set_up_users(name: Str) -> Customer {
     staff_only: [
       "/_calls/people/*", "/_calls/kiln/measure", "/_calls/loads/start_loading",
       "/_calls/loads/stop_loading", "/_calls/loads/confirm", "/_calls/loads/unload",
-      "/_calls/shelf_list/set_aside",
+      "/_calls/shelf_list/set_aside", "/_calls/shelf_list/put_back",
     ],
     refused: [
       (signed_out, not_for_visitors),

@@ -15,6 +15,7 @@ pub data OwnPot {
   listed_at: Moment,
   place: Whereabouts,
   may_change: Bool,
+  may_put_back: Bool,
 }
 
 export query mine(user: User, db: State) -> List<OwnPot> {
@@ -25,6 +26,7 @@ export query mine(user: User, db: State) -> List<OwnPot> {
     listed_at: saved.listed_at,
     place: whereabouts.locate(db, turns, held, ticket, saved),
     may_change: access.pot_refusal(user, saved, :change) is none,
+    may_put_back: access.pot_refusal(user, saved, :put_back) is none,
   })
 }
 

@@ -59,7 +59,7 @@ test "a row of either table is found by what any of its cells says" with test_ta
   })
 }
 
-test "a pot that's set aside leaves the load, and its maker puts it back in its old place"
+test "a pot that's set aside leaves the load, and a technician puts it back in its old place"
     with test_tabs {
   play(() => {
     Studio { tess, ann, bo } = busy_studio()
@@ -76,7 +76,8 @@ test "a pot that's set aside leaves the load, and its maker puts it back in its 
 
     maker = bo.open_tab("/")
     expect maker.is_visible("Still damp") and maker.is_visible("Edit Vase #2")
-    maker.click("Put back Vase #2")
+    kiln_room.click("Shelf list")
+    kiln_room.click("Put back Vase #2")
     expect seen_proposal(tess).value.first_ticket == 2
   })
 }
@@ -105,10 +106,12 @@ test "a maker can edit a pot that's set aside, but has to ask a technician to pu
 test "a pot isn't put back by someone who hasn't seen why it's now set aside" with test_tabs {
   play(() => {
     Studio { tess, bo, .. } = busy_studio()
+    signed_in("admin").send(Server.people.set_role(id_of(tess, "bo"), :technician))
     tess.send(Server.shelf_list.set_aside(seen_pot(bo, 2), "Still damp"))
-    (maker, kiln_room) = (bo.open_tab(each("/", "/shelf")), tess.open_tab("/shelf"))
+    (maker, kiln_room) = (signed_in("bo").open_tab(each("/", "/shelf")), tess.open_tab("/shelf"))
 
-    // The maker presses before their page has heard of the new reason, or without noticing it.
+    // The maker, who is a technician too, presses before their page has heard of the new reason, or
+    // without noticing it.
     maker.set_network(:offline)
     kiln_room.click("Put back Vase #2")
     tess.send(Server.shelf_list.set_aside(seen_pot(bo, 2), "Wrong clay, so it would melt"))
@@ -153,7 +156,7 @@ test "the form closes if someone else sets its pot aside, and stays closed" with
     put_aside(tess, seen_pot(bo, 5))
     wait(1m)
     expect tab.screen().contains("You had typed: “Chipped”")
-    return_to_queue(bo, 5)
+    return_to_queue(tess, 5)
     wait(1m)
     expect tab.is_visible("Set aside Jug #5") and not tab.is_visible("Set it aside")
   })
@@ -221,13 +224,16 @@ pub fn return_to_queue(asker: TestClient, ticket: Int, reason: Str = "Cracked") 
   asker.send(Server.shelf_list.put_back(Seen.of(SeenAside { ticket, reason })))
 }
 
-test "only a technician sets aside a waiting pot, and another member can't put it back" {
+test "only a technician sets aside a waiting pot, or puts it back" {
   play(() => {
     Studio { tess, ann, bo } = busy_studio()
     expect put_aside(bo, seen_pot(ann, 3)) fails e and e.kind is :forbidden
     expect put_aside(ann, seen_pot(ann, 3)) fails e and e.kind is :forbidden
     put_aside(tess, seen_pot(ann, 3))
-    expect return_to_queue(bo, 3) fails e and e.kind is :forbidden
+    for member in [copy ann, bo] {
+      expect return_to_queue(member, 3) fails e and e.kind is :forbidden
+    }
+
     return_to_queue(tess, 3)
 
     cup = seen_pot(ann, 3)
@@ -237,7 +243,7 @@ test "only a technician sets aside a waiting pot, and another member can't put i
     confirm_next(tess)
     expect put_aside(tess, seen_pot(ann, 6)) fails e
       and e.message == "That pot is no longer waiting."
-    expect return_to_queue(ann, 6) fails e and e.message == "That pot is no longer set aside."
+    expect return_to_queue(tess, 6) fails e and e.message == "That pot is no longer set aside."
   })
 }
 

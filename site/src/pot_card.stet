@@ -40,6 +40,9 @@ view Progress(own: OwnPot) {
     }
   </p>
   if explanation(own.place) is some(why) { <p class="why">{why}</p> }
+  if own.place is :set_aside(_) and not own.may_put_back {
+    <p class="why muted">"Ask a technician to put it back."</p>
+  }
 }
 
 // The button that lists a new pot like this one.
@@ -63,7 +66,7 @@ view Buttons(own: OwnPot, on.open: OpenForm) {
         "Collect"
       </button>
     }
-    if own.place is :set_aside(reason) {
+    if own.may_put_back and own.place is :set_aside(reason) {
       <PutBackButton pot={SeenAside { ticket: own.ticket, reason }} name={own.details.name}/>
     }
     if own.may_change {

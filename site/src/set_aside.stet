@@ -50,7 +50,7 @@ view SetAsideDialog(pot: SeenPot, is_open: Bool, on.close) {
     >
       <hgroup>
         <h2>"Set aside {pot.details.name} #{pot.ticket}"</h2>
-        <p>"It's left out of every load until you or its maker puts it back, in its old place."</p>
+        <p>"It's left out of every load until a technician puts it back, in its old place."</p>
       </hgroup>
       <Field
         label="Why? (everyone sees it)"
