@@ -1,9 +1,11 @@
 import tasks
 import test_tabs { BrowserTab, css }
 import server/scenarios { TestClient, anonymous, kill, start, wait }
+import ../share/measures { Kiln }
 import ./account { joined, signed_in }
-import ./kiln { technician_with_kiln }
-import ./loads { confirm_held, start_next }
+import ./kiln { set_kiln, technician_with_kiln }
+import ./loading { four_pots, plain_kiln }
+import ./loads { Studio, confirm_held, confirm_next, seen_proposal, start_next }
 import ./main { play }
 
 with scenarios
@@ -193,6 +195,33 @@ test "a screen that's behind can't overwrite or remove a pot that has been edite
     late = Edit.of(jug.value.details, sized("Jug", 20, 150))
     expect ann.send(Server.pots.update(1, late)) fails e and e.code == "changed_elsewhere"
     expect ann.send(Server.pots.remove(jug)) fails e and e.code == "changed_elsewhere"
+  })
+}
+
+fn resize(owner: TestClient, ticket: Int, height: Int, temperature: Int = 1220) {
+  was = seen_pot(owner, ticket).value.details
+  _ = owner.send(Server.pots.update(ticket, Edit.of(was, Details { ..was, height, temperature })))
+}
+
+test "a pot that didn't fit can't be edited to fit once a load has gone without it" with test_tabs {
+  play(() => {
+    Studio { tess, ann, .. } = four_pots()
+    (urn, jar) = (list_pot(ann, "Urn", 50, 100), list_pot(ann, "Jar", 120, 100, 1000))
+    resize(ann, jar, 12, 1000)
+    confirm_next(tess)
+    resize(ann, urn, 45)
+
+    tab = ann.open_tab("/")
+    tab.click("Edit Urn #5")
+    tab.type("Height (cm)", "40")
+    tab.click("Save")
+    expect seen_pot(ann, urn).value.details.height == 45
+    expect tab.screen().contains("Remove it and list it again.")
+
+    resize(ann, jar, 12, 1220)
+    expect seen_proposal(tess).value.first_ticket == 6
+    set_kiln(tess, Kiln { ..plain_kiln, height: 50 })
+    expect seen_proposal(tess).value.first_ticket == 5
   })
 }
 
