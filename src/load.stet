@@ -12,13 +12,15 @@ pub data Loading { kiln: Kiln, temperature: Temperature, shelves: List<Shelf> }
 // The note says how the firing went.
 pub data Unloading { at: Moment, note: Note }
 
-// `kiln` is the size that it had then, since it can be measured again.
+// `kiln` is the size that it had then, since it can be measured again. `last_ticket` is the latest
+// that had been given out, and is none in a load from before that was recorded.
 pub data Load {
   kiln: Kiln,
   temperature: Temperature,
   shelves: List<Shelf>,
   confirmed_at: Moment,
   unloading: Unloading? = none,
+  last_ticket: Int? = none,
 } where can_be_fired(kiln, temperature, shelves)
 
 fn can_be_fired(kiln: Kiln, temperature: Temperature, shelves: [Shelf]) -> Bool {

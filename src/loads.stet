@@ -163,6 +163,15 @@ export mutation confirm(technician: Staff, edit db: State, edit tx: Tx, seen: Se
 
   claim if succeeds and records.are_sound(old db) { records.are_sound(db) }
 
+  // It counts for every pot that's listed by now, and for no later one, whatever the clock says.
+  claim if succeeds {
+    every ticket: Int {
+      every pot: Pot {
+        db.has_fired_since(ticket, pot) == (ticket <= old db.last_ticket)
+      }
+    }
+  }
+
   if db.load_in_kiln() is not none {
     fail calls.invalid("There's already a load in the kiln. Mark that unloaded first.")
   }
@@ -181,6 +190,7 @@ export mutation confirm(technician: Staff, edit db: State, edit tx: Tx, seen: Se
     temperature: current.plan.temperature,
     shelves: stacked,
     confirmed_at: tx.now,
+    last_ticket: db.last_ticket,
   })
 }
 

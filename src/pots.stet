@@ -3,6 +3,7 @@ import calls { Edit, Seen }
 import server/backend { Tx, User }
 import ./access
 import ./pot { Details, Pot }
+import ./rules { reserves_a_place }
 import ./state { State }
 import ./whereabouts { Whereabouts }
 
@@ -72,7 +73,9 @@ export mutation update(user: User, edit db: State, ticket: Int, change: Edit<Det
   claim every was: Details {
     every now: Details {
       if change == Edit.of(was, now) and may_change(old db, user, ticket, was) {
-        succeeds and result == now
+        (old db).pots.row(ticket) is some(pot)
+          and fails == reserves_a_place(old db, ticket, pot, Pot { ..pot, details: now })
+          and if succeeds { result == now }
       }
     }
   }

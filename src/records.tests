@@ -42,7 +42,12 @@ type Step =
 type Steps = List<Step> where it.size <= 24
 type Place = queue | aside | held | kiln | ready | home | removed
 
-data PlainPot { owner: Person, details: Details, place: Place = :queue }
+data PlainPot {
+  owner: Person,
+  details: Details,
+  place: Place = :queue,
+  has_seen_a_load: Bool = false,
+}
 
 // A pot's ticket is its position, counted from 1.
 data PlainStudio { clients: List<TestClient>, pots: List<PlainPot> = [], kiln: Kiln = small_kiln }
@@ -56,6 +61,8 @@ fn PlainStudio.client(self, who: Person) -> TestClient { @clients[Int(who)] }
 fn PlainStudio.seen(self, ticket: Int) -> Seen<SeenPot> {
   Seen.of(SeenPot { ticket, details: @pots[ticket - 1].details })
 }
+
+fn PlainStudio.fits(self, details: Details) -> Bool { details.height + 2 <= @kiln.height }
 
 // Whether the pot is theirs, and is in one of these places.
 fn PlainStudio.owns(self, who: Person, ticket: Int, places: [Place]) -> Bool {
@@ -94,7 +101,9 @@ fn PlainStudio.take_step(edit self, step: Step) {
     :correct(who, ticket, sample) => {
       change = Edit.of(@pots[ticket - 1].details, details_of(sample))
       accepted = accepts(() => _ = @client(who).send(Server.pots.update(ticket, change)))
-      expect accepted == @owns(who, ticket, [:queue, :aside])
+      was = copy @pots[ticket - 1]
+      jumps_in = was.has_seen_a_load and not @fits(was.details) and @fits(details_of(sample))
+      expect accepted == (@owns(who, ticket, [:queue, :aside]) and not jumps_in)
       if accepted { @pots[ticket - 1].details = details_of(sample) }
     }
     :remove(who, ticket) => {
@@ -134,6 +143,7 @@ fn PlainStudio.take_step(edit self, step: Step) {
     :confirm => if is_loading {
       confirm_held(@client(:tess))
       @move_all(:held, :kiln)
+      for edit pot in @pots { pot.has_seen_a_load = true }
     }
     :unload => if is_loaded {
       unload_kiln(@client(:tess))
@@ -148,7 +158,7 @@ fn PlainStudio.take_step(edit self, step: Step) {
 
 // Returns the proposal's tickets. Which of the newer pots it takes is left to the planner.
 fn PlainStudio.proposed(self) -> List<Int> {
-  oldest = @pots.find_where(pot => pot.place is :queue and pot.details.height + 2 <= @kiln.height)
+  oldest = @pots.find_where(pot => pot.place is :queue and @fits(pot.details))
   shelves = @client(:ann).send(Server.loads.proposal())?.shelves else []
   shown = shelves.flat_map(shelf => shelf.pots)
   expect shown.map(it => it.ticket - 1).min() == oldest
@@ -214,10 +224,11 @@ fn tickets_in(plan: Plan?) -> List<Int> {
 }
 
 // So that the drawn steps meet pots at every stage. Pots 1 and 3 are ready, 2 is in the kiln, and 5
-// is set aside.
+// is set aside. It's too late to make 4 fit.
 const opening: List<Step> = [
   :list(:ann, :vase), :list(:bo, :cup), :list(:bo, :plate), :list(:tess, :urn), :start, :confirm,
   :unload, :list(:ann, :plate), :list(:bo, :vase), :start, :confirm, :set_aside(:tess, 5),
+  :correct(:tess, 4, :cup),
 ]
 
 test "the server agrees with a plain list of pots" (starts_loading: Bool, steps: Steps)

@@ -43,6 +43,22 @@ pub fn only_owners_edit(before: State, after: State, tx: Tx) -> Bool {
   })
 }
 
+pub fn no_place_is_reserved(before: State, after: State) -> Bool {
+  after.pots.all_changes(before.pots, (ticket, old_pot, new_pot) => {
+    (some(was), some(pot)) = (old_pot, new_pot) else return true
+    not reserves_a_place(before, ticket, was, pot)
+  })
+}
+
+// Whether the pot's place was kept by something that couldn't be fired, and would now go to
+// something that can.
+pub fn reserves_a_place(db: State, ticket: Int, was: Pot, edited: Pot) -> Bool {
+  db.kiln is some(kiln)
+    and not load_rules.fits_by_itself(kiln, was.piece(ticket))
+    and load_rules.fits_by_itself(kiln, edited.piece(ticket))
+    and db.has_fired_since(ticket, was)
+}
+
 pub fn pots_move_in_order(before: State, after: State, tx: Tx) -> Bool {
   after.pots.all_changes(before.pots, (ticket, old_pot, new_pot) => {
     (some(was), some(pot)) = (old_pot, new_pot) else return true
@@ -125,6 +141,7 @@ pub fn loads_are_what_was_held(before: State, after: State) -> Bool {
   after.loads.all_changes(before.loads, (number, old_load, new_load) => {
     (none, some(load)) = (old_load, new_load) else return true
     before.kiln == load.kiln
+      and load.last_ticket == before.last_ticket
       and load.shelves == before.held_shelves()
       and pieces_on(load.shelves)
         .all(piece => after.pots.get(piece.ticket)?.stage == :loaded(number))

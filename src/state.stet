@@ -7,13 +7,14 @@ import ../share/measures { Kiln }
 import ./load { Load, Loading }
 import ./load_rules { includes, times_loaded }
 import ./plan_rules { is_up_to_date }
-import ./pot { Pots }
+import ./pot { Pot, Pots }
 import ./records
 import ./roles { Role }
 import ./rules {
   loadings_start_with_the_oldest, loadings_take_waiting_pots, loads_are_what_was_held,
-  loads_stay_on_record, loadings_hold_still, one_load_at_a_time, only_owners_edit,
-  pots_keep_their_place, pots_move_in_order, people_name_themselves, technicians_run_the_kiln,
+  loads_stay_on_record, loadings_hold_still, one_load_at_a_time, no_place_is_reserved,
+  only_owners_edit, pots_keep_their_place, pots_move_in_order, people_name_themselves,
+  technicians_run_the_kiln,
 }
 import ./shelves { Piece, Shelf, keep_only }
 
@@ -118,6 +119,17 @@ pub fn State.is_held(self, piece: Piece) -> Bool {
     and pot.piece(piece.ticket) == piece
 }
 
+// Whether any load has been confirmed since the pot was listed. Tickets tell that exactly, where
+// two times may tie, or the clock may have been set back.
+pub fn State.has_fired_since(self, ticket: Int, pot: Pot) -> Bool {
+  latest = @loads.get(@loads.size()) else return false
+  if latest.last_ticket is some(last) {
+    ticket <= last
+  } else {
+    pot.listed_at <= latest.confirmed_at
+  }
+}
+
 pub fn State.is_unloaded(self, number: Int) -> Bool { @loads.get(number)?.unloading is not none }
 
 pub const database = saved_state.Database<State>.new()
@@ -165,6 +177,12 @@ pub State is saved_state.Stored {
       only_owners_edit(before, after, tx),
     )
     proved require kept_edits
+
+    kept_unreserved = tx.keeps_rule(
+      "a pot isn't edited to fit once a load has gone without it",
+      no_place_is_reserved(before, after),
+    )
+    proved require kept_unreserved
 
     kept_stages =
       tx.keeps_rule("a pot moves one stage at a time", pots_move_in_order(before, after, tx))

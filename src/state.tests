@@ -93,7 +93,14 @@ fn force_start(edit db: State, number: Int, tickets: [Int], kiln: Kiln = small_k
 
 fn force_load(edit db: State, number: Int, tickets: [Int], kiln: Kiln = small_kiln) {
   shelves = one_shelf(tickets)
-  db.loads.put(number, Load { kiln, temperature: 1220, shelves, confirmed_at: Moment.epoch() })
+  db.loads.put(number, Load {
+    kiln,
+    temperature: 1220,
+    shelves,
+    confirmed_at: Moment.epoch(),
+    last_ticket: db.last_ticket,
+  })
+
   for ticket in tickets { move_to(edit db, ticket, :loaded(number)) }
 }
 
@@ -197,6 +204,32 @@ test "a loaded pot can't be edited, removed or put back, and no other can join i
     ..pot_of("bo"),
     stage: :loaded(1),
   }))
+}
+
+fn reshape(edit db: State, ticket: Int, height: Int, area: Int) {
+  _ = db.pots.update(ticket, pot => { pot.details = sized("Urn", height, area) })
+}
+
+test "a pot isn't edited to fit once a load has gone without it" {
+  (height, area) = each((39, 400), (38, 401))
+  var fired = firing()
+  reshape(edit fired, 3, height, area)
+  move_to(edit fired, 3, each(:waiting, :set_aside("Damp")))
+  expect is_allowed(fired, "bo", db => reshape(edit db, 3, 60, 100))
+  expect refusal(fired, "bo", each(Role.all), db => reshape(edit db, 3, 38, 400))
+    == "a pot isn't edited to fit once a load has gone without it"
+
+  // This one is listed in the same millisecond as the load was confirmed, but after it.
+  fired.pots.put(4, pot_of("bo"))
+  reshape(edit fired, 4, height, area)
+  expect is_allowed(fired, "bo", db => reshape(edit db, 4, 38, 400))
+}
+
+test "a load that was saved without its last ticket goes by its time" {
+  var fired = firing()
+  _ = fired.loads.update(1, load => { load.last_ticket = none })
+  expect fired.has_fired_since(3, Pot { ..pot_of("bo"), listed_at: Moment.epoch() - 1ms })
+  expect not fired.has_fired_since(3, Pot { ..pot_of("bo"), listed_at: Moment.epoch() + 1ms })
 }
 
 fn force_unload(edit db: State, note: Str = "") {
