@@ -2,8 +2,10 @@
 import calls { Edit, Seen }
 import server/backend { Tx, User }
 import ./access
+import ./planner
 import ./pot { Details, Pot }
 import ./rules { reserves_a_place }
+import ./shelves { Piece }
 import ./state { State }
 import ./whereabouts { Whereabouts }
 
@@ -63,6 +65,10 @@ spec fn may_change(db: State, user: User, ticket: Int, seen: Details) -> Bool {
     and saved.details == seen
 }
 
+fn fits(db: State, piece: Piece) -> Bool {
+  db.kiln is some(kiln) and planner.misfit(kiln, piece) is none
+}
+
 // An edited pot keeps its place in the queue.
 export mutation update(user: User, edit db: State, ticket: Int, change: Edit<Details>) -> Details {
   claim db.pots.differs_only_at(old db.pots, ticket)
@@ -91,7 +97,16 @@ export mutation update(user: User, edit db: State, ticket: Int, change: Edit<Det
 
   saved = access.pot_for(db, user, ticket, :change)
   details = change.over(saved.details)
-  db.pots.put(ticket, Pot { ..saved, details })
+  edited = Pot { ..saved, details }
+  if not fits(db, saved.piece(ticket))
+      and fits(db, edited.piece(ticket))
+      and db.has_fired_since(ticket, saved) {
+    fail calls.invalid(
+      "A load has been confirmed since you listed this pot, so it can't be edited to fit the kiln. Remove it and list it again."
+    )
+  }
+
+  db.pots.put(ticket, edited)
   details
 }
 
