@@ -4,7 +4,7 @@ import server/scenarios { TestClient, wait }
 import ./account { joined, signed_in }
 import ./kiln { set_kiln, small_kiln }
 import ./loading { four_pots }
-import ./loads { Studio, busy_studio, confirm_next, fire_next, seen_proposal }
+import ./loads { Studio, busy_studio, confirm_next, fire_next, seen_proposal, start_next }
 import ./main { play }
 import ./people { id_of }
 import ./planner { Sample }
@@ -247,14 +247,31 @@ test "only a technician sets aside a waiting pot, or puts it back" {
   })
 }
 
-test "a disabled member's pots keep their place, until a technician sets them aside" {
+// ## Disabling
+
+fn set_disabled(technician: TestClient, name: Str, is_disabled: Bool) {
+  technician.send(Server.people.set_disabled(id_of(technician, name), is_disabled))
+}
+
+test "a disabled member's pots are set aside, and are off the list until they're enabled"
+    with test_tabs {
   play(() => {
-    Studio { tess, bo, .. } = busy_studio()
-    vase = seen_pot(bo, 2)
-    tess.send(Server.people.set_disabled(id_of(tess, "bo"), true))
-    expect seen_proposal(tess).value.first_ticket == 2
-    put_aside(tess, vase)
-    expect seen_proposal(tess).value.first_ticket == 3
-    expect return_to_queue(bo, 2) fails e and e.kind is :signed_out
+    Studio { tess, ann, bo } = four_pots()
+    tess.send(Server.shelf_list.set_aside(seen_pot(bo, 4), "cracked"))
+    start_next(tess)
+    (kiln_room, list) = (tess.open_tab("/kiln"), ann.open_tab("/shelf"))
+    set_disabled(tess, "bo", true)
+    wait(1m)
+    expect kiln_room.texts(css(".shelf .name")) == ["#1 Vase", "#2 Mug"]
+    expect list.texts(css(".pot-name")) == ["#1 Vase", "#2 Mug"]
+    expect return_to_queue(bo, 4, "cracked") fails e and e.kind is :signed_out
+    expect return_to_queue(tess, 4, "cracked") fails e
+      and e.message == "That pot stays set aside while its maker's account is disabled."
+
+    set_disabled(tess, "bo", false)
+    wait(1m)
+    expect list.texts(css(".pot-name"))[2..] == ["#3 Bowl", "#4 Tile"]
+    expect list.texts(css("tbody .badge"))[2..] == ["Set aside", "Set aside"]
+    expect list.texts(css(".why")) == ["Account disabled", "cracked"]
   })
 }
