@@ -3,12 +3,13 @@
 import calls { Edit, Seen }
 import server/scenarios { TestClient, kill, start }
 import ../share/measures { Kiln }
-import ./account { joined }
+import ./account { joined, signed_in }
 import ./firings
 import ./kiln { set_kiln, small_kiln, technician_with_kiln }
 import ./loading { stop_held }
 import ./loads { confirm_held, start_next, unload_kiln }
 import ./main { play }
+import ./people { id_of }
 import ./plans { Plan }
 import ./pot { Details }
 import ./pots { SeenPot, sized }
@@ -37,6 +38,8 @@ type Step =
   | stop
   | confirm
   | unload
+  | disable_bo
+  | enable_bo
   | crash
 
 type Steps = List<Step> where it.size <= 24
@@ -46,11 +49,17 @@ data PlainPot {
   owner: Person,
   details: Details,
   place: Place = :queue,
+  reason: Text = "",
   has_seen_a_load: Bool = false,
 }
 
 // A pot's ticket is its position, counted from 1.
-data PlainStudio { clients: List<TestClient>, pots: List<PlainPot> = [], kiln: Kiln = small_kiln }
+data PlainStudio {
+  clients: List<TestClient>,
+  pots: List<PlainPot> = [],
+  kiln: Kiln = small_kiln,
+  disabled: Person? = none,
+}
 
 fn details_of(sample: Sample) -> Details {
   sized(sample.name, sample.height, sample.area, sample.temperature)
@@ -94,6 +103,13 @@ fn PlainStudio.take_step(edit self, step: Step) {
   is_loaded = @pots.any(pot => pot.place is :kiln)
   is_loading = @pots.any(pot => pot.place is :held)
   match step {
+    // Someone who is disabled is signed out.
+    :list(who, _)
+        | :correct(who, _, _)
+        | :remove(who, _)
+        | :set_aside(who, _)
+        | :put_back(who, _)
+        | :collect(who, _) if who == @disabled => {}
     :list(who, sample) => {
       @pots.push(PlainPot { owner: who, details: details_of(sample) })
       expect @client(who).send(Server.pots.add(details_of(sample))) == @pots.size
@@ -114,10 +130,17 @@ fn PlainStudio.take_step(edit self, step: Step) {
       accepted =
         accepts(() => @client(who).send(Server.shelf_list.set_aside(@seen(ticket), "Damp")))
       @move(ticket, :aside, who is :tess and @pots[ticket - 1].place is :queue | :held, accepted)
+      if accepted { @pots[ticket - 1].reason = "Damp" }
     }
     :put_back(who, ticket) => {
-      accepted = accepts(() => return_to_queue(@client(who), ticket, "Damp"))
-      @move(ticket, :queue, who is :tess and @pots[ticket - 1].place is :aside, accepted)
+      pot = copy @pots[ticket - 1]
+      accepted = accepts(() => return_to_queue(@client(who), ticket, pot.reason))
+      @move(
+        ticket,
+        :queue,
+        who is :tess and pot.place is :aside and pot.owner != @disabled,
+        accepted,
+      )
     }
     :collect(who, ticket) => {
       accepted = accepts(() => @client(who).send(Server.pots.collect(ticket)))
@@ -148,6 +171,21 @@ fn PlainStudio.take_step(edit self, step: Step) {
     :unload => if is_loaded {
       unload_kiln(@client(:tess))
       @move_all(:kiln, :ready)
+    }
+    :disable_bo => {
+      @client(:tess).send(Server.people.set_disabled(id_of(@client(:tess), "bo"), true))
+      @disabled = :bo
+      for edit pot in @pots {
+        if pot.owner is :bo and pot.place is :queue | :held {
+          pot.place = :aside
+          pot.reason = "Account disabled"
+        }
+      }
+    }
+    :enable_bo => {
+      @client(:tess).send(Server.people.set_disabled(id_of(@client(:tess), "bo"), false))
+      @disabled = none
+      @clients[Int(Person.bo)] = signed_in("bo")
     }
     :crash => {
       kill()
@@ -195,27 +233,30 @@ fn PlainStudio.tickets(self, is_wanted: fn(PlainPot) -> Bool) -> List<Int> {
 fn PlainStudio.compare(self) {
   next = @proposed()
   for who in Person.all {
+    if who == @disabled { continue }
     own = @client(who).send(Server.pots.mine())
     expect own.map(it => it.ticket)
       == @tickets(pot => pot.owner == who and pot.place is not :removed)
     for it in own {
       pot = @pots[it.ticket - 1]
       expect it.details == pot.details and place_of(it.place) == pot.place
+      if it.place is :set_aside(reason) { expect reason == pot.reason }
       expect it.may_change == (pot.place is :queue | :aside)
       expect (it.place == :due(1)) == next.has(it.ticket)
     }
   }
 
-  listed = @client(:bo).send(Server.shelf_list.everything())
-  expect listed.map(it => it.ticket) == @tickets(pot => pot.place is :queue | :aside | :held)
+  listed = @client(:ann).send(Server.shelf_list.everything())
+  expect listed.map(it => it.ticket)
+    == @tickets(pot => pot.place is :queue | :aside | :held and pot.owner != @disabled)
   expect listed.all(
     it => it.maker == @pots[it.ticket - 1].owner.name
       and (it.place == :due(1)) == next.has(it.ticket)
   )
 
-  expect tickets_in(@client(:bo).send(Server.loads.upcoming()).held?.plan)
+  expect tickets_in(@client(:ann).send(Server.loads.upcoming()).held?.plan)
     == @tickets(pot => pot.place is :held)
-  expect tickets_in(@client(:bo).send(Server.firings.in_kiln())?.plan)
+  expect tickets_in(@client(:ann).send(Server.firings.in_kiln())?.plan)
     == @tickets(pot => pot.place is :kiln)
 }
 
