@@ -24,7 +24,10 @@ pub fn own_pots(db: State, user: User) -> List<(Int, Pot)> {
 // Every member may see every pot.
 pub fn any_pot(db: State, ticket: Int) -> Pot? { db.pots.get(ticket) }
 
-pub fn unfired_pots(db: State) -> List<(Int, Pot)> { db.pots.all_by(it => it.unfired).to_list() }
+// A disabled member's are left out.
+pub fn unfired_pots(db: State) -> List<(Int, Pot)> {
+  db.pots.all_by(it => it.unfired).to_list().filter(((_, pot)) => not db.disabled.has(pot.owner_id))
+}
 
 pub fn is_owner(user_id: Str, pot: Pot) -> Bool { pot.owner_id == user_id }
 
@@ -60,5 +63,11 @@ table pot_rules(action: PotAction, is_own: Bool, is_technician: Bool, stage: Sta
 pub fn pot_for(db: State, user: User, ticket: Int, action: PotAction) -> Pot {
   saved = db.pots.get(ticket) else fail calls.not_found("That pot is no longer on the list.")
   if pot_refusal(user, saved, action) is some(reason) { fail calls.forbidden(reason) }
+
+  // Such a pot isn't listed, so only a screen that's behind offers this.
+  if action is :put_back and db.disabled.has(saved.owner_id) {
+    fail calls.forbidden("That pot stays set aside while its maker's account is disabled.")
+  }
+
   saved
 }

@@ -3,12 +3,12 @@ import tasks
 import test_tabs { BrowserTab, css }
 import server/scenarios { TestClient, checkpoint, kill, start, wait }
 import ../share/measures { Kiln }
-import ./account { joined }
+import ./account { joined, signed_in }
 import ./firings
 import ./kiln { set_kiln }
 import ./loads { HeldLoad, Studio, confirm_held, seen_held, seen_proposal, start_next, unload_kiln }
 import ./main { play }
-import ./people { invited }
+import ./people { id_of, invited }
 import ./plans { PlacedPot, Plan }
 import ./pot { Details }
 import ./pots { SeenPot, list_pot, seen_pot, sized }
@@ -197,6 +197,19 @@ test "a screen that's behind can't stop or confirm a later loading, even of the 
     expect tess.send(Server.loads.stop_loading(earlier.value.number)) fails e
       and e.message == "That load is no longer being loaded."
     expect tess.send(Server.loads.confirm(earlier)) fails e and e.code == "changed_elsewhere"
+  })
+}
+
+test "a technician who has been disabled can't start or confirm a load, and another can finish it" {
+  play(() => {
+    (tess, admin) = (four_pots().tess, signed_in("admin"))
+    starting = Server.loads.start_loading(seen_proposal(tess))
+    tess.send(starting)
+    confirming = Server.loads.confirm(seen_held(tess))
+    admin.send(Server.people.set_disabled(id_of(admin, "tess"), true))
+    expect tess.send(starting) fails e and e.kind is :signed_out
+    expect tess.send(confirming) fails e and e.kind is :signed_out
+    confirm_held(admin)
   })
 }
 

@@ -7,10 +7,10 @@ import ./load_rules { includes, times_loaded }
 import ./plan_rules { is_up_to_date, labels_its_pots, shows }
 import ./planner
 import ./plans { Plan }
-import ./pot { Note, Pot, Pots, Stage }
+import ./pot { Note, Pot, Stage, move_all }
 import ./ready_mail
 import ./records
-import ./shelves { Piece, Shelf, pieces_on }
+import ./shelves { Piece, Shelf, pieces_on, tickets_of }
 import ./state { State }
 
 // A proposal isn't saved, but worked out each time, so it's never out of date.
@@ -113,7 +113,7 @@ export mutation start_loading(technician: Staff, edit db: State, seen: Seen<Plan
   prove every piece in pieces { waiting.count_of(piece) == 1 }
   prove every it: Piece { pieces.has(it) == includes(stacked, it) }
 
-  move_all(edit db.pots, pieces, :being_loaded)
+  move_all(edit db.pots, tickets_of(pieces), :being_loaded)
   db.loadings.insert(db.loadings.size() + 1, Loading {
     kiln,
     temperature: plan.temperature,
@@ -141,8 +141,8 @@ export mutation stop_loading(_: Staff, edit db: State, number: Int) {
     fail calls.invalid("That load is no longer being loaded.")
   }
 
-  held_pots = db.pots.all_with_key(it => it.being_loaded, true).to_list()
-  move_all(edit db.pots, held_pots.map(((ticket, pot)) => pot.piece(ticket)), :waiting)
+  tickets = db.pots.all_with_key(it => it.being_loaded, true).keys()
+  move_all(edit db.pots, tickets, :waiting)
 }
 
 // allow(mass-assignment): the Kiln in `seen` is only compared.
@@ -184,7 +184,7 @@ export mutation confirm(technician: Staff, edit db: State, edit tx: Tx, seen: Se
   pieces = pieces_on(stacked)
   prove every it: Piece { pieces.has(it) == includes(stacked, it) }
 
-  move_all(edit db.pots, pieces, :loaded(number))
+  move_all(edit db.pots, tickets_of(pieces), :loaded(number))
   db.loads.insert(number, Load {
     kiln: current.plan.kiln,
     temperature: current.plan.temperature,
@@ -223,22 +223,4 @@ export mutation unload(_: Staff, edit db: State, edit tx: Tx, number: Int, note:
   load.unloading = Unloading { at: tx.now, note }
   db.loads.put(number, load)
   ready_mail.tell_makers(db, edit tx, number)
-}
-
-fn move_all(edit pots: Pots, pieces: [Piece], stage: Stage) {
-  claim every ticket: Int {
-    pots.row(ticket) == moved((old pots).row(ticket), ticket, pieces, stage)
-  }
-
-  for piece in pieces {
-    _ = pots.update(piece.ticket, pot => { pot.stage = stage })
-  }
-}
-
-spec fn moved(row: Pot?, ticket: Int, pieces: [Piece], stage: Stage) -> Pot? {
-  if row is some(pot) and pieces.any(piece => piece.ticket == ticket) {
-    Pot { ..pot, stage }
-  } else {
-    row
-  }
 }

@@ -10,7 +10,7 @@ import server/password_reset
 import ./account
 import ./account { UserName }
 import ./account_mail
-import ./pot { Pot }
+import ./pot { Pot, move_all }
 import ./roles
 import ./roles { Role }
 import ./state { database, State }
@@ -73,6 +73,7 @@ Invitation is backend.Change {
 export mutation withdraw(staff: Staff, edit db: State, edit tx: Tx, id: Text) {
   members.withdraw_invitation(edit tx, id, members.as_staff(staff), database)
   db.names.remove(id)
+  db.disabled.remove(id)
 }
 
 export mutation set_role(staff: Staff, edit _db: State, edit tx: Tx, id: Text, role: Role) {
@@ -80,7 +81,7 @@ export mutation set_role(staff: Staff, edit _db: State, edit tx: Tx, id: Text, r
   members.set_role(edit tx, id, role.rank(), members.as_staff(staff), database)
 }
 
-// For someone who has left. They're signed out and can't sign in, and their rows stay.
+// For someone who has left. They're signed out and can't sign in, and their pots are set aside.
 export mutation set_disabled(
   staff: Staff,
   edit db: State,
@@ -88,6 +89,8 @@ export mutation set_disabled(
   id: Text,
   is_disabled: Bool,
 ) {
+  claim if succeeds { db.disabled.has(id) == is_disabled }
+
   // Disabling takes all their pots out of the queue and the held load. No other pot changes.
   claim if succeeds {
     every ticket: Int {
@@ -104,7 +107,18 @@ export mutation set_disabled(
 
   if is_disabled {
     members.disable(edit tx, id, members.as_staff(staff), database)
+    record_disabling(edit db, id)
   } else {
     members.enable(edit tx, id, members.as_staff(staff), database)
+    db.disabled.remove(id)
   }
+}
+
+fn record_disabling(edit db: State, id: Str) {
+  db.disabled.put(id, ())
+  to_load = db.pots
+    .all_with_key(it => it.owner, id)
+    .to_list()
+    .filter(((_, pot)) => pot.stage is :waiting | :being_loaded)
+  move_all(edit db.pots, to_load.map(((ticket, _)) => ticket), :set_aside("Account disabled"))
 }

@@ -55,3 +55,17 @@ pub PotIndexes is store.Indexes<Int, Pot> {
     if pot.stage is :loaded(number) { @load.add(number) }
   }
 }
+
+pub fn move_all(edit pots: Pots, tickets: [Int], stage: Stage) {
+  claim every ticket: Int {
+    pots.row(ticket) == moved((old pots).row(ticket), tickets.has(ticket), stage)
+  }
+
+  for ticket in tickets {
+    _ = pots.update(ticket, pot => { pot.stage = stage })
+  }
+}
+
+spec fn moved(row: Pot?, is_listed: Bool, stage: Stage) -> Pot? {
+  if row is some(pot) and is_listed { Pot { ..pot, stage } } else { row }
+}

@@ -38,9 +38,10 @@ test "the mail outlasts a crash, and isn't sent to someone who has been disabled
   play(() => {
     Studio { tess, .. } = busy_studio()
     bo = tess.send(Server.people.list()).first_where(it => it.name == "bo") else panic("no Bo")
+    confirm_next(tess)
     tess.send(Server.people.set_disabled(bo.id, true))
     since = checkpoint()
-    fire_next(tess)
+    unload_kiln(tess)
     kill()
     start([])
     wait(10m)

@@ -13,6 +13,26 @@ pub fn people_name_themselves(before: State, after: State, tx: Tx) -> Bool {
   is_technician(tx) or after.names.all_changes(before.names, (id, _, _) => id == tx.user_id)
 }
 
+// They can't list more, since they're signed out.
+pub fn disabling_sets_pots_aside(before: State, after: State, tx: Tx) -> Bool {
+  after.disabled.all_changes(before.disabled, (id, _, now) => {
+    is_technician(tx) and (now is none or has_nothing_to_load(after, id))
+  })
+    and after.pots.all_changes(before.pots, (_, old_pot, new_pot) => {
+      (some(was), some(pot)) = (old_pot, new_pot) else return true
+      not (was.stage is :set_aside(_)
+        and pot.stage is :waiting
+        and after.disabled.has(pot.owner_id))
+    })
+}
+
+fn has_nothing_to_load(db: State, owner_id: Str) -> Bool {
+  db.pots
+    .all_with_key(it => it.owner, owner_id)
+    .to_list()
+    .all(((_, pot)) => pot.stage is not :waiting | :being_loaded)
+}
+
 pub fn technicians_run_the_kiln(before: State, after: State, tx: Tx) -> Bool {
   is_technician(tx)
     or (after.kiln == before.kiln

@@ -66,6 +66,7 @@ export mutation put_back(user: User, edit db: State, seen: Seen<SeenAside>) {
     == ((old db).pots.row(seen.value.ticket) is some(saved)
       and saved.stage is :set_aside(reason)
       and reason == seen.value.reason
+      and not (old db).disabled.has(saved.owner_id)
       and user.role >= Role.technician.rank())
   claim db.pots.differs_only_at(old db.pots, seen.value.ticket)
   claim if succeeds { only_moves(old db, db, seen.value.ticket, :waiting) }

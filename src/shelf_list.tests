@@ -1,4 +1,5 @@
 import calls { Edit }
+import tasks
 import test_tabs { css }
 import server/scenarios { TestClient, wait }
 import ./account { joined, signed_in }
@@ -273,5 +274,24 @@ test "a disabled member's pots are set aside, and are off the list until they're
     expect list.texts(css(".pot-name"))[2..] == ["#3 Bowl", "#4 Tile"]
     expect list.texts(css("tbody .badge"))[2..] == ["Set aside", "Set aside"]
     expect list.texts(css(".why")) == ["Account disabled", "cracked"]
+  })
+}
+
+test "nothing that races with disabling a member leaves a pot of theirs to be loaded" {
+  play(() => {
+    Studio { tess, bo, .. } = four_pots()
+    tess.send(Server.shelf_list.set_aside(seen_pot(bo, 4), "Damp"))
+    other = each(
+      bo.new_call(Server.pots.add(sized("Cup", 9, 100))),
+      tess.new_call(Server.shelf_list.put_back(Seen.of(SeenAside { ticket: 4, reason: "Damp" }))),
+      tess.new_call(Server.loads.start_loading(seen_proposal(tess))),
+    )
+
+    racing = [tess.new_call(Server.people.set_disabled(id_of(tess, "bo"), true)), other]
+    _ = simulate(only: [], () => tasks.map(racing, call => call.send()))
+    upcoming = tess.send(Server.loads.upcoming())
+    plan = upcoming.held?.plan else upcoming.proposal else panic("Ann's pots are waiting")
+    expect plan.shelves.flat_map(shelf => shelf.pots).map(pot => pot.maker) == ["ann", "ann"]
+    expect upcoming.held is none or upcoming.proposal is none
   })
 }

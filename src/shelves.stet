@@ -19,6 +19,14 @@ pub fn pieces_on(shelves: [Shelf]) -> List<Piece> {
   pieces
 }
 
+pub fn tickets_of(pieces: [Piece]) -> List<Int> {
+  claim every ticket: Int {
+    result.has(ticket) == pieces.any(piece => piece.ticket == ticket)
+  }
+
+  pieces.map(piece => piece.ticket)
+}
+
 // Takes off the pieces that don't stay. Each shelf is lowered to the tallest that's left on it, or
 // goes if that's none, and nothing else moves.
 pub fn keep_only(shelves: [Shelf], stays: fn(Piece) -> Bool) -> List<Shelf> {

@@ -12,9 +12,9 @@ import ./records
 import ./roles { Role }
 import ./rules {
   loadings_start_with_the_oldest, loadings_take_waiting_pots, loads_are_what_was_held,
-  loads_stay_on_record, loadings_hold_still, one_load_at_a_time, no_place_is_reserved,
-  only_owners_edit, pots_keep_their_place, pots_move_in_order, people_name_themselves,
-  technicians_run_the_kiln,
+  loads_stay_on_record, loadings_hold_still, one_load_at_a_time, disabling_sets_pots_aside,
+  no_place_is_reserved, only_owners_edit, pots_keep_their_place, pots_move_in_order,
+  people_name_themselves, technicians_run_the_kiln,
 }
 import ./shelves { Piece, Shelf, keep_only }
 
@@ -26,6 +26,10 @@ pub type UserName = Text
 pub type State {
   // By user id. Show these to others, and not email addresses.
   pub names: store.Table<Text, UserName> = store.Table(),
+
+  // The ids of the members who are disabled. Their accounts say so too, but a query that reads
+  // those isn't told of changes, and would plan every load again every two seconds.
+  pub disabled: store.Table<Text, ()> = store.Table(),
 
   // By ticket number, so the oldest comes first.
   pub pots: Pots = store.Table(),
@@ -154,13 +158,19 @@ pub State is saved_state.Stored {
   // nothing is saved. state.tests breaks each of them on purpose.
   fn rules(before: State, after: State, edit tx: saved_state.Tx) {
     // A new field won't compile until it's listed here, as a reminder to give it a rule.
-    State { names: _, pots: _, last_ticket: _, kiln: _, loads: _, loadings: _ } = after
+    State { names: _, disabled: _, pots: _, last_ticket: _, kiln: _, loads: _, loadings: _ } = after
 
     kept_names = tx.keeps_rule(
       "only a technician can set someone else's name",
       people_name_themselves(before, after, tx),
     )
     proved require kept_names
+
+    kept_disabled = tx.keeps_rule(
+      "only a technician disables a member, and that keeps their pots out of the queue",
+      disabling_sets_pots_aside(before, after, tx),
+    )
+    proved require kept_disabled
 
     kept_kiln =
       tx.keeps_rule("only a technician runs the kiln", technicians_run_the_kiln(before, after, tx))

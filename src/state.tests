@@ -276,3 +276,17 @@ test "a technician sets a pot aside, and it stays out of loads until a technicia
   stage = each(pot.Stage.waiting, :set_aside("Fine"), :being_loaded, :loaded(1), :collected(1))
   expect not is_allowed(held, each("ann", "bo"), db => move_to(edit db, 2, stage))
 }
+
+test "only a technician disables a member, and that keeps their pots out of the queue" {
+  rule = "only a technician disables a member, and that keeps their pots out of the queue"
+  var db = each(two_mugs(), holding(two_mugs(), [2]))
+  expect tess_breaks(db, after => after.disabled.put("ann", ())) == rule
+
+  move_to(edit db, 2, :set_aside("Damp"))
+  expect tess_breaks(db, after => after.disabled.put("ann", ())) == "nothing"
+  expect not is_allowed(db, "bo", after => after.disabled.put("ann", ()))
+
+  db.disabled.put("ann", ())
+  expect tess_breaks(db, after => move_to(edit after, 2, :waiting)) == rule
+  expect not is_allowed(db, "ann", after => after.disabled.remove("ann"))
+}
