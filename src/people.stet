@@ -7,6 +7,7 @@
 import server/backend { After, Staff, Tx }
 import server/members
 import server/password_reset
+import server/rules
 import ./account
 import ./account { UserName }
 import ./account_mail
@@ -121,4 +122,14 @@ fn record_disabling(edit db: State, id: Str) {
     .to_list()
     .filter(((_, pot)) => pot.stage is :waiting | :being_loaded)
   move_all(edit db.pots, to_load.map(((ticket, _)) => ticket), :set_aside("Account disabled"))
+}
+
+// An earlier release disabled members without touching their pots. Call this before serving.
+pub fn catch_up_on_disabling() {
+  for member in database.members().list().items {
+    if not member.disabled or database.state().disabled.has(member.id) { continue }
+    database.change(rules.no_caller(), (db, tx) => {
+      if tx.members.get(member.id)?.disabled == true { record_disabling(edit db, member.id) }
+    })
+  }
 }

@@ -16,7 +16,8 @@ pub fn people_name_themselves(before: State, after: State, tx: Tx) -> Bool {
 // They can't list more, since they're signed out.
 pub fn disabling_sets_pots_aside(before: State, after: State, tx: Tx) -> Bool {
   after.disabled.all_changes(before.disabled, (id, _, now) => {
-    is_technician(tx) and (now is none or has_nothing_to_load(after, id))
+    if now is none { return is_technician(tx) }
+    (is_technician(tx) or tx.members.get(id)?.disabled == true) and has_nothing_to_load(after, id)
   })
     and after.pots.all_changes(before.pots, (_, old_pot, new_pot) => {
       (some(was), some(pot)) = (old_pot, new_pot) else return true
@@ -83,7 +84,8 @@ pub fn pots_move_in_order(before: State, after: State, tx: Tx) -> Bool {
   after.pots.all_changes(before.pots, (ticket, old_pot, new_pot) => {
     (some(was), some(pot)) = (old_pot, new_pot) else return true
     match (was.stage, pot.stage) {
-      (:waiting | :being_loaded, :set_aside(_)) => is_technician(tx)
+      (:waiting | :being_loaded, :set_aside(_)) =>
+        is_technician(tx) or after.disabled.has(pot.owner_id)
       (:set_aside(_), :waiting) => is_technician(tx)
       (:waiting, :being_loaded) => is_in_new_loading(before, after, ticket, pot)
       (:being_loaded, :waiting) => is_technician(tx) and not after.is_loading()
