@@ -3,7 +3,8 @@ import server/scenarios { wait }
 import ../share/measures { Kiln }
 import ./account { joined }
 import ./kiln { set_kiln, small_kiln }
-import ./loads { Studio, busy_studio, confirm_next, unload_kiln }
+import ./loading { four_pots }
+import ./loads { Studio, busy_studio, confirm_next, fire_next, unload_kiln }
 import ./main { play }
 
 with scenarios
@@ -33,5 +34,17 @@ test "an empty log and a missing firing say so" with test_tabs {
     expect tab.is_visible("Nothing has been fired yet.")
     tab.visit("/firings/1")
     expect tab.is_visible("There's no such firing.")
+  })
+}
+
+test "a long unbroken note stays inside its box on a phone" with test_tabs {
+  play(() => {
+    tess = four_pots().tess
+    fire_next(tess, "w".repeat(300))
+    tab = tess.open_tab("/firings/1")
+    tab.resize(390, 800)
+    expect tab.texts(css(".alert")) == ["w".repeat(300)]
+    expect not tab.overflows_horizontally(css(".alert"))
+    expect not tab.overflows_horizontally(css("html"))
   })
 }
