@@ -8,6 +8,9 @@
   --font-heading: "Iowan Old Style", "Palatino Linotype", Palatino, Georgia, serif;
 }
 
+/* Whatever people type may have no spaces to break at. */
+body { overflow-wrap: anywhere }
+
 .short-form { max-width: 30rem }
 .pot-cards { display: grid; grid-template-columns: repeat(auto-fill, minmax(min(21rem, 100%), 1fr)); gap: 1rem; padding: 0; list-style: none }
 .form-dialog { width: 35rem }

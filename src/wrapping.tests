@@ -35,9 +35,12 @@ fn long_winded_admin() -> TestClient {
 }
 
 // Returns the kinds of element that hold something wider than themselves. A table may scroll to its
-// other columns, so there it's each cell that has to fit on the screen.
+// other columns, so there it's each cell that has to fit on the screen. A row's icon button
+// hangs out of its cell by design.
 fn spills(tab: BrowserTab, width: Int) -> List<Text> {
-  kinds: List<Text> = ["html", "dialog", "h2", "h3", "p", "li", "td", "[role=tooltip]"]
+  kinds: List<Text> = [
+    "html", "dialog", "h2", "h3", "p", "li", "td:not(:has(button))", "[role=tooltip]",
+  ]
   var found =
     kinds.filter(kind => tab.count(css(kind)) > 0 and tab.overflows_horizontally(css(kind)))
   if tab.bounding_boxes(css("main, td, th, dialog, [role=tooltip]"))

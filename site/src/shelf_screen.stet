@@ -26,7 +26,7 @@ view ShelfScreen() at "/shelf" in Studio {
   live rows = @listed.map(row_of)
   live columns = [
     data_table.column("pot.details.name", "Pot", cell_class: "wrap", also_shows: ["words"]),
-    data_table.column("pot.maker", "Maker", filter: true),
+    data_table.column("pot.maker", "Maker", filter: true, cell_class: "wrap"),
     data_table.column("pot.details.temperature", "Temperature", filter: true),
     data_table.column("pot.details.height", "Height", cell_class: "wide-only"),
     data_table.column("pot.details.area", "Area", cell_class: "wide-only"),
