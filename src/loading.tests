@@ -31,7 +31,7 @@ pub fn four_pots() -> Studio {
 }
 
 // The shelves in one section of the kiln's screen, from the top down.
-pub fn sheet(tab: BrowserTab, section: Str) -> Text {
+fn sheet(tab: BrowserTab, section: Str) -> Text {
   tab.texts(css("{section} :is(.shelf h3, .shelf .name)")).join(" | ")
 }
 
@@ -86,7 +86,7 @@ test "a cup that's listed while the kiln is being stacked waits for the next loa
 
 // ## Setting aside
 
-pub fn take_off(tab: BrowserTab, pot: Str, reason: Str) {
+fn take_off(tab: BrowserTab, pot: Str, reason: Str) {
   tab.click("Set aside {pot}")
   tab.type("Why? (everyone sees it)", reason)
   tab.click("Set it aside")
@@ -112,6 +112,19 @@ test "setting a pot aside takes just that one off, and it doesn't rejoin" with t
     tab.click("Confirm")
     expect sheet(tab, ".in-kiln") == the_rest
     expect bo.send(Server.pots.mine())[1].place == :in_kiln(1, 2)
+  })
+}
+
+test "a technician who has just set a pot aside can confirm the rest at once" with test_tabs {
+  play(() => {
+    tab = four_pots().tess.open_tab("/kiln")
+    tab.click("Start loading")
+    take_off(tab, "Mug #2", "cracked")
+    wait(each(0s, 1m))
+    tab.click("Confirm this load")
+    expect tab.is_visible("Fire 3 pots at 1220 °C?")
+    tab.click("Confirm")
+    expect sheet(tab, ".in-kiln") == "Shelf 2 | #1 Vase | #4 Tile | Shelf 1 (bottom) | #3 Bowl"
   })
 }
 
