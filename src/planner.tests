@@ -72,7 +72,7 @@ test "it gets that room even if the newer pot is narrower" {
   expect planned(sizes.map(((height, area)) => (height, area, 1220))) == "19: 2 4 / 11: 3 1"
 }
 
-// NOTES.md asks the owner about this. Pot 5 has no room at its turn, and only gets in if 7 opens a
+// NOTES.md allows for this. Pot 5 has no room at its turn, and only gets in if 7 opens a
 // gap.
 test "a pot that returns to the middle of the queue can close such a gap" {
   sizes = [(9, 230), (21, 170), (1, 180), (9, 200), (12, 50), (3, 380), (2, 90)]

@@ -11,7 +11,10 @@ view PeopleScreen() at "/people" in Studio {
   <title>"People"</title>
   <header>
     <hgroup>
-      <h1>"People"</h1><p>"Technicians run the kiln, and admins also give out roles. Disabling someone sets their pots aside."</p>
+      <h1>"People"</h1>
+      <p>
+        "Technicians run the kiln, and admins also give out roles. Disabling someone sets their pots aside."
+      </p>
     </hgroup>
   </header>
   <ul class="list">
