@@ -6,7 +6,7 @@ None.
 ## Rules that must always hold
 A load, whether it's proposed, being loaded or confirmed:
 1. Includes, as it's proposed, the oldest waiting pot that fits the kiln.
-2. Never mixes temperatures.
+2. Has pots of one kind, bisque or glaze, and is fired at one temperature, which is in every pot's range.
 3. Is never taller than the kiln, where each shelf is as tall as its tallest pot.
 4. Never has more on a shelf than the shelf has area for.
 5. Has only pots that were waiting when it was proposed, each of them once, as their owners measured them.
@@ -15,7 +15,7 @@ A pot:
 
 6. Can only be edited or removed by its owner, and not while it's being loaded or once its load is confirmed.
 7. Joins the back of the queue, in the name of whoever listed it. Nobody can change its owner or its place. Once any load has been confirmed since it was listed, it can't be edited from not fitting the kiln to fitting.
-8. Is only set aside by a technician, or because its maker has been disabled. Only a technician puts it back, and never while its maker is disabled. If the reason has changed since they saw it, they're asked to look again.
+8. Is only set aside by a technician, or as the server starts if an earlier release disabled its maker. Only a technician puts it back, and never while its maker is disabled. If the reason has changed since they saw it, they're asked to look again.
 9. Is fired once, and only collected by its owner, after the kiln has been unloaded.
 
 The kiln:
@@ -23,7 +23,7 @@ The kiln:
 10. Is only measured, loaded and unloaded by a technician, and isn't measured while it's being loaded.
 11. Holds one load at a time. Loading only starts when it's empty and nothing is being loaded.
 12. Is loaded with just what the technician saw, both when they start loading and when they confirm. If that has changed, they're asked to look again.
-13. Fires only a held load, which is exactly the proposal that loading started with, less the pots set aside since. No pot joins it, even one that's put back.
+13. Fires only a held load, which is exactly the proposal that loading started with, less the pots set aside since. No pot joins it, even one that's put back. Its kind and temperature are those that loading started with, whichever pots go.
 14. Keeps its record: a confirmed load never changes, except to be marked unloaded, once.
 
 ## Who may see and do what
@@ -34,14 +34,23 @@ The kiln:
 
 ## Other rules
 - Anyone who confirms an email address can join, and two members may have the same name. share/joining.stet can require an invitation instead.
-- Heights are whole centimeters, areas are square centimeters, and temperatures are °C, from 500 to 1400. Two temperatures that differ by one degree are different.
+- Heights are whole centimeters, areas are square centimeters, and temperatures are whole °C, from 500 to 1400.
+- A pot is for a bisque or a glaze firing, and a new form has neither chosen. It has a temperature that its maker prefers, and may have a lowest and a highest, both included. The preferred one has to be in that range. A blank end means the preferred temperature, and follows it when that's edited.
+- The form's Bisque button chooses bisque, and the other three choose glaze. Each sets its temperature and clears the range.
+- "List another" and "Fire again" copy a pot's kind, temperature and range. But "Fire again" on a bisque pot chooses glaze, and leaves the temperatures blank.
 - Each pot gets the next ticket number, and the lowest ticket is the oldest. A number is never used again.
 - The forms can work an area out from a width and a depth, or a shelf's from its diameter, each to two decimals. A pot's is rounded up and a shelf's down. Changing one of those replaces the area, and blanks it if there's none to work out.
 - Each shelf takes up the kiln's spacing as well as its tallest pot's height. The spacing can be 0.
 - A pot that doesn't fit the empty kiln keeps its place, holds nobody up, and its owner is told why.
-- An edit keeps a pot's place, even if it changes the temperature. If rule 7 refuses one, its maker is told to remove the pot and list it again.
+- An edit keeps a pot's place, even if it changes the kind, the temperature or the range. If rule 7 refuses one, its maker is told to remove the pot and list it again.
 - A pot that can't be fired is set aside, with a reason that everyone sees. It isn't waiting then, and gets its old place when it's put back. Its maker is told to ask a technician for that, and can still edit or remove it.
-- After the oldest pot, the others of its temperature are offered a place, oldest first. One that there's no room for is passed over. If the load is then restacked for a later pot, it's offered any gap that this opens, and then that pot's own place. No pot is left out of a gap that it fits, or while a newer one goes in that's at least as tall and as wide. Listing a pot never takes another out of the proposal. But a pot that got a gap can lose it if another is edited, removed, set aside or put back.
+- The oldest pot sets the load's kind, and the others of that kind are offered a place, oldest first. One can join only if some temperature suits both it and every pot already in. Age decides, even if another choice would fill the kiln better.
+- A pot that there's no room for is passed over, and doesn't narrow the load's range. If the load is then restacked for a later pot, it's offered any gap that this opens, and then that pot's own place. Both offers come before the later pot narrows the range, so if their ranges don't meet, the older one goes in.
+- No pot is left out of a gap that it fits, if it could join by kind and range. None is left waiting while a newer one of its kind goes in that's at least as tall and as wide, and whose range lies within its own.
+- Listing a pot never takes another out of the proposal, though it can change the temperature. But a pot can lose its place in it if another is edited, removed, set aside or put back.
+- Of the temperatures that all its pots accept, a proposal has the nearest to what its oldest pot prefers.
+- Cards, the shelf list and a load's sheet give each pot's kind, temperature and any range. The shelf list can be searched by kind. It sorts, filters and counts temperatures by the preferred one.
+- Every load gives its kind and temperature, as do the question before confirming, the log and the mail. A proposal also gives the range that its pots share, if that's more than one temperature. Once a pot is being loaded or has been fired, its card gives its load's temperature too.
 - A load has no more shelves than the studio owns. They're numbered from the bottom, and the tall pots go on top: no shelf of a proposal is taller than one above it. A load that's on record keeps the order that it was confirmed in.
 - Everyone sees a held load as "Being loaded". Its pots stay on the shelf list, with their shelves, and the next load is proposed from the others.
 - Setting aside a pot that's being loaded takes just that one off, even the oldest. The shelves keep their order, and each is as tall as its tallest remaining pot. An emptied shelf goes, and those above are renumbered. If no pot is left, loading stops.
