@@ -129,7 +129,10 @@ pub fn catch_up_on_disabling() {
   for member in database.members().list().items {
     if not member.disabled or database.state().disabled.has(member.id) { continue }
     database.change(rules.no_caller(), (db, tx) => {
-      if tx.members.get(member.id)?.disabled == true { record_disabling(edit db, member.id) }
+      if tx.caller_id != "" { panic("nobody asks for this change") }
+      if tx.members.get(member.id)?.disabled == true and not db.disabled.has(member.id) {
+        record_disabling(edit db, member.id)
+      }
     })
   }
 }

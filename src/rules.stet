@@ -9,6 +9,15 @@ import ./state { State }
 
 fn is_technician(tx: Tx) -> Bool { tx.role >= Role.technician.rank() }
 
+// The server records at its start that an earlier release disabled this member. Nobody asks for
+// that change, and it happens once.
+fn is_catching_up_on(id: Str, before: State, after: State, tx: Tx) -> Bool {
+  tx.caller_id == ""
+    and tx.members.get(id)?.disabled == true
+    and not before.disabled.has(id)
+    and after.disabled.has(id)
+}
+
 pub fn people_name_themselves(before: State, after: State, tx: Tx) -> Bool {
   is_technician(tx) or after.names.all_changes(before.names, (id, _, _) => id == tx.user_id)
 }
@@ -17,7 +26,7 @@ pub fn people_name_themselves(before: State, after: State, tx: Tx) -> Bool {
 pub fn disabling_sets_pots_aside(before: State, after: State, tx: Tx) -> Bool {
   after.disabled.all_changes(before.disabled, (id, _, now) => {
     if now is none { return is_technician(tx) }
-    (is_technician(tx) or tx.members.get(id)?.disabled == true) and has_nothing_to_load(after, id)
+    (is_technician(tx) or is_catching_up_on(id, before, after, tx)) and has_nothing_to_load(after, id)
   })
     and after.pots.all_changes(before.pots, (_, old_pot, new_pot) => {
       (some(was), some(pot)) = (old_pot, new_pot) else return true
@@ -85,7 +94,7 @@ pub fn pots_move_in_order(before: State, after: State, tx: Tx) -> Bool {
     (some(was), some(pot)) = (old_pot, new_pot) else return true
     match (was.stage, pot.stage) {
       (:waiting | :being_loaded, :set_aside(_)) =>
-        is_technician(tx) or after.disabled.has(pot.owner_id)
+        is_technician(tx) or is_catching_up_on(pot.owner_id, before, after, tx)
       (:set_aside(_), :waiting) => is_technician(tx)
       (:waiting, :being_loaded) => is_in_new_loading(before, after, ticket, pot)
       (:being_loaded, :waiting) => is_technician(tx) and not after.is_loading()

@@ -290,3 +290,16 @@ test "only a technician disables a member, and that keeps their pots out of the 
   expect tess_breaks(db, after => move_to(edit after, 2, :waiting)) == rule
   expect not is_allowed(db, "ann", after => after.disabled.remove("ann"))
 }
+
+// The empty id is for a change that has no caller.
+test "a disabled member's pot is still only set aside by a technician" {
+  var db = each(two_mugs(), holding(two_mugs(), [2]))
+  db.disabled.put("ann", ())
+  expect refusal(
+    db,
+    each("ann", "bo", ""),
+    :member,
+    after => move_to(edit after, 2, :set_aside("Damp")),
+  ) == "a pot moves one stage at a time"
+  expect tess_breaks(db, after => move_to(edit after, 2, :set_aside("Damp"))) == "nothing"
+}
