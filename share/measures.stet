@@ -5,13 +5,18 @@ pub type Height = Int where 1 <= it <= 300, "Enter a height from 1 to 300, in wh
 pub type Area = Int where 1 <= it <= 100_000, "Enter an area from 1 to 100,000 cm²."
 pub type Temperature = Int where 500 <= it <= 1400, "Enter a temperature from 500 to 1400 °C."
 
-// The temperatures that the form offers. Pots only share a load if theirs are equal, so it helps
-// when most people choose from a few.
-pub table Firing | label: Str    | temperature: Temperature {
-  bisque         | "Bisque"      | 1000
-  earthenware    | "Earthenware" | 1060
-  stoneware      | "Stoneware"   | 1220
-  porcelain      | "Porcelain"   | 1280
+// Raw clay and glazed work need different firings, even at one temperature.
+pub table Kind | label: Str {
+  bisque       | "Bisque"
+  glaze        | "Glaze"
+}
+
+// The firings that the form offers.
+pub table Firing | label: Str    | kind: Kind | temperature: Temperature {
+  bisque         | "Bisque"      | :bisque    | 1000
+  earthenware    | "Earthenware" | :glaze     | 1060
+  stoneware      | "Stoneware"   | :glaze     | 1220
+  porcelain      | "Porcelain"   | :glaze     | 1280
 }
 
 pub type Spacing = Int where 0 <= it <= 30, "Enter a spacing from 0 to 30, in whole centimeters."

@@ -1,13 +1,23 @@
 // A load, as it's saved when loading starts and when it's confirmed.
-import ../share/measures { Kiln, Temperature }
+import server/store
+import ../share/measures { Kiln, Kind, Temperature }
+import ./earlier { LoadV1, LoadingV1, guess_kind }
 import ./load_rules { is_all_at, stays_within }
 import ./pot { Note }
 import ./shelves { Shelf }
 
 // The proposal that loading started with. It never changes: a pot that's taken off just moves to
 // another stage.
-pub data Loading { kiln: Kiln, temperature: Temperature, shelves: List<Shelf> }
-  where can_be_fired(kiln, temperature, shelves)
+pub data Loading { kiln: Kiln, kind: Kind, temperature: Temperature, shelves: List<Shelf> }
+  where can_be_fired(kiln, kind, temperature, shelves)
+
+pub Loading is store.Row {
+  version = 2
+  fn upgrade(take old: LoadingV1) -> Loading {
+    LoadingV1 { kiln, temperature, shelves } = take old
+    Loading { kiln, kind: guess_kind(temperature), temperature, shelves }
+  }
+}
 
 // The note says how the firing went.
 pub data Unloading { at: Moment, note: Note }
@@ -16,13 +26,23 @@ pub data Unloading { at: Moment, note: Note }
 // that had been given out, and is none in a load from before that was recorded.
 pub data Load {
   kiln: Kiln,
+  kind: Kind,
   temperature: Temperature,
   shelves: List<Shelf>,
   confirmed_at: Moment,
   unloading: Unloading? = none,
   last_ticket: Int? = none,
-} where can_be_fired(kiln, temperature, shelves)
+} where can_be_fired(kiln, kind, temperature, shelves)
 
-fn can_be_fired(kiln: Kiln, temperature: Temperature, shelves: [Shelf]) -> Bool {
-  not shelves.is_empty() and is_all_at(temperature, shelves) and stays_within(kiln, shelves)
+pub Load is store.Row {
+  version = 2
+  fn upgrade(take old: LoadV1) -> Load {
+    LoadV1 { kiln, temperature, shelves, confirmed_at, unloading, last_ticket } = take old
+    kind = guess_kind(temperature)
+    Load { kiln, kind, temperature, shelves, confirmed_at, unloading, last_ticket }
+  }
+}
+
+pub fn can_be_fired(kiln: Kiln, kind: Kind, temperature: Temperature, shelves: [Shelf]) -> Bool {
+  not shelves.is_empty() and is_all_at(kind, temperature, shelves) and stays_within(kiln, shelves)
 }

@@ -1,9 +1,9 @@
 import ./shelves { Piece }
 
 const kiln = Kiln { height: 36, shelf_area: 400, spacing: 2, shelf_count: 4 }
-const mug = Piece { ticket: 1, height: 10, area: 100, temperature: 1220 }
+const mug = Piece { ticket: 1, height: 10, area: 100, kind: :glaze, temperature: 1220 }
 
-fn is_saved(shelves: [Shelf]) -> Bool { can_be_fired(kiln, 1220, shelves) }
+fn is_saved(shelves: [Shelf]) -> Bool { can_be_fired(kiln, :glaze, 1220, shelves) }
 
 fn shelf_of(piece: Piece, count: Size = 1) -> Shelf {
   Shelf { height: piece.height, pieces: List.filled(count, piece) }
@@ -19,5 +19,6 @@ test "a load can fill the kiln, but not be a centimeter or a shelf over" {
 test "a load isn't empty or mixed, and each shelf is as tall as its tallest pot" {
   expect not is_saved([])
   expect not is_saved([Shelf { height: 10, pieces: [mug, Piece { ..mug, temperature: 1221 }] }])
+  expect not is_saved([Shelf { height: 10, pieces: [mug, Piece { ..mug, kind: :bisque }] }])
   expect not is_saved([Shelf { height: each(9, 11), pieces: [mug] }])
 }

@@ -1,5 +1,5 @@
 // The rules for a load, written plainly. They judge the planner, so they share no code with it.
-import ../share/measures { Kiln }
+import ../share/measures { Kiln, Kind }
 import ./shelves { Piece, Shelf }
 
 pub fn fits_by_itself(kiln: Kiln, piece: Piece) -> Bool {
@@ -16,8 +16,10 @@ pub fn includes_the_oldest(kiln: Kiln, waiting: [Piece], shelves: [Shelf]) -> Bo
   includes(shelves, oldest)
 }
 
-pub fn is_all_at(temperature: Int, shelves: [Shelf]) -> Bool {
-  shelves.all(shelf => shelf.pieces.all(piece => piece.temperature == temperature))
+pub fn is_all_at(kind: Kind, temperature: Int, shelves: [Shelf]) -> Bool {
+  shelves.all(
+    shelf => shelf.pieces.all(piece => piece.kind == kind and piece.temperature == temperature)
+  )
 }
 
 pub fn is_as_tall_as_its_tallest(shelf: Shelf) -> Bool {
@@ -63,11 +65,11 @@ pub fn has_a_gap_for(kiln: Kiln, shelves: [Shelf], piece: Piece) -> Bool {
   })
 }
 
-// Each waiting piece is in the load, or needs another temperature, or has no gap.
+// Each waiting piece is in the load, or needs another firing, or has no gap.
 pub fn leaves_no_gap(kiln: Kiln, waiting: [Piece], shelves: [Shelf]) -> Bool {
   waiting.all(piece => {
     includes(shelves, piece)
-      or not is_all_at(piece.temperature, shelves)
+      or not is_all_at(piece.kind, piece.temperature, shelves)
       or not has_a_gap_for(kiln, shelves, piece)
   })
 }
@@ -81,6 +83,7 @@ pub spec fn is_oldest_first(pieces: [Piece]) -> Bool {
 // It has waited longer than the other, and could be fired in any place where that could.
 pub spec fn goes_before(piece: Piece, other: Piece) -> Bool {
   piece.ticket < other.ticket
+    and piece.kind == other.kind
     and piece.temperature == other.temperature
     and piece.height <= other.height
     and piece.area <= other.area

@@ -81,6 +81,7 @@ export mutation start_loading(technician: Staff, edit db: State, seen: Seen<Plan
   claim if succeeds {
     db.loadings.row(old db.loadings.size() + 1) is some(loading)
       and shows(seen.value, loading.kiln, loading.shelves)
+      and loading.kind == seen.value.kind
       and loading.temperature == seen.value.temperature
       and moves_just(old db, db, loading.shelves, :waiting, :being_loaded)
   }
@@ -116,6 +117,7 @@ export mutation start_loading(technician: Staff, edit db: State, seen: Seen<Plan
   move_all(edit db.pots, tickets_of(pieces), :being_loaded)
   db.loadings.insert(db.loadings.size() + 1, Loading {
     kiln,
+    kind: plan.kind,
     temperature: plan.temperature,
     shelves: stacked,
   })
@@ -152,6 +154,7 @@ export mutation confirm(technician: Staff, edit db: State, edit tx: Tx, seen: Se
   claim if succeeds {
     db.loads.row(old db.loads.size() + 1) is some(load)
       and shows(seen.value.plan, load.kiln, load.shelves)
+      and load.kind == seen.value.plan.kind
       and load.temperature == seen.value.plan.temperature
       and moves_just(old db, db, load.shelves, :being_loaded, :loaded(old db.loads.size() + 1))
   }
@@ -187,6 +190,7 @@ export mutation confirm(technician: Staff, edit db: State, edit tx: Tx, seen: Se
   move_all(edit db.pots, tickets_of(pieces), :loaded(number))
   db.loads.insert(number, Load {
     kiln: current.plan.kiln,
+    kind: current.plan.kind,
     temperature: current.plan.temperature,
     shelves: stacked,
     confirmed_at: tx.now,

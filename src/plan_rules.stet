@@ -14,7 +14,9 @@ pub spec fn shows(plan: Plan, kiln: Kiln, shelves: [Shelf]) -> Bool {
     })
     and (every shelf in shelves {
       every piece in shelf.pieces {
-        piece.temperature == plan.temperature and piece.ticket >= plan.first_ticket
+        piece.kind == plan.kind
+          and piece.temperature == plan.temperature
+          and piece.ticket >= plan.first_ticket
       }
     })
     and any shelf in shelves {
@@ -34,6 +36,7 @@ pub spec fn shows_piece(shown: PlacedPot, piece: Piece) -> Bool {
   shown.ticket == piece.ticket
     and shown.details.height == piece.height
     and shown.details.area == piece.area
+    and shown.details.kind == piece.kind
     and shown.details.temperature == piece.temperature
 }
 
@@ -53,7 +56,7 @@ pub spec fn labels_its_pots(plan: Plan, db: State, viewer_id: Str) -> Bool {
 pub spec fn is_up_to_date(db: State, shelves: [Shelf]) -> Bool {
   every shelf in shelves {
     every piece in shelf.pieces {
-      load_rules.is_all_at(piece.temperature, shelves)
+      load_rules.is_all_at(piece.kind, piece.temperature, shelves)
         and db.pots.row(piece.ticket) is some(saved)
         and saved.piece(piece.ticket) == piece
     }

@@ -26,7 +26,7 @@ pub fn propose(kiln: Kiln, waiting: [Piece]) -> List<Shelf> {
   claim leaves_no_gap(kiln, waiting, result)
   claim if is_oldest_first(waiting) { lets_none_overtake(waiting, result) }
   claim every shelf in result {
-    every piece in shelf.pieces { is_all_at(piece.temperature, result) }
+    every piece in shelf.pieces { is_all_at(piece.kind, piece.temperature, result) }
   }
 
   claim every piece: Piece { times_loaded(result, piece) <= waiting.count_of(piece) }
@@ -40,7 +40,7 @@ pub fn propose(kiln: Kiln, waiting: [Piece]) -> List<Shelf> {
     every piece in shelf.pieces { times_loaded(shelves, piece) > 0 }
   }
 
-  prove is_all_at(oldest.temperature, shelves) and includes(shelves, oldest)
+  prove is_all_at(oldest.kind, oldest.temperature, shelves) and includes(shelves, oldest)
 
   // A candidate that was left out has no gap, and nor has a piece that's too big for the kiln.
   prove every it in candidates {
@@ -74,7 +74,7 @@ fn candidates_in(kiln: Kiln, waiting: [Piece]) -> List<Piece> {
 
   fitting = waiting.filter(piece => misfit(kiln, piece) is none)
   oldest = fitting.first() else return []
-  fitting.filter(piece => piece.temperature == oldest.temperature)
+  fitting.filter(piece => piece.kind == oldest.kind and piece.temperature == oldest.temperature)
 }
 
 // A pot that takes a gap can raise its shelf above the others, or start a tall one below them.

@@ -3,7 +3,13 @@ const kiln = Kiln { height: 40, shelf_area: 400, spacing: 2, shelf_count: 4 }
 // Numbers the pots from 1, each of which is a height, an area and a temperature.
 fn queue(pots: [(Int, Int, Int)]) -> List<Piece> {
   List.filled_by(pots.size, i => {
-    Piece { ticket: i + 1, height: pots[i].0, area: pots[i].1, temperature: pots[i].2 }
+    Piece {
+      ticket: i + 1,
+      height: pots[i].0,
+      area: pots[i].1,
+      kind: :glaze,
+      temperature: pots[i].2,
+    }
   })
 }
 
@@ -21,6 +27,12 @@ fn loaded_tickets(waiting: [Piece]) -> List<Int> {
 test "the oldest pot sets the temperature, however many others want another" {
   expect planned([(5, 50, 1000), (5, 50, 1220), (5, 50, 1220), (5, 50, 1001), (6, 50, 1000)])
     == "6: 5 1"
+}
+
+test "the oldest pot sets the kind, and the other kind waits even at the same temperature" {
+  var waiting = queue(List.filled(4, (5, 50, 1000)))
+  for i in [0, 3] { waiting[i].kind = :bisque }
+  expect loaded_tickets(waiting) == [1, 4] and loaded_tickets(waiting[1..]) == [2, 3]
 }
 
 test "a pot that doesn't fit the empty kiln holds nobody up" {
@@ -149,7 +161,7 @@ fn expect_no_room(drawn: Kiln, waiting: [Piece]) {
   shelves = propose(drawn, waiting)
   loaded = pieces_on(shelves)
   for piece in waiting {
-    if loaded.has(piece) or not is_all_at(piece.temperature, shelves) { continue }
+    if loaded.has(piece) or not is_all_at(piece.kind, piece.temperature, shelves) { continue }
     expect not stays_within(drawn, shelves + [Shelf { height: piece.height, pieces: [piece] }])
     for level, shelf in shelves {
       var fuller = copy shelves

@@ -1,5 +1,5 @@
 // A load as the page shows it, with each pot's name and maker.
-import ../share/measures { Kiln, Temperature }
+import ../share/measures { Kiln, Kind, Temperature }
 import ./access
 import ./account
 import ./plan_rules { is_up_to_date, labels_its_pots, shows }
@@ -13,7 +13,13 @@ pub data PlacedPot { key ticket: Int, details: Details, maker: Text, is_mine: Bo
 pub data PlanShelf { key number: Int, height: Int, area_used: Int, pots: List<PlacedPot> }
 
 // `shelves` go from the top down. `first_ticket` is the pot that had waited longest.
-pub data Plan { kiln: Kiln, temperature: Temperature, first_ticket: Int, shelves: List<PlanShelf> }
+pub data Plan {
+  kiln: Kiln,
+  kind: Kind,
+  temperature: Temperature,
+  first_ticket: Int,
+  shelves: List<PlanShelf>,
+}
 
 // Returns none for a load that's empty.
 pub fn describe(db: State, viewer_id: Str, kiln: Kiln, stacked: [Shelf]) -> Plan? {
@@ -25,6 +31,7 @@ pub fn describe(db: State, viewer_id: Str, kiln: Kiln, stacked: [Shelf]) -> Plan
   oldest = try pieces.min_by(piece => piece.ticket)
   Plan {
     kiln,
+    kind: oldest.kind,
     temperature: oldest.temperature,
     first_ticket: oldest.ticket,
     shelves: List.filled_by(stacked.size, level => PlanShelf {

@@ -1,7 +1,8 @@
 // A pot, as it's saved under its ticket number.
 import server/store
 import ../share/looks { Color, Shape }
-import ../share/measures { Area, Height, Temperature }
+import ../share/measures { Area, Height, Kind, Temperature }
+import ./earlier { DetailsV1, guess_kind }
 import ./shelves { Piece }
 
 pub type PotName = Text
@@ -17,10 +18,19 @@ pub data Details {
   name: PotName,
   height: Height,
   area: Area,
+  kind: Kind,
   temperature: Temperature,
   note: Note,
   shape: Shape = :mug,
   color: Color = :clay,
+}
+
+pub Details is store.Row {
+  version = 2
+  fn upgrade(take old: DetailsV1) -> Details {
+    DetailsV1 { name, height, area, temperature, note, shape, color } = take old
+    Details { name, height, area, kind: guess_kind(temperature), temperature, note, shape, color }
+  }
 }
 
 // The number is that of the pot's load, which says whether it's still in the kiln.
@@ -32,10 +42,17 @@ pub data Pot { owner_id: Text, listed_at: Moment, details: Details, stage: Stage
 
 // The planner and the rules that judge it both call this, so only these claims would notice a slip.
 pub fn Pot.piece(self, ticket: Int) -> Piece {
-  claim result.ticket == ticket and result.temperature == @details.temperature
+  claim result.ticket == ticket
+  claim result.kind == @details.kind and result.temperature == @details.temperature
   claim result.height == @details.height and result.area == @details.area
 
-  Piece { ticket, height: @details.height, area: @details.area, temperature: @details.temperature }
+  Piece {
+    ticket,
+    height: @details.height,
+    area: @details.area,
+    kind: @details.kind,
+    temperature: @details.temperature,
+  }
 }
 
 pub type Pots = store.Table<Int, Pot, store.InMemory, PotIndexes>

@@ -1,7 +1,7 @@
 import tasks
 import test_tabs { BrowserTab, css }
 import server/scenarios { TestClient, anonymous, kill, start, wait }
-import ../share/measures { Kiln }
+import ../share/measures { Kiln, Kind }
 import ./account { joined, signed_in }
 import ./kiln { set_kiln, technician_with_kiln }
 import ./loading { four_pots, plain_kiln }
@@ -10,8 +10,14 @@ import ./main { play }
 
 with scenarios
 
-pub fn sized(name: Str, height: Int, area: Int, temperature: Int = 1220) -> Details {
-  Details { name, height, area, temperature, note: "" }
+pub fn sized(
+  name: Str,
+  height: Int,
+  area: Int,
+  temperature: Int = 1220,
+  kind: Kind = :glaze,
+) -> Details {
+  Details { name, height, area, kind, temperature, note: "" }
 }
 
 // Returns the pot's ticket.
@@ -30,6 +36,7 @@ fn fill_in_a_jug(tab: BrowserTab) {
   tab.type("Name", "Jug")
   tab.type("Height (cm)", "18")
   tab.type("Shelf area (cm²)", "150")
+  tab.type("Kind of firing", "Glaze")
   tab.type("Temperature (°C)", "1220")
 }
 
@@ -56,7 +63,19 @@ test "a ruler's measurements and a usual firing fill in the form" with test_tabs
     tab.type("Depth (cm)", "8.95")
     for choice in ["Jug", "Cobalt", "Bisque", "Add to the queue"] { tab.click(choice) }
     expect ann.send(Server.pots.mine())[0].details
-      == Details { ..sized("Jug", 18, 108, 1000), shape: :jug, color: :cobalt }
+      == Details { ..sized("Jug", 18, 108, 1000, :bisque), shape: :jug, color: :cobalt }
+  })
+}
+
+test "a new form has no kind, and isn't accepted without one" with test_tabs {
+  play(() => {
+    tab = joined("ann").open_tab("/")
+    tab.click("List a pot")
+    expect tab.value("Kind of firing") == ""
+    for field in ["Name", "Height (cm)", "Shelf area (cm²)"] { tab.type(field, "10") }
+    tab.type("Temperature (°C)", "1220")
+    tab.click("Add to the queue")
+    expect tab.texts(css(".field-error")) == ["This is required."] and tab.count(css(".pot")) == 0
   })
 }
 

@@ -26,7 +26,8 @@ pub fn people_name_themselves(before: State, after: State, tx: Tx) -> Bool {
 pub fn disabling_sets_pots_aside(before: State, after: State, tx: Tx) -> Bool {
   after.disabled.all_changes(before.disabled, (id, _, now) => {
     if now is none { return is_technician(tx) }
-    (is_technician(tx) or is_catching_up_on(id, before, after, tx)) and has_nothing_to_load(after, id)
+    (is_technician(tx) or is_catching_up_on(id, before, after, tx))
+      and has_nothing_to_load(after, id)
   })
     and after.pots.all_changes(before.pots, (_, old_pot, new_pot) => {
       (some(was), some(pot)) = (old_pot, new_pot) else return true

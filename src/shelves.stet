@@ -1,9 +1,19 @@
 // What a load is made of.
-import ../share/measures { Area, Height, Kiln, Temperature }
+import server/store
+import ../share/measures { Area, Height, Kiln, Kind, Temperature }
+import ./earlier { PieceV1, guess_kind }
 import ./load_rules { includes, is_as_tall_as_its_tallest, stays_within, times_loaded }
 
 // All that matters about a pot when a load is planned.
-pub data Piece { ticket: Int, height: Height, area: Area, temperature: Temperature }
+pub data Piece { ticket: Int, height: Height, area: Area, kind: Kind, temperature: Temperature }
+
+pub Piece is store.Row {
+  version = 2
+  fn upgrade(take old: PieceV1) -> Piece {
+    PieceV1 { ticket, height, area, temperature } = old
+    Piece { ticket, height, area, kind: guess_kind(temperature), temperature }
+  }
+}
 
 pub data Shelf { height: Height, pieces: List<Piece> }
 

@@ -110,7 +110,9 @@ pub fn State.held_shelves(self) -> List<Shelf> {
   // So whatever is left was in the loading, and has its temperature.
   prove every shelf in left {
     every piece in shelf.pieces {
-      includes(left, piece) and piece.temperature == latest.temperature
+      includes(left, piece)
+        and piece.kind == latest.kind
+        and piece.temperature == latest.temperature
     }
   }
 

@@ -87,7 +87,13 @@ fn one_shelf(tickets: [Int]) -> List<Shelf> {
 
 // These two save a load of one shelf, without any of the mutations' checks.
 fn force_start(edit db: State, number: Int, tickets: [Int], kiln: Kiln = small_kiln) {
-  db.loadings.put(number, Loading { kiln, temperature: 1220, shelves: one_shelf(tickets) })
+  db.loadings.put(number, Loading {
+    kiln,
+    kind: :glaze,
+    temperature: 1220,
+    shelves: one_shelf(tickets),
+  })
+
   for ticket in tickets { move_to(edit db, ticket, :being_loaded) }
 }
 
@@ -95,6 +101,7 @@ fn force_load(edit db: State, number: Int, tickets: [Int], kiln: Kiln = small_ki
   shelves = one_shelf(tickets)
   db.loads.put(number, Load {
     kiln,
+    kind: :glaze,
     temperature: 1220,
     shelves,
     confirmed_at: Moment.epoch(),

@@ -6,7 +6,7 @@
 .choices input { position: absolute; inset: 0; width: 100%; height: 100%; margin: 0; opacity: 0; cursor: pointer }
 .swatch { display: block; width: 1.5rem; height: 1.5rem; border: 1px solid #0004; border-radius: 50% }
 
-.temperature { display: grid; gap: 0.5rem }
+.firing { display: grid; gap: 0.5rem }
 .presets { display: flex; flex-wrap: wrap; gap: 0.35rem }
 .presets [aria-pressed=true] { background: var(--primary); color: var(--primary-foreground) }
 

@@ -1,7 +1,7 @@
 // The fields that describe a pot.
 import editing { Draft }
 import ../../share/looks { Color, Shape }
-import ../../share/measures { Firing, Temperature }
+import ../../share/measures { Firing, Kind }
 import ../../src/pot { Details }
 import ./area_fields { AreaFields }
 import ./layout { Field }
@@ -17,7 +17,7 @@ pub view PotFields(edit pot: Draft<Details>) {
   <small class="muted">
     "Round up, and include any handle. The width and depth work out the area."
   </small>
-  <TemperatureFields temperature={edit @pot.temperature}/>
+  <FiringFields pot={edit @pot}/>
   <Field label="Note (everyone sees it)" value={edit @pot.note} placeholder="The glaze may run"/>
 }
 
@@ -40,20 +40,38 @@ view LookFields(edit shape: Draft<Shape>, edit color: Draft<Color>) {
   </div>
 }
 
-view TemperatureFields(edit temperature: Draft<Temperature>) {
-  <div class="temperature">
-    <Field label="Temperature (°C)" value={edit @temperature} inputmode="numeric" required/>
-    <div class="presets" role="group" aria-label="Usual temperatures">
+view FiringFields(edit pot: Draft<Details>) {
+  fn choose(firing: Firing) {
+    @pot.kind.set(firing.kind)
+    @pot.temperature.set(firing.temperature)
+  }
+
+  <div class="firing">
+    <div class="presets" role="group" aria-label="Usual firings">
       for firing in Firing.all {
         <button
           type="button"
           class="small"
-          aria-pressed={@temperature.value() == firing.temperature}
-          on.click={@temperature.set(firing.temperature)}
+          aria-pressed={
+            @pot.kind.value() == firing.kind and @pot.temperature.value() == firing.temperature
+          }
+          on.click={choose(firing)}
         >
           {firing.label}
         </button>
       }
+    </div>
+    <div class="field-row">
+      <div>
+        <label>
+          "Kind of firing"
+          <select value={edit @pot.kind} required>
+            <option value="">"Choose…"</option>
+            for kind in Kind.all { <option value={kind.name}>{kind.label}</option> }
+          </select>
+        </label>
+      </div>
+      <Field label="Temperature (°C)" value={edit @pot.temperature} inputmode="numeric" required/>
     </div>
   </div>
 }
