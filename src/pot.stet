@@ -13,17 +13,21 @@ pub type Note = Text where it.char_count() <= 300, "Keep the note to 300 charact
 pub type Reason = Text
   where not it.is_blank() and it.char_count() <= 200, "Say why, in up to 200 characters."
 
-// What a pot's owner says about it.
+// What a pot's owner says about it. `temperature` is the one that they prefer, which also stands in
+// for an end of the range that's none.
 pub data Details {
   name: PotName,
   height: Height,
   area: Area,
   kind: Kind,
   temperature: Temperature,
+  lowest: Temperature? = none,
+  highest: Temperature? = none,
   note: Note,
   shape: Shape = :mug,
   color: Color = :clay,
-}
+} where (lowest else temperature) <= temperature, "The lowest temperature can't be above the preferred one.",
+  (highest else temperature) >= temperature, "The highest temperature can't be below the preferred one."
 
 pub Details is store.Row {
   version = 2

@@ -257,3 +257,78 @@ test "a member can have 200 pots waiting or being loaded, and lists more once so
     expect list_pot(ann, "Urn", 38, 400) == 202
   })
 }
+
+// ## Ranges
+
+const out_of_bounds = "Enter a temperature from 500 to 1400 °C."
+
+// For a pot at 1220: a field, what's entered in it, and why that's refused.
+const bad_ends: List<(Text, Text, Text)> = [
+  ("Lowest", "1221", "The lowest temperature can't be above the preferred one."),
+  ("Highest", "1219", "The highest temperature can't be below the preferred one."),
+  ("Lowest", "499", out_of_bounds),
+  ("Highest", "1401", out_of_bounds),
+]
+
+test "a form refuses a range that's out of bounds or lacks the preferred temperature"
+    with test_tabs {
+  play(() => {
+    ann = joined("ann")
+    _ = list_pot(ann, "Jug", 18, 150)
+    (end, entry, why) = each(bad_ends)
+    is_new = each(true, false)
+    tab = ann.open_tab("/")
+    if is_new { fill_in_a_jug(tab) } else { tab.click("Edit Jug #1") }
+    tab.type("{end} (°C)", entry)
+    tab.click(if is_new { "Add to the queue" } else { "Save" })
+    expect tab.is_visible(why)
+    expect ann.send(Server.pots.mine()).map(own => own.details) == [sized("Jug", 18, 150)]
+  })
+}
+
+// A Details can't hold such values, so this writes its JSON.
+fn jug_json(firing: Str) -> Text {
+  `{"name":"Jug","height":18,"area":150,"temperature":1220,"note":""` + firing + "}"
+}
+
+test "so does the server, if it's sent one directly, or no kind" {
+  play(() => {
+    ann = joined("ann")
+    glaze = `,"kind":"glaze"`
+    expect ann.post("/_calls/pots/add", `{"details":` + jug_json(glaze) + "}").status() == 200
+    (firing, why) = each(
+      bad_ends.map(((end, entry, why)) => ("{glaze},\"{end.lower_ascii()}\":{entry}", why))
+        + [("", "kind")]
+    )
+    change = `{"was":` + jug_json(glaze) + `,"now":` + jug_json(firing) + "}"
+    replies = [
+      ann.post("/_calls/pots/add", `{"details":` + jug_json(firing) + "}"),
+      ann.post("/_calls/pots/update", `{"ticket":1,"change":` + change + "}"),
+    ]
+    for reply in replies { expect reply.status() == 400 and reply.contains(why) }
+    expect ann.send(Server.pots.mine()).map(own => own.details) == [sized("Jug", 18, 150)]
+  })
+}
+
+test "an end can be blank, and a usual firing sets the kind and clears the range" with test_tabs {
+  play(() => {
+    ann = joined("ann")
+    tab = ann.open_tab("/")
+    fill_in_a_jug(tab)
+    tab.type("Highest (°C)", "1240")
+    tab.click("Add to the queue")
+    expect seen_pot(ann, 1).value.details == Details { ..sized("Jug", 18, 150), highest: 1240 }
+
+    tab.click("Edit Jug #1")
+    tab.type("Lowest (°C)", each("1200", "warm"))
+    tab.click("Bisque")
+    expect tab.value("Lowest (°C)") == "" and tab.value("Highest (°C)") == ""
+    tab.click("Save")
+    expect seen_pot(ann, 1).value.details == sized("Jug", 18, 150, 1000, :bisque)
+
+    for (button, temperature) in [("Earthenware", 1060), ("Stoneware", 1220), ("Porcelain", 1280)] {
+      for choice in ["Edit Jug #1", "Bisque", button, "Save"] { tab.click(choice) }
+      expect seen_pot(ann, 1).value.details == sized("Jug", 18, 150, temperature, :glaze)
+    }
+  })
+}
