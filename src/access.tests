@@ -7,6 +7,7 @@ import ./kiln { set_kiln, small_kiln }
 import ./loads { confirm_held, confirm_next, fire_next, seen_held, start_next }
 import ./main { play }
 import ./people { invited }
+import ./pot { Details }
 import ./pots { list_pot, seen_pot, sized }
 import ./shelf_list { return_to_queue }
 
@@ -132,5 +133,7 @@ fn set_up_users(name: Str) -> Customer {
 fn use_each_pot_route(owner: TestClient, name: Str) {
   owner.send(Server.pots.remove(seen_pot(owner, list_pot(owner, "Cup of {name}", 10, 100))))
   jug = seen_pot(owner, list_pot(owner, "Jug of {name}", 18, 150)).value
-  _ = owner.send(Server.pots.update(jug.ticket, Edit.of(jug.details, sized(name, 19, 150))))
+  ranged = Details { ..sized(name, 19, 150), lowest: 1200, highest: 1260 }
+  _ = owner.send(Server.pots.update(jug.ticket, Edit.of(jug.details, copy ranged)))
+  owner.send(Server.pots.remove(seen_pot(owner, owner.send(Server.pots.add(ranged)))))
 }

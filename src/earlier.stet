@@ -1,4 +1,5 @@
-// The saved types as they were before pots had a kind or a range. Their rows are converted as they're read.
+// The saved types as they were before pots had a kind or a range. Their rows are converted as
+// they're read.
 import server/store
 import ../share/looks { Color, Shape }
 import ../share/measures { Area, Height, Kiln, Kind, Temperature }

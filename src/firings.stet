@@ -46,6 +46,8 @@ spec fn is_on_record(shown: Firing, db: State, viewer_id: Str) -> Bool {
   db.loads.row(shown.number) is some(saved)
     and shown.confirmed_at == saved.confirmed_at
     and shown.unloaded_at == saved.unloading?.at
+    and shown.plan.kind == saved.kind
+    and shown.plan.temperature == saved.temperature
     and shown.note == (saved.unloading?.note else "")
     and labels_its_pots(shown.plan, db, viewer_id)
     and if records.are_sound(db) { shows(shown.plan, saved.kiln, saved.shelves) }
@@ -62,7 +64,8 @@ fn firing(db: State, user: User, number: Int, saved: Load) -> Firing {
 
   Firing {
     number,
-    plan: plans.describe(db, user.id, saved.kiln, saved.shelves) else panic("a load has pots"),
+    plan: plans.describe(db, user.id, saved.kiln, saved.kind, saved.temperature, saved.shelves)
+      else panic("a load has pots"),
     confirmed_at: saved.confirmed_at,
     unloaded_at: saved.unloading?.at,
     note: saved.unloading?.note else "",

@@ -2,7 +2,7 @@
 import server/store
 import ../share/measures { Kiln, Kind, Temperature }
 import ./earlier { LoadV1, LoadingV1, guess_kind }
-import ./load_rules { is_all_at, stays_within }
+import ./load_rules { all_accept, stays_within }
 import ./pot { Note }
 import ./shelves { Shelf }
 
@@ -44,5 +44,5 @@ pub Load is store.Row {
 }
 
 pub fn can_be_fired(kiln: Kiln, kind: Kind, temperature: Temperature, shelves: [Shelf]) -> Bool {
-  not shelves.is_empty() and is_all_at(kind, temperature, shelves) and stays_within(kiln, shelves)
+  not shelves.is_empty() and all_accept(kind, temperature, shelves) and stays_within(kiln, shelves)
 }

@@ -1,7 +1,16 @@
 import ./shelves { Piece }
 
 const kiln = Kiln { height: 36, shelf_area: 400, spacing: 2, shelf_count: 4 }
-const mug = Piece { ticket: 1, height: 10, area: 100, kind: :glaze, temperature: 1220 }
+
+const mug = Piece {
+  ticket: 1,
+  height: 10,
+  area: 100,
+  kind: :glaze,
+  temperature: 1220,
+  lowest: 1220,
+  highest: 1220,
+}
 
 fn is_saved(shelves: [Shelf]) -> Bool { can_be_fired(kiln, :glaze, 1220, shelves) }
 
@@ -18,7 +27,19 @@ test "a load can fill the kiln, but not be a centimeter or a shelf over" {
 
 test "a load isn't empty or mixed, and each shelf is as tall as its tallest pot" {
   expect not is_saved([])
-  expect not is_saved([Shelf { height: 10, pieces: [mug, Piece { ..mug, temperature: 1221 }] }])
+  expect not is_saved([
+    Shelf {
+      height: 10,
+      pieces: [mug, Piece { ..mug, temperature: 1221, lowest: 1221, highest: 1221 }],
+    },
+  ])
   expect not is_saved([Shelf { height: 10, pieces: [mug, Piece { ..mug, kind: :bisque }] }])
   expect not is_saved([Shelf { height: each(9, 11), pieces: [mug] }])
+}
+
+test "a load's temperature is in each pot's range, whose ends are included" {
+  vase = Piece { ..mug, lowest: 1200, highest: 1260 }
+  temperature = each(1199, 1200, 1260, 1261)
+  expect can_be_fired(kiln, :glaze, temperature, [shelf_of(vase)]) == (temperature is 1200 | 1260)
+  expect not can_be_fired(kiln, :bisque, temperature, [shelf_of(vase)])
 }

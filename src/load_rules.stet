@@ -16,10 +16,35 @@ pub fn includes_the_oldest(kiln: Kiln, waiting: [Piece], shelves: [Shelf]) -> Bo
   includes(shelves, oldest)
 }
 
-pub fn is_all_at(kind: Kind, temperature: Int, shelves: [Shelf]) -> Bool {
-  shelves.all(
-    shelf => shelf.pieces.all(piece => piece.kind == kind and piece.temperature == temperature)
-  )
+pub fn accepts(piece: Piece, kind: Kind, temperature: Int) -> Bool {
+  piece.kind == kind and piece.lowest <= temperature <= piece.highest
+}
+
+pub fn all_accept(kind: Kind, temperature: Int, shelves: [Shelf]) -> Bool {
+  shelves.all(shelf => shelf.pieces.all(piece => accepts(piece, kind, temperature)))
+}
+
+pub spec fn can_share_a_firing(shelves: [Shelf]) -> Bool {
+  any kind: Kind {
+    any temperature: Int { all_accept(kind, temperature, shelves) }
+  }
+}
+
+// Of the temperatures that they all accept, it's the nearest to what the oldest prefers.
+pub spec fn is_the_firing_for(shelves: [Shelf], kind: Kind, temperature: Int) -> Bool {
+  all_accept(kind, temperature, shelves) and every oldest: Piece {
+    every other: Int {
+      if is_the_oldest_in(shelves, oldest) and all_accept(kind, other, shelves) {
+        (temperature - oldest.temperature).abs() <= (other - oldest.temperature).abs()
+      }
+    }
+  }
+}
+
+pub spec fn is_the_oldest_in(shelves: [Shelf], piece: Piece) -> Bool {
+  includes(shelves, piece) and every other: Piece {
+    if includes(shelves, other) and other != piece { piece.ticket < other.ticket }
+  }
 }
 
 pub fn is_as_tall_as_its_tallest(shelf: Shelf) -> Bool {
@@ -65,13 +90,15 @@ pub fn has_a_gap_for(kiln: Kiln, shelves: [Shelf], piece: Piece) -> Bool {
   })
 }
 
-// Each waiting piece is in the load, or needs another firing, or has no gap.
-pub fn leaves_no_gap(kiln: Kiln, waiting: [Piece], shelves: [Shelf]) -> Bool {
-  waiting.all(piece => {
-    includes(shelves, piece)
-      or not is_all_at(piece.kind, piece.temperature, shelves)
-      or not has_a_gap_for(kiln, shelves, piece)
-  })
+// Each waiting piece is in the load, or has no gap, or no firing suits both it and the load.
+pub spec fn leaves_no_gap(kiln: Kiln, waiting: [Piece], shelves: [Shelf]) -> Bool {
+  every piece in waiting {
+    every temperature: Int {
+      if accepts(piece, piece.kind, temperature) and all_accept(piece.kind, temperature, shelves) {
+        includes(shelves, piece) or not has_a_gap_for(kiln, shelves, piece)
+      }
+    }
+  }
 }
 
 pub spec fn is_oldest_first(pieces: [Piece]) -> Bool {
@@ -84,12 +111,14 @@ pub spec fn is_oldest_first(pieces: [Piece]) -> Bool {
 pub spec fn goes_before(piece: Piece, other: Piece) -> Bool {
   piece.ticket < other.ticket
     and piece.kind == other.kind
-    and piece.temperature == other.temperature
+    and piece.lowest <= other.lowest
+    and piece.highest >= other.highest
     and piece.height <= other.height
     and piece.area <= other.area
 }
 
-// No piece is left waiting while a newer one goes in that's at least as tall and as wide.
+// No piece is left waiting while a newer one of its kind goes in that's at least as tall and as
+// wide, and whose range lies within its own.
 pub spec fn lets_none_overtake(waiting: [Piece], shelves: [Shelf]) -> Bool {
   every piece in waiting {
     every other in waiting {

@@ -3,7 +3,7 @@ import calls { Seen }
 import server/backend { Staff, Tx, User }
 import ../share/measures { Kiln }
 import ./load { Load, Loading, Unloading }
-import ./load_rules { includes, times_loaded }
+import ./load_rules { includes, is_the_firing_for, times_loaded }
 import ./plan_rules { is_up_to_date, labels_its_pots, shows }
 import ./planner
 import ./plans { Plan }
@@ -22,11 +22,19 @@ export query proposal(user: User, db: State) -> Plan? {
   claim if succeeds and result is some(plan) {
     db.kiln is some(kiln)
       and shows(plan, kiln, planner.propose(kiln, db.waiting()))
+      and is_the_firing_for(planner.propose(kiln, db.waiting()), plan.kind, plan.temperature)
       and labels_its_pots(plan, db, user.id)
   }
 
   kiln = try db.kiln
-  plans.describe(db, user.id, kiln, next_shelves(db, kiln))
+  describe_next(db, user.id, kiln, next_shelves(db, kiln))
+}
+
+fn describe_next(db: State, viewer_id: Str, kiln: Kiln, stacked: [Shelf]) -> Plan? {
+  proved require load_rules.can_share_a_firing(stacked)
+
+  (kind, temperature) = try planner.firing_for(stacked)
+  plans.describe(db, viewer_id, kiln, kind, temperature, stacked)
 }
 
 fn next_shelves(db: State, kiln: Kiln) -> List<Shelf> {
@@ -63,11 +71,15 @@ fn held_load(db: State, viewer_id: Str) -> HeldLoad? {
   claim if result is some(held) {
     db.kiln is some(kiln)
       and held.number == db.loadings.size()
+      and db.loadings.row(held.number) is some(started)
+      and held.plan.kind == started.kind
+      and held.plan.temperature == started.temperature
       and shows(held.plan, kiln, db.held_shelves())
       and labels_its_pots(held.plan, db, viewer_id)
   }
 
-  plan = try plans.describe(db, viewer_id, try db.kiln, db.held_shelves())
+  (kind, temperature) = try db.held_firing()
+  plan = try plans.describe(db, viewer_id, try db.kiln, kind, temperature, db.held_shelves())
   HeldLoad { number: db.loadings.size(), plan }
 }
 
@@ -102,7 +114,7 @@ export mutation start_loading(technician: Staff, edit db: State, seen: Seen<Plan
   kiln = db.kiln else fail calls.invalid("Measure the kiln first.")
   spec waiting = db.waiting()
   stacked = next_shelves(db, kiln)
-  plan = plans.describe(db, technician.id, kiln, stacked)
+  plan = describe_next(db, technician.id, kiln, stacked)
     else fail calls.invalid("No pot that fits the kiln is waiting any more.")
   seen.check_unchanged(plan, message: has_changed)
 

@@ -14,9 +14,7 @@ pub spec fn shows(plan: Plan, kiln: Kiln, shelves: [Shelf]) -> Bool {
     })
     and (every shelf in shelves {
       every piece in shelf.pieces {
-        piece.kind == plan.kind
-          and piece.temperature == plan.temperature
-          and piece.ticket >= plan.first_ticket
+        load_rules.accepts(piece, plan.kind, plan.temperature) and piece.ticket >= plan.first_ticket
       }
     })
     and any shelf in shelves {
@@ -38,6 +36,8 @@ pub spec fn shows_piece(shown: PlacedPot, piece: Piece) -> Bool {
     and shown.details.area == piece.area
     and shown.details.kind == piece.kind
     and shown.details.temperature == piece.temperature
+    and (shown.details.lowest else shown.details.temperature) == piece.lowest
+    and (shown.details.highest else shown.details.temperature) == piece.highest
 }
 
 // Each pot has the name and the note that its owner gave it, and its owner's name.
@@ -52,13 +52,11 @@ pub spec fn labels_its_pots(plan: Plan, db: State, viewer_id: Str) -> Bool {
   }
 }
 
-// The shelves have one temperature, and their pots are saved with the same measurements.
+// The shelves' pots are saved with the same measurements.
 pub spec fn is_up_to_date(db: State, shelves: [Shelf]) -> Bool {
   every shelf in shelves {
     every piece in shelf.pieces {
-      load_rules.is_all_at(piece.kind, piece.temperature, shelves)
-        and db.pots.row(piece.ticket) is some(saved)
-        and saved.piece(piece.ticket) == piece
+      db.pots.row(piece.ticket) is some(saved) and saved.piece(piece.ticket) == piece
     }
   }
 }

@@ -1,12 +1,26 @@
 // Builds a kiln load in layers by height, starting with the pots that have waited longest.
-import ../share/measures { Kiln }
+import ../share/measures { Kiln, Kind, Temperature }
 import ./load_rules {
   fits_by_itself, goes_before, has_a_gap_for, includes, leaves_no_gap, has_the_tallest_on_top,
-  includes_the_oldest, is_all_at, is_oldest_first, lets_none_overtake, stays_within, times_loaded,
+  includes_the_oldest, can_share_a_firing, accepts, all_accept, is_the_firing_for, is_oldest_first,
+  lets_none_overtake, stays_within, times_loaded,
 }
 import ./shelves { Piece, Shelf, pieces_on }
 
 part proofs/planner
+
+// The temperatures that suit all the pots in a load so far.
+data Range { lowest: Temperature = 500, highest: Temperature = 1400 } where lowest <= highest
+
+fn range_of(piece: Piece) -> Range { Range { lowest: piece.lowest, highest: piece.highest } }
+
+fn Range.meets(self, piece: Piece) -> Bool { piece.lowest <= @highest and @lowest <= piece.highest }
+
+fn Range.narrowed_by(self, piece: Piece) -> Range {
+  proved require @meets(piece)
+
+  Range { lowest: max(@lowest, piece.lowest), highest: min(@highest, piece.highest) }
+}
 
 pub type Misfit = too_tall | too_wide
 
@@ -25,27 +39,22 @@ pub fn propose(kiln: Kiln, waiting: [Piece]) -> List<Shelf> {
   claim stays_within(kiln, result) and has_the_tallest_on_top(result)
   claim leaves_no_gap(kiln, waiting, result)
   claim if is_oldest_first(waiting) { lets_none_overtake(waiting, result) }
-  claim every shelf in result {
-    every piece in shelf.pieces { is_all_at(piece.kind, piece.temperature, result) }
-  }
-
+  claim can_share_a_firing(result)
   claim every piece: Piece { times_loaded(result, piece) <= waiting.count_of(piece) }
 
   candidates = candidates_in(kiln, waiting)
   oldest = candidates.first() else return []
   shelves = tallest_first(kiln, fill(kiln, candidates))
 
-  // So whatever is on a shelf was a candidate, and has the oldest's temperature.
+  // So whatever is on a shelf was a candidate, and is of the oldest's kind.
   prove every shelf in shelves {
     every piece in shelf.pieces { times_loaded(shelves, piece) > 0 }
   }
 
-  prove is_all_at(oldest.kind, oldest.temperature, shelves) and includes(shelves, oldest)
+  prove includes(shelves, oldest)
 
   // A candidate that was left out has no gap, and nor has a piece that's too big for the kiln.
-  prove every it in candidates {
-    includes(shelves, it) or not has_a_gap_for(kiln, shelves, it)
-  }
+  prove leaves_no_gap(kiln, candidates, shelves)
 
   prove every it in waiting {
     if has_a_gap_for(kiln, shelves, it) { fits_by_itself(kiln, it) }
@@ -54,6 +63,19 @@ pub fn propose(kiln: Kiln, waiting: [Piece]) -> List<Shelf> {
   prove if is_oldest_first(waiting) { lets_none_overtake(candidates, shelves) }
 
   shelves
+}
+
+// Returns the kind and temperature to fire a proposal at, or none if it's empty.
+pub fn firing_for(shelves: [Shelf]) -> (Kind, Temperature)? {
+  proved require can_share_a_firing(shelves)
+  claim (result is none) == shelves.all(shelf => shelf.pieces.is_empty())
+  claim if result is some((kind, temperature)) { is_the_firing_for(shelves, kind, temperature) }
+
+  pieces = pieces_on(shelves)
+  oldest = try pieces.min_by(piece => piece.ticket)
+  var nearest = oldest.temperature
+  for piece in pieces { nearest = nearest.clamp(piece.lowest, piece.highest) }
+  (oldest.kind, nearest)
 }
 
 // Listing more pots never takes one out of the load. `older` is the queue before they were listed.
@@ -74,7 +96,7 @@ fn candidates_in(kiln: Kiln, waiting: [Piece]) -> List<Piece> {
 
   fitting = waiting.filter(piece => misfit(kiln, piece) is none)
   oldest = fitting.first() else return []
-  fitting.filter(piece => piece.kind == oldest.kind and piece.temperature == oldest.temperature)
+  fitting.filter(piece => piece.kind == oldest.kind and range_of(oldest).meets(piece))
 }
 
 // A pot that takes a gap can raise its shelf above the others, or start a tall one below them.
@@ -101,7 +123,7 @@ fn fill(kiln: Kiln, candidates: [Piece]) -> List<Shelf> {
 
   claim if is_oldest_first(candidates) { lets_none_overtake(candidates, result) }
 
-  var shelves = List<Shelf>(), left_out = List<Piece>()
+  var shelves = List<Shelf>(), range = Range {}, left_out = List<Piece>()
   for done, piece in candidates {
     invariant if done == 0 { shelves.is_empty() } else { times_loaded(shelves, candidates[0]) > 0 }
     invariant every it: Piece {
@@ -115,7 +137,7 @@ fn fill(kiln: Kiln, candidates: [Piece]) -> List<Shelf> {
     prove if is_oldest_first(candidates) { is_oldest_first(left_out + [piece]) }
 
     spec passed_over = left_out
-    left_out = offer(kiln, edit shelves, piece, left_out)
+    left_out = offer(kiln, edit shelves, edit range, piece, left_out)
     prove every it in left_out { passed_over.has(it) or it == piece }
   }
 
@@ -144,6 +166,7 @@ spec fn were_left_in_turn(offered: [Piece], left_out: [Piece]) -> Bool {
 fn offer(
   kiln: Kiln,
   edit shelves: List<Shelf>,
+  edit range: Range,
   newest: Piece,
   take passed_over: List<Piece>,
 ) -> List<Piece> {
@@ -168,8 +191,9 @@ fn offer(
 
   claim if had_no_gap and is_oldest_first(offered) { were_left_in_turn(offered, result) }
 
+  if not range.meets(newest) { return passed_over + [newest] }
   restacked = stack(kiln, pieces_on(shelves) + [newest]) else {
-    refused = place_each(kiln, edit shelves, [newest])
+    refused = place_each(kiln, edit shelves, edit range, [newest])
 
     // If the newest took a gap, none of the others goes before it, or that would have had the gap.
     prove refused.is_empty() or refused == [newest]
@@ -180,17 +204,22 @@ fn offer(
     return passed_over + refused
   }
 
-  // Restacking moves the gaps, so a piece that was passed over may fit now.
+  // Restacking moves the gaps, so a piece that was passed over may fit now. The newest
+  // doesn't narrow the range yet, since it may still lose its place.
   shelves = restacked
-  still_out = place_each(kiln, edit shelves, passed_over)
-  if still_out.is_empty() { return [] }
+  still_out = place_each(kiln, edit shelves, edit range, passed_over)
+  if still_out.is_empty() and range.meets(newest) {
+    range = range.narrowed_by(newest)
+    return []
+  }
+
   prove every it in still_out { passed_over.has(it) }
   prove if had_no_gap and is_oldest_first(offered) { is_oldest_first(still_out + [newest]) }
 
   // The rest have waited longer than the newest, so they're offered its place too.
   var refilled = copy shelves
   take_off(edit refilled, newest)
-  left_out = place_each(kiln, edit refilled, still_out + [newest])
+  left_out = place_each(kiln, edit refilled, edit range, still_out + [newest])
   if left_out != still_out { shelves = refilled }
 
   // A piece that's out now was out at the first try too, along with all that it goes before.
@@ -238,14 +267,23 @@ fn stack(kiln: Kiln, pieces: [Piece]) -> List<Shelf>? {
       and every it: Piece { times_loaded(stacked, it) == pieces.count_of(it) }
   }
 
-  var shelves = List<Shelf>()
-  left_out =
-    place_each(kiln, edit shelves, pieces.sorted_by(piece => (-piece.height, piece.ticket)))
+  var shelves = List<Shelf>(), range = Range {}
+  left_out = place_each(
+    kiln,
+    edit shelves,
+    edit range,
+    pieces.sorted_by(piece => (-piece.height, piece.ticket)),
+  )
   if left_out.is_empty() { shelves } else { none }
 }
 
-// Returns the pieces that there was no room for.
-fn place_each(kiln: Kiln, edit shelves: List<Shelf>, pieces: [Piece]) -> List<Piece> {
+// Returns the pieces that there was no room for, or that no temperature in the range suits.
+fn place_each(
+  kiln: Kiln,
+  edit shelves: List<Shelf>,
+  edit range: Range,
+  pieces: [Piece],
+) -> List<Piece> {
   claim if stays_within(kiln, old shelves) { stays_within(kiln, shelves) }
   claim every it: Piece {
     added = times_loaded(shelves, it) - times_loaded(old shelves, it)
@@ -268,7 +306,11 @@ fn place_each(kiln: Kiln, edit shelves: List<Shelf>, pieces: [Piece]) -> List<Pi
       were_left_in_turn(pieces[..done], left_out)
     }
 
-    if not place(kiln, edit shelves, edit areas, piece) { left_out.push(piece) }
+    if range.meets(piece) and place(kiln, edit shelves, edit areas, piece) {
+      range = range.narrowed_by(piece)
+    } else {
+      left_out.push(piece)
+    }
   }
 
   left_out

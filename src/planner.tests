@@ -9,6 +9,8 @@ fn queue(pots: [(Int, Int, Int)]) -> List<Piece> {
       area: pots[i].1,
       kind: :glaze,
       temperature: pots[i].2,
+      lowest: pots[i].2,
+      highest: pots[i].2,
     }
   })
 }
@@ -84,6 +86,42 @@ test "it gets that room even if the newer pot is narrower" {
   expect planned(sizes.map(((height, area)) => (height, area, 1220))) == "19: 2 4 / 11: 3 1"
 }
 
+// Pots of these sizes that accept 1200 to 1260, but for those that are given their one temperature.
+fn ranged(sizes: [(Int, Int)], narrow: [(Int, Int)]) -> List<Piece> {
+  var waiting = queue(sizes.map(((height, area)) => (height, area, 1220)))
+  for edit piece in waiting { piece = Piece { ..piece, lowest: 1200, highest: 1260 } }
+  for (ticket, only) in narrow {
+    waiting[ticket - 1] = Piece {
+      ..waiting[ticket - 1],
+      temperature: only,
+      lowest: only,
+      highest: only,
+    }
+  }
+
+  waiting
+}
+
+// As above, restacking for pot 8 opens a gap for 6, and restacking for 5 makes room for 4.
+test "a pot that was passed over goes before the newer one that made room, if their ranges don't meet" {
+  sizes = [(12, 250), (2, 150), (15, 50), (10, 200), (18, 150), (14, 100), (5, 200), (9, 50)]
+  expect loaded_tickets(ranged(sizes, [(6, 1250), (8, 1210)])) == [1, 2, 3, 4, 5, 6]
+
+  others = [(12, 150), (6, 200), (20, 100), (11, 300), (17, 300)]
+  expect loaded_tickets(ranged(others, [(4, 1250), (5, 1210)])) == [1, 2, 3, 4]
+}
+
+test "a pot that loses its place to an older one doesn't narrow the range" {
+  sizes = [(12, 150), (6, 200), (20, 100), (11, 300), (17, 300), (1, 1)]
+  expect loaded_tickets(ranged(sizes, [(5, 1210), (6, 1250)])) == [1, 2, 3, 4, 6]
+}
+
+test "a pot that was passed over doesn't get a gap once the load's range has left it behind" {
+  sizes = [(12, 250), (2, 150), (15, 50), (10, 200), (18, 150), (14, 100), (1, 1), (9, 50)]
+  expect loaded_tickets(ranged(sizes, [])).has(6)
+  expect loaded_tickets(ranged(sizes, [(6, 1250), (7, 1210)])) == [1, 2, 3, 4, 5, 7, 8]
+}
+
 // NOTES.md allows for this. Pot 5 has no room at its turn, and only gets in if 7 opens a
 // gap.
 test "a pot that returns to the middle of the queue can close such a gap" {
@@ -115,10 +153,39 @@ test "a load is planned quickly from 7,000 mixed beads that overflow the kiln" {
 
 pub type SampleHeight = Int where 1 <= it <= 41
 pub type SampleWidth = Int where 1 <= it <= 21
-pub data Sample { height: SampleHeight, width: SampleWidth, is_bisque: Bool }
+pub type SampleStep = Int where 0 <= it <= 3
+
+// It prefers `warmth` steps of 10 °C above 1200, and accepts this many steps below and above that.
+pub data Sample {
+  height: SampleHeight,
+  width: SampleWidth,
+  is_bisque: Bool,
+  warmth: SampleStep,
+  below: SampleStep,
+  above: SampleStep,
+}
 
 pub fn sample_queue(samples: [Sample]) -> List<Piece> {
-  queue(samples.map(it => (it.height, it.width * it.width, if it.is_bisque { 1000 } else { 1220 })))
+  var waiting = queue(samples.map(it => (it.height, it.width * it.width, 1200 + 10 * it.warmth)))
+  for i, edit piece in waiting {
+    if samples[i].is_bisque { piece.kind = :bisque }
+    piece.lowest -= 10 * samples[i].below
+    piece.highest += 10 * samples[i].above
+  }
+
+  waiting
+}
+
+// The temperatures that these samples could be fired together at, found by trying each one.
+fn shared_by(pieces: [Piece]) -> List<Int> {
+  var shared = List<Int>()
+  for temperature in 1170..=1260 {
+    if pieces.all(it => it.kind == pieces[0].kind and it.lowest <= temperature <= it.highest) {
+      shared.push(temperature)
+    }
+  }
+
+  shared
 }
 
 pub type SampleSpacing = Int where 0 <= it <= 3
@@ -150,7 +217,7 @@ test "listing another pot never pushes an older one out of the load" (
   }
 }
 
-test "no pot of the load's temperature is left out of a gap that it fits" (
+test "no pot that could join by kind and range is left out of a gap that it fits" (
   samples: List<Sample>,
   sample: SampleKiln,
 ) {
@@ -161,7 +228,7 @@ fn expect_no_room(drawn: Kiln, waiting: [Piece]) {
   shelves = propose(drawn, waiting)
   loaded = pieces_on(shelves)
   for piece in waiting {
-    if loaded.has(piece) or not is_all_at(piece.kind, piece.temperature, shelves) { continue }
+    if loaded.has(piece) or shared_by(loaded + [piece]).is_empty() { continue }
     expect not stays_within(drawn, shelves + [Shelf { height: piece.height, pieces: [piece] }])
     for level, shelf in shelves {
       var fuller = copy shelves
@@ -173,4 +240,29 @@ fn expect_no_room(drawn: Kiln, waiting: [Piece]) {
       expect not stays_within(drawn, fuller)
     }
   }
+}
+
+test "a load is fired at the shared temperature that's nearest to its oldest pot's" (
+  samples: List<Sample>,
+) {
+  shelves = propose(kiln, sample_queue(samples))
+  loaded = pieces_on(shelves).sorted_by(piece => piece.ticket)
+  oldest = loaded.first() else return
+  nearest = shared_by(loaded).min_by(it => (it - oldest.temperature).abs()) else panic("it's mixed")
+  expect firing_for(shelves) is some((kind, temperature))
+    and kind == oldest.kind
+    and temperature == nearest
+}
+
+test "with room for all, each pot joins if it suits the older ones that did" (
+  samples: List<Sample>,
+) {
+  waiting = sample_queue(samples)
+  var joined = List<Piece>()
+  for piece in waiting {
+    if not shared_by(joined + [piece]).is_empty() { joined.push(piece) }
+  }
+
+  roomy = Kiln { height: 300, shelf_area: 100_000 }
+  expect pieces_on(propose(roomy, waiting)).sorted_by(piece => piece.ticket) == joined
 }

@@ -2,6 +2,7 @@
 import ../share/measures { Kiln, Kind, Temperature }
 import ./access
 import ./account
+import ./load_rules { all_accept }
 import ./plan_rules { is_up_to_date, labels_its_pots, shows }
 import ./pot { Details }
 import ./shelves { Shelf }
@@ -22,17 +23,29 @@ pub data Plan {
 }
 
 // Returns none for a load that's empty.
-pub fn describe(db: State, viewer_id: Str, kiln: Kiln, stacked: [Shelf]) -> Plan? {
+pub fn describe(
+  db: State,
+  viewer_id: Str,
+  kiln: Kiln,
+  kind: Kind,
+  temperature: Temperature,
+  stacked: [Shelf],
+) -> Plan? {
   claim (result is none) == stacked.all(shelf => shelf.pieces.is_empty())
   claim if result is some(plan) { labels_its_pots(plan, db, viewer_id) }
-  claim if result is some(plan) and is_up_to_date(db, stacked) { shows(plan, kiln, stacked) }
+  claim if result is some(plan) { plan.kind == kind and plan.temperature == temperature }
+  claim if result is some(plan)
+      and is_up_to_date(db, stacked)
+      and all_accept(kind, temperature, stacked) {
+    shows(plan, kiln, stacked)
+  }
 
   pieces = shelves.pieces_on(stacked)
   oldest = try pieces.min_by(piece => piece.ticket)
   Plan {
     kiln,
-    kind: oldest.kind,
-    temperature: oldest.temperature,
+    kind,
+    temperature,
     first_ticket: oldest.ticket,
     shelves: List.filled_by(stacked.size, level => PlanShelf {
       number: stacked.size - level,

@@ -26,8 +26,11 @@ pub data Details {
   note: Note,
   shape: Shape = :mug,
   color: Color = :clay,
-} where (lowest else temperature) <= temperature, "The lowest temperature can't be above the preferred one.",
-  (highest else temperature) >= temperature, "The highest temperature can't be below the preferred one."
+}
+  where (lowest else temperature) <= temperature,
+    "The lowest temperature can't be above the preferred one.",
+    (highest else temperature) >= temperature,
+    "The highest temperature can't be below the preferred one."
 
 pub Details is store.Row {
   version = 2
@@ -48,6 +51,8 @@ pub data Pot { owner_id: Text, listed_at: Moment, details: Details, stage: Stage
 pub fn Pot.piece(self, ticket: Int) -> Piece {
   claim result.ticket == ticket
   claim result.kind == @details.kind and result.temperature == @details.temperature
+  claim result.lowest == (@details.lowest else @details.temperature)
+  claim result.highest == (@details.highest else @details.temperature)
   claim result.height == @details.height and result.area == @details.area
 
   Piece {
@@ -56,6 +61,8 @@ pub fn Pot.piece(self, ticket: Int) -> Piece {
     area: @details.area,
     kind: @details.kind,
     temperature: @details.temperature,
+    lowest: @details.lowest else @details.temperature,
+    highest: @details.highest else @details.temperature,
   }
 }
 

@@ -144,7 +144,8 @@ pub fn loadings_hold_still(before: State, after: State) -> Bool {
     })
 }
 
-// A Loading's own type keeps it within its kiln, and at one temperature, and so does a Load's.
+// A Loading's own type keeps it within its kiln, and at a firing that all its pots accept, and so
+// does a Load's.
 pub fn loadings_start_with_the_oldest(before: State, after: State) -> Bool {
   all_new_loadings(before, after, loading => {
     before.kiln == loading.kiln
@@ -174,6 +175,9 @@ pub fn loads_are_what_was_held(before: State, after: State) -> Bool {
     (none, some(load)) = (old_load, new_load) else return true
     before.kiln == load.kiln
       and load.last_ticket == before.last_ticket
+      and before.loadings.get(before.loadings.size()) is some(started)
+      and load.kind == started.kind
+      and load.temperature == started.temperature
       and load.shelves == before.held_shelves()
       and pieces_on(load.shelves)
         .all(piece => after.pots.get(piece.ticket)?.stage == :loaded(number))

@@ -3,9 +3,9 @@
 import server/members
 import server/saved_state
 import server/store
-import ../share/measures { Kiln }
+import ../share/measures { Kiln, Kind, Temperature }
 import ./load { Load, Loading }
-import ./load_rules { includes, times_loaded }
+import ./load_rules { accepts, all_accept, includes, times_loaded }
 import ./plan_rules { is_up_to_date }
 import ./pot { Pot, Pots }
 import ./records
@@ -102,21 +102,27 @@ pub fn State.held_shelves(self) -> List<Shelf> {
 
   claim every piece: Piece { times_loaded(result, piece) <= times_loaded(started, piece) }
   claim is_up_to_date(self, result)
+  claim if @loadings.row(@loadings.size()) is some(loading) {
+    all_accept(loading.kind, loading.temperature, result)
+  }
 
   if not @is_loading() { return [] }
   latest = @loadings.get(@loadings.size()) else panic("a loading is never removed")
   left = keep_only(latest.shelves, piece => @is_held(piece))
 
-  // So whatever is left was in the loading, and has its temperature.
+  // So whatever is left was in the loading, and accepts its firing.
   prove every shelf in left {
     every piece in shelf.pieces {
-      includes(left, piece)
-        and piece.kind == latest.kind
-        and piece.temperature == latest.temperature
+      includes(left, piece) and accepts(piece, latest.kind, latest.temperature)
     }
   }
 
   left
+}
+
+// The kind and temperature that the latest loading started with, whichever pots are left.
+pub fn State.held_firing(self) -> (Kind, Temperature)? {
+  @loadings.read(@loadings.size(), latest => (latest.kind, latest.temperature))
 }
 
 pub fn State.is_held(self, piece: Piece) -> Bool {

@@ -194,6 +194,27 @@ test "only the held load is confirmed, less the pots that have been set aside" {
   expect tess_breaks(held, db => force_load(edit db, 1, [3])) == "nothing"
 }
 
+test "a load is confirmed at the temperature that it was held at, even if its pots accept another" {
+  var db = studio()
+  _ = db.pots.update(2, pot => { pot.details.highest = 1260 })
+  shelves = [Shelf { height: 10, pieces: db.waiting() }]
+  db.loadings.put(1, Loading { kiln: small_kiln, kind: :glaze, temperature: 1240, shelves })
+  move_to(edit db, 2, :being_loaded)
+  (temperature, rule) = each((1240, "nothing"), (1220, "only the held load is confirmed"))
+  expect tess_breaks(db, after => {
+    after.loads.put(1, Load {
+      kiln: small_kiln,
+      kind: :glaze,
+      temperature,
+      shelves,
+      confirmed_at: Moment.epoch(),
+      last_ticket: 2,
+    })
+
+    move_to(edit after, 2, :loaded(1))
+  }) == rule
+}
+
 test "the kiln holds one load at a time, which stays as it was" {
   rule = "the kiln holds one load at a time"
   expect tess_breaks(holding(firing(), [3]), db => force_load(edit db, 2, [3])) == rule

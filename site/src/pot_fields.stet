@@ -74,8 +74,18 @@ view FiringFields(edit pot: Draft<Details>) {
         </label>
       </div>
       <Field label="Temperature (°C)" value={edit @pot.temperature} inputmode="numeric" required/>
-      <Field label="Lowest (°C)" value={edit @pot.lowest} placeholder={@pot.temperature.text()} inputmode="numeric"/>
-      <Field label="Highest (°C)" value={edit @pot.highest} placeholder={@pot.temperature.text()} inputmode="numeric"/>
+      <Field
+        label="Lowest (°C)"
+        value={edit @pot.lowest}
+        placeholder={@pot.temperature.text()}
+        inputmode="numeric"
+      />
+      <Field
+        label="Highest (°C)"
+        value={edit @pot.highest}
+        placeholder={@pot.temperature.text()}
+        inputmode="numeric"
+      />
     </div>
     <small class="muted">
       "Give the temperature that you prefer. If the pot can take a range, it can share more loads."
