@@ -22,6 +22,9 @@ test "each route keeps users apart" with scenarios {
     :shared("/_calls/loads/upcoming"),
     :shared("/_calls/firings/*"),
     :shared("/_calls/shelf_list/everything"),
+
+    // A load's temperature depends on others' pots. `mine` claims that its rows are the user's own.
+    :shared_reply("/_calls/pots/mine"),
   ])
 }
 

@@ -1,6 +1,7 @@
 // The record of the loads that have been confirmed.
 import calls
 import server/backend { User }
+import ../share/measures { Kind }
 import ./load { Load }
 import ./plan_rules { is_up_to_date, labels_its_pots, shows }
 import ./plans { Plan }
@@ -13,6 +14,7 @@ pub data Firing { number: Int, plan: Plan, confirmed_at: Moment, unloaded_at: Mo
 pub data FiringRow {
   number: Int,
   confirmed_at: Moment,
+  kind: Kind,
   temperature: Int,
   pot_count: Int,
   own_count: Int,
@@ -77,6 +79,7 @@ fn summary(whole: Firing) -> FiringRow {
   FiringRow {
     number: whole.number,
     confirmed_at: whole.confirmed_at,
+    kind: whole.plan.kind,
     temperature: whole.plan.temperature,
     pot_count: pots.size,
     own_count: pots.count(pot => pot.is_mine),

@@ -20,11 +20,12 @@ test "the log has each firing, newest first, as it was when it was loaded" with 
 
     tab = bo.open_tab("/firings")
     cells = tab.texts(css("tbody td, tbody th"))
-    expect cells[..6] == ["Firing 2", "Mar 3, 2027", "1000 °C", "1", "0", "In the kiln"]
-    expect cells[6..] == ["Firing 1", "Mar 1, 2027", "1220 °C", "4", "2", "All came out well"]
+    expect cells[..7] == ["Firing 2", "Mar 3, 2027", "Glaze", "1000 °C", "1", "0", "In the kiln"]
+    expect cells[7..]
+      == ["Firing 1", "Mar 1, 2027", "Glaze", "1220 °C", "4", "2", "All came out well"]
     tab.click("Firing 1")
     expect tab.is_visible("Loaded Mar 1, 2027, and unloaded Mar 3, 2027")
-    expect tab.texts(css(".stats dd")) == ["1220 °C", "4", "2 of 4", "34 of 40 cm"]
+    expect tab.texts(css(".stats dd")) == ["Glaze at 1220 °C", "4", "2 of 4", "34 of 40 cm"]
   })
 }
 

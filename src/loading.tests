@@ -122,7 +122,7 @@ test "a technician who has just set a pot aside can confirm the rest at once" wi
     take_off(tab, "Mug #2", "cracked")
     wait(each(0s, 1m))
     tab.click("Confirm this load")
-    expect tab.is_visible("Fire 3 pots at 1220 °C?")
+    expect tab.is_visible("Fire 3 pots as glaze at 1220 °C?")
     tab.click("Confirm")
     expect sheet(tab, ".in-kiln") == "Shelf 2 | #1 Vase | #4 Tile | Shelf 1 (bottom) | #3 Bowl"
   })

@@ -32,7 +32,7 @@ pub fn busy_studio() -> Studio {
 test "the proposal's figures and sheet match the load" with test_tabs {
   play(() => {
     tab = busy_studio().ann.open_tab("/kiln")
-    expect tab.texts(css(".stats dd")) == ["1220 °C", "4", "2 of 4", "34 of 40 cm"]
+    expect tab.texts(css(".stats dd")) == ["Glaze at 1220 °C", "4", "2 of 4", "34 of 40 cm"]
     expect tab.texts(css(".shelf h3")) == ["Shelf 2", "Shelf 1 (bottom)"]
     expect tab.texts(css(".shelf-heading small"))
       == ["24 cm tall · 350 of 400 cm²", "6 cm tall · 350 of 400 cm²"]
@@ -192,7 +192,7 @@ test "a change that comes while the technician is being asked isn't confirmed un
     tab = tess.open_tab("/kiln")
     tab.click("Start loading")
     tab.click("Confirm this load")
-    expect tab.is_visible("Fire 4 pots at 1220 °C?")
+    expect tab.is_visible("Fire 4 pots as glaze at 1220 °C?")
     tess.send(Server.shelf_list.set_aside(seen_pot(ann, 6), "Cracked"))
 
     // If the page behind the question has lost the bowl by then, it refuses without asking the
@@ -203,7 +203,7 @@ test "a change that comes while the technician is being asked isn't confirmed un
     expect tab.screen().contains(refusal) and ann.send(Server.firings.in_kiln()) is none
 
     tab.click("Confirm this load")
-    expect tab.is_visible("Fire 3 pots at 1220 °C?")
+    expect tab.is_visible("Fire 3 pots as glaze at 1220 °C?")
     tab.click("Confirm")
     expect tab.texts(css(".in-kiln .name")) == ["#2 Vase", "#5 Jug", "#4 Plate"]
   })
@@ -337,7 +337,7 @@ test "once the kiln is unloaded, the next load can be confirmed" with test_tabs 
     expect tab.count(css(".in-kiln")) == 0
     tab.click("Start loading")
     tab.click("Confirm this load")
-    expect tab.is_visible("Fire 1 pot at 1000 °C?")
+    expect tab.is_visible("Fire 1 pot as glaze at 1000 °C?")
     tab.click("Confirm")
     expect tab.texts(css(".in-kiln .name")) == ["#3 Cup"]
     expect tab.texts(css(".next-load .name")) == ["#7 Planter"]

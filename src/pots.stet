@@ -1,6 +1,7 @@
 // What a member does with their own pots.
 import calls { Edit, Seen }
 import server/backend { Tx, User }
+import ../share/measures { Temperature }
 import ./access
 import ./planner
 import ./pot { Details, Pot }
@@ -17,17 +18,28 @@ pub data OwnPot {
   details: Details,
   listed_at: Moment,
   place: Whereabouts,
+  load_temperature: Temperature?,
   may_change: Bool,
   may_put_back: Bool,
 }
 
 export query mine(user: User, db: State) -> List<OwnPot> {
+  claim if succeeds {
+    every own in result {
+      db.pots.row(own.ticket) is some(saved)
+        and saved.owner_id == user.id
+        and own.details == saved.details
+        and own.load_temperature == whereabouts.load_temperature(db, saved)
+    }
+  }
+
   (turns, held) = (whereabouts.turns(db), db.held_shelves())
   access.own_pots(db, user).map(((ticket, saved)) => OwnPot {
     ticket,
     details: saved.details,
     listed_at: saved.listed_at,
     place: whereabouts.locate(db, turns, held, ticket, saved),
+    load_temperature: whereabouts.load_temperature(db, saved),
     may_change: access.pot_refusal(user, saved, :change) is none,
     may_put_back: access.pot_refusal(user, saved, :put_back) is none,
   })

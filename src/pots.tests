@@ -49,7 +49,8 @@ test "a member lists a pot, gets the next ticket, and sees only their own" with 
     tab.click("Add to the queue")
     expect tab.is_visible("Listed. Put ticket #2 with your pot.")
     expect tab.texts(css(".pot h3")) == ["Jug"]
-    expect tab.texts(css(".pot .measures")) == ["#2 · 18 cm tall · 150 cm² · 1220 °C"]
+    expect tab.texts(css(".pot :is(.measures, .firing)"))
+      == ["#2 · 18 cm tall · 150 cm²", "Glaze, 1220 °C"]
   })
 }
 
@@ -181,7 +182,8 @@ test "a member edits a pot and removes it, and its ticket isn't used again" with
     tab.click("Edit Jug #1")
     tab.type("Height (cm)", "21")
     tab.click("Save")
-    expect tab.texts(css(".pot .measures")) == ["#1 · 21 cm tall · 150 cm² · 1220 °C"]
+    expect tab.texts(css(".pot :is(.measures, .firing)"))
+      == ["#1 · 21 cm tall · 150 cm²", "Glaze, 1220 °C"]
 
     tab.click("Remove Jug #1")
     tab.click("Keep it")

@@ -47,12 +47,15 @@ fn send(mailer: Mailer, site_url: Href, notice: Notice) {
 
   address = smtp.Address.parse_international(maker.name)
     else fail jobs.give_up(error.other("a maker's address can't be mailed"))
+  fired_as = database.state().loads
+      .read(notice.firing, load => "{load.kind.name} at {load.temperature} °C")
+    else panic("a load is never removed")
   link: Href = "{site_url}/firings/{notice.firing}"
   message = smtp.Mail {
     sender: smtp.Mailbox { name: "Waiting for the Kiln", address: mailer.sender },
     to: [smtp.Mailbox { name: "", address }],
     subject: "Your pots are out of the kiln",
-    text: "Ready to collect from firing {notice.firing}:\n\n{lines.join("")}\n{link}\n",
+    text: "Ready to collect from firing {notice.firing} ({fired_as}):\n\n{lines.join("")}\n{link}\n",
   }
 
   jobs.require_sent(mail.try_send_smtp(mailer.relay, "", message))

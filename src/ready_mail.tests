@@ -24,7 +24,7 @@ test "each maker gets one mail about their own pots, when the kiln is unloaded" 
     wait(1m)
     expect ["ann", "bo", "tess"].map(name => mail_count(since, name)) == [1, 1, 0]
     expect last_as_reply(since.outgoing_calls("MAIL ann@example.com")).body.lines() == [
-      "Ready to collect from firing 1:",
+      "Ready to collect from firing 1 (glaze at 1220 °C):",
       "",
       "#4 Plate",
       "#6 Bowl",

@@ -23,8 +23,8 @@ test "the list has every unfired pot, oldest first, with a count for each temper
     confirm_next(tess)
     tab.reload()
     expect tab.texts(css(".pot-name")) == ["#1 Urn", "#3 Cup", "#7 Planter"]
-    expect tab.texts(css("tbody tr:last-child > *"))[..7]
-      == ["#7 Planter", "ann", "1220 °C", "20 cm", "300 cm²", "now", "After 1 other load"]
+    expect tab.texts(css("tbody tr:last-child > *"))[..8]
+      == ["#7 Planter", "ann", "Glaze", "1220 °C", "20 cm", "300 cm²", "now", "After 1 other load"]
     tab.type("Search", "cup")
     expect tab.texts(css(".pot-name")) == ["#3 Cup"]
     expect not tab.is_visible("Set aside Cup #3")
@@ -46,7 +46,7 @@ test "a row of either table is found by what any of its cells says" with test_ta
     Studio { tess, bo, .. } = busy_studio()
     fire_next(tess, "All came out well")
     confirm_next(tess)
-    (address, time_column) = each(("/shelf", 6), ("/firings", 2))
+    (address, time_column) = each(("/shelf", 7), ("/firings", 2))
     tab = bo.open_tab(address)
     first_cells = css("tbody tr > :first-child")
     for row, name in tab.texts(first_cells) {

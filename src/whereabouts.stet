@@ -1,4 +1,5 @@
 // Where a pot is, or when its turn will come.
+import ../share/measures { Temperature }
 import ./forecast
 import ./planner
 import ./pot { Pot, Reason }
@@ -68,6 +69,21 @@ pub fn locate(
     :being_loaded => :being_loaded(shelf_number(held, ticket))
     :loaded(number) => in_load(db, number, ticket)
     :collected(number) => :collected(number)
+  }
+}
+
+// This is none until the pot is being loaded.
+pub fn load_temperature(db: State, pot: Pot) -> Temperature? {
+  claim result == match pot.stage {
+    :waiting | :set_aside(_) => none
+    :being_loaded => db.loadings.row(db.loadings.size())?.temperature
+    :loaded(number) | :collected(number) => db.loads.row(number)?.temperature
+  }
+
+  match pot.stage {
+    :waiting | :set_aside(_) => none
+    :being_loaded => (try db.held_firing()).1
+    :loaded(number) | :collected(number) => db.loads.read(number, load => load.temperature)
   }
 }
 

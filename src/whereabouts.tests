@@ -80,7 +80,8 @@ test "a pot that's fired again keeps its size, and joins the back at a new tempe
     expect tab.value("Temperature (°C)") == ""
     tab.click("Earthenware")
     tab.click("Add to the queue")
-    expect tab.texts(css(".measures")).last() == "#8 · 24 cm tall · 200 cm² · 1060 °C"
+    expect tab.texts(css(".measures")).last() == "#8 · 24 cm tall · 200 cm²"
+    expect tab.texts(css(".pot .firing")).last() == "Glaze, 1060 °C"
     expect statuses(tab).ends_with("Waiting (1) | Vase | After 2 other loads")
   })
 }

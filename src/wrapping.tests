@@ -25,7 +25,12 @@ fn long_winded_admin() -> TestClient {
   _ = admin.send(Server.account.rename(Edit.of(Text("Admin"), unbroken(100))))
   admin.send(Server.people.invite(unbroken(100), "{unbroken(64)}@example.com", :member))
   for _ in 0..4 {
-    _ = admin.send(Server.pots.add(Details { ..sized(pot_name, 38, 400), note: unbroken(300) }))
+    _ = admin.send(Server.pots.add(Details {
+      ..sized(pot_name, 38, 400),
+      lowest: 1200,
+      highest: 1260,
+      note: unbroken(300),
+    }))
   }
 
   fire_next(admin, unbroken(300))
@@ -79,5 +84,18 @@ test "whatever people type wraps, on every screen and in every dialog" with test
     }
 
     expect found == []
+  })
+}
+
+test "a pot's kind and range stay on one line on a phone, even beside its badges" with test_tabs {
+  set_time_limit(2m)
+  play(() => {
+    tab = long_winded_admin().open_tab("/")
+    tab.resize(360, 800)
+    for address in ["/", "/kiln", "/firings/1"] {
+      tab.visit(address)
+      lines = tab.bounding_boxes(css(".firing"))
+      expect not lines.is_empty() and lines.all(box => box.height < 25.0)
+    }
   })
 }

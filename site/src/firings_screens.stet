@@ -7,13 +7,17 @@ import ./layout { Studio }
 import ./plan_view { PlanView }
 
 // The table searches its data and not its cells, so `words` has the rest of what they say.
-data Row { firing: FiringRow, words: Text }
+data Row { firing: FiringRow, kind: Text, words: Text }
 
 Row is fields.Fields
 
 fn row_of(firing: FiringRow) -> Row {
   status = if firing.is_in_kiln { "In the kiln" } else { "" }
-  Row { firing, words: "Firing {firing.number} {firing.temperature} °C {status}" }
+  Row {
+    firing,
+    kind: firing.kind.label,
+    words: "Firing {firing.number} {firing.temperature} °C {status}",
+  }
 }
 
 view FiringsScreen() at "/firings" in Studio {
@@ -22,6 +26,7 @@ view FiringsScreen() at "/firings" in Studio {
   live columns = [
     data_table.column("firing.number", "Firing", also_shows: ["words"]),
     data_table.column("firing.confirmed_at", "Loaded"),
+    data_table.column("kind", "Kind", filter: true),
     data_table.column("firing.temperature", "Temperature", filter: true),
     data_table.column("firing.pot_count", "Pots"),
     data_table.column("firing.own_count", "Yours"),
@@ -41,6 +46,7 @@ view FiringCell(row: FiringRow, field: Str) {
   match field {
     "firing.number" => <a class="row-link" href="/firings/{row.number}">"Firing {row.number}"</a>
     "firing.confirmed_at" => "{locale.moment_date(row.confirmed_at)}"
+    "kind" => "{row.kind.label}"
     "firing.temperature" => "{row.temperature} °C"
     "firing.pot_count" => "{row.pot_count}"
     "firing.own_count" => "{row.own_count}"

@@ -83,7 +83,12 @@ pub view NextLoad(proposal: Plan?, is_technician: Bool, is_kiln_empty: Bool, on.
       if is_technician and is_kiln_empty and proposal is some(plan) { <StartButton plan={plan}/> }
     </header>
     if proposal is some(plan) {
-      <PlanView plan={plan} may_set_aside={is_technician} on.set_aside={on.set_aside(value)}/>
+      <PlanView
+        plan={plan}
+        is_proposal={true}
+        may_set_aside={is_technician}
+        on.set_aside={on.set_aside(value)}
+      />
     } else {
       <p class="empty">"No pot that fits the kiln is waiting."</p>
     }
@@ -122,7 +127,7 @@ view ConfirmButton(held: HeldLoad) {
     class="primary"
     on.click={
       is_sure = await dialog.confirm(
-        "Fire {pot_count(held.plan).with_noun("pot", "pots")} at {held.plan.temperature} °C?",
+        "Fire {pot_count(held.plan).with_noun("pot", "pots")} as {held.plan.kind.name} at {held.plan.temperature} °C?",
         detail: "Confirm once they're all in the kiln. This can't be undone.",
         accept: "Confirm",
       )

@@ -1,5 +1,6 @@
 // A load's figures, its drawing, and a sheet to load it from.
 import ../../src/plans { PlacedPot, Plan, PlanShelf }
+import ./firing_words { pot_firing, range_of }
 import ./kiln_picture { KilnPicture }
 import ./pot_picture { PotPicture }
 import ./set_aside { SetAsideButton }
@@ -9,10 +10,11 @@ pub fn pot_count(plan: Plan) -> Int { plan.shelves.sum(shelf => shelf.pots.size)
 pub view PlanView(
   plan: Plan,
   is_hot: Bool = false,
+  is_proposal: Bool = false,
   may_set_aside: Bool = false,
   on.set_aside: Int,
 ) {
-  <Figures plan={plan}/>
+  <Figures plan={plan} is_proposal={is_proposal}/>
   <div class="plan">
     <figure>
       <KilnPicture plan={plan} is_hot={is_hot}/>
@@ -33,11 +35,24 @@ pub view PlanView(
   </div>
 }
 
-view Figures(plan: Plan) {
+// Returns none if the pots have only one temperature in common.
+fn shared_range(plan: Plan) -> (Int, Int)? {
+  ranges = plan.shelves.flat_map(shelf => shelf.pots.map(pot => range_of(pot.details)))
+  (lowest, highest) = (try ranges.map(it => it.0).max(), try ranges.map(it => it.1).min())
+  if lowest < highest { (lowest, highest) } else { none }
+}
+
+view Figures(plan: Plan, is_proposal: Bool) {
   height_used = plan.shelves.sum(shelf => shelf.height + plan.kiln.spacing)
 
   <dl class="stats">
-    <div><dt>"Temperature"</dt><dd>"{plan.temperature} °C"</dd></div>
+    <div>
+      <dt>"Firing"</dt>
+      <dd>"{plan.kind.label} at " <span class="degrees">"{plan.temperature} °C"</span></dd>
+      if is_proposal and shared_range(plan) is some((lowest, highest)) {
+        <dd>"Its pots share {lowest}–{highest} °C"</dd>
+      }
+    </div>
     <div><dt>"Pots"</dt><dd>"{pot_count(plan)}"</dd></div>
     <div><dt>"Shelves"</dt><dd>"{plan.shelves.size} of {plan.kiln.shelf_count}"</dd></div>
     <div><dt>"Height used"</dt><dd>"{height_used} of {plan.kiln.height} cm"</dd></div>
@@ -84,5 +99,6 @@ view PotLine(pot: PlacedPot, is_oldest: Bool, may_set_aside: Bool, on.set_aside:
         on.ask={on.set_aside(pot.ticket)}
       />
     }
+    <small class="firing">{pot_firing(pot.details)}</small>
   </li>
 }

@@ -5,6 +5,7 @@ import widgets/dialog
 import widgets/relative_time { RelativeTime }
 import ../../src/pots { OwnPot, SeenPot }
 import ../../src/shelf_list { SeenAside }
+import ./firing_words { pot_firing }
 import ./pot_forms { OpenForm }
 import ./pot_picture { PotPicture }
 import ./pot_status { Phase, StatusBadge, explanation, phase_of }
@@ -19,8 +20,9 @@ pub view PotCard(own: OwnPot, on.open: OpenForm) {
       <div>
         <h3>{@details.name}</h3>
         <p class="measures muted">
-          "#{own.ticket} · {@details.height} cm tall · {@details.area} cm² · {@details.temperature} °C"
+          "#{own.ticket} · {@details.height} cm tall · {@details.area} cm²"
         </p>
+        <p class="firing muted">{pot_firing(@details)}</p>
       </div>
     </div>
     <Progress own={own}/>
@@ -39,6 +41,10 @@ view Progress(own: OwnPot) {
       else => <span class="muted">"Listed " <RelativeTime at={own.listed_at} is_past={true}/></span>
     }
   </p>
+  if own.load_temperature is some(temperature) {
+    verb = if own.place is :ready(_) | :collected(_) { "Fired" } else { "Its load is fired" }
+    <p class="fired-at">"{verb} at {temperature} °C"</p>
+  }
   if explanation(own.place) is some(why) { <p class="why">{why}</p> }
   if own.place is :set_aside(_) and not own.may_put_back {
     <p class="why muted">"Ask a technician to put it back."</p>

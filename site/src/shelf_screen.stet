@@ -4,21 +4,27 @@ import extra/data_table { DataTable }
 import widgets/relative_time { RelativeTime }
 import ../../src/pots { SeenPot }
 import ../../src/shelf_list { ListedPot, SeenAside }
+import ./firing_words { temperatures }
 import ./layout { Studio }
 import ./pot_picture { PotPicture }
 import ./pot_status { StatusBadge, explanation, summary }
 import ./set_aside { PutBackButton, SetAsideButton, SetAsideDialogs }
 
-// The table filters by `status`. It searches its data and not its cells, so `words` has the rest of
-// what they say.
-data Row { pot: ListedPot, status: Text, words: Text }
+// The table filters by `kind` and `status`. It searches its data and not its cells, so `words` has
+// the rest of what they say.
+data Row { pot: ListedPot, kind: Text, status: Text, words: Text }
 
 Row is fields.Fields
 
 fn row_of(pot: ListedPot) -> Row {
-  measures = "{pot.details.temperature} °C {pot.details.height} cm {pot.details.area} cm²"
+  measures = "{temperatures(pot.details)} {pot.details.height} cm {pot.details.area} cm²"
   why = explanation(pot.place) else ""
-  Row { pot, status: summary(pot.place), words: "#{pot.ticket} {measures} {why}" }
+  Row {
+    pot,
+    kind: pot.details.kind.label,
+    status: summary(pot.place),
+    words: "#{pot.ticket} {measures} {why}",
+  }
 }
 
 view ShelfScreen() at "/shelf" in Studio {
@@ -27,6 +33,7 @@ view ShelfScreen() at "/shelf" in Studio {
   live columns = [
     data_table.column("pot.details.name", "Pot", cell_class: "wrap", also_shows: ["words"]),
     data_table.column("pot.maker", "Maker", filter: true, cell_class: "wrap"),
+    data_table.column("kind", "Kind", filter: true),
     data_table.column("pot.details.temperature", "Temperature", filter: true),
     data_table.column("pot.details.height", "Height", cell_class: "wide-only"),
     data_table.column("pot.details.area", "Area", cell_class: "wide-only"),
@@ -82,7 +89,8 @@ view PotCell(pot: ListedPot, field: Str, edit setting_aside: Int?) {
       "#{pot.ticket} {pot.details.name}"
     </span>
     "pot.maker" => "{pot.maker}"
-    "pot.details.temperature" => "{pot.details.temperature} °C"
+    "kind" => "{pot.details.kind.label}"
+    "pot.details.temperature" => "{temperatures(pot.details)}"
     "pot.details.height" => "{pot.details.height} cm"
     "pot.details.area" => "{pot.details.area} cm²"
     "pot.listed_at" => <RelativeTime at={pot.listed_at} is_past={true}/>
