@@ -122,6 +122,40 @@ test "bisque and glaze are fired apart, even at one temperature" with test_tabs 
   })
 }
 
+fn form_after(tab: BrowserTab, button: Str) -> List<Text> {
+  tab.click(button)
+  fields: List<Text> = [
+    "Name", "Height (cm)", "Shelf area (cm²)", "Kind of firing", "Temperature (°C)", "Lowest (°C)",
+    "Highest (°C)",
+  ]
+  values = fields.map(field => tab.value(field))
+  tab.click("Cancel")
+  values
+}
+
+test "a copy has the same firing, except that a bisqued pot comes back for glaze" with test_tabs {
+  play(() => {
+    Studio { tess, ann, .. } = bisque_and_glaze()
+    tab = ann.open_tab("/")
+    expect form_after(tab, "List another: Bowl #1")
+      == ["Bowl", "10", "100", "bisque", "1000", "980", "1060"]
+    expect form_after(tab, "List another: Mug #3") == ["Mug", "10", "100", "bisque", "1040", "", ""]
+    fire_next(tess)
+    if each(false, true) { ann.send(Server.pots.collect(1)) }
+    tab.reload()
+    expect form_after(tab, "Fire again: Bowl #1") == ["Bowl", "10", "100", "glaze", "", "", ""]
+    tile: List<Text> = ["Tile", "10", "100", "glaze", "1000", "980", "1060"]
+    expect form_after(tab, "List another: Tile #2") == tile
+
+    fire_next(tess)
+    tab.reload()
+    expect form_after(tab, "Fire again: Tile #2") == tile
+    expect form_after(tab, "List a pot").all(value => value == "")
+    for button in ["Fire again: Tile #2", "Add to the queue"] { tab.click(button) }
+    expect seen_pot(ann, 4).value.details == ranged("Tile", 1000, 980, 1060)
+  })
+}
+
 test "cards, the list and the sheet give each pot's firing, and the list is searched by kind"
     with test_tabs {
   play(() => {

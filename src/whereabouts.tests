@@ -77,7 +77,7 @@ test "a pot that's fired again keeps its size, and joins the back at a new tempe
     fire_next(tess)
     tab = bo.open_tab("/")
     tab.click("Fire again: Vase #2")
-    expect tab.value("Temperature (°C)") == ""
+    expect tab.value("Temperature (°C)") == "1220"
     tab.click("Earthenware")
     tab.click("Add to the queue")
     expect tab.texts(css(".measures")).last() == "#8 · 24 cm tall · 200 cm²"

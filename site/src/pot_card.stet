@@ -58,6 +58,12 @@ table copy_label(phase: Phase) -> Str? {
   :being_loaded or :in_kiln or :held_up => none
 }
 
+// A pot that has had its bisque firing comes back glazed.
+fn copy_form(own: OwnPot) -> OpenForm {
+  is_bisqued = own.details.kind is :bisque and own.place is :ready(_) | :collected(_)
+  if is_bisqued { :glazing(own.details) } else { :adding(own.details) }
+}
+
 view Buttons(own: OwnPot, on.open: OpenForm) {
   live label = "{own.details.name} #{own.ticket}"
 
@@ -90,7 +96,7 @@ view Buttons(own: OwnPot, on.open: OpenForm) {
       <button
         class="ghost small"
         aria-label="{copying}: {@label}"
-        on.click={on.open(:adding(own.details))}
+        on.click={on.open(copy_form(own))}
       >
         <Icon name={icons.copy_plus}/>
         {copying}

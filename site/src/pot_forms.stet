@@ -6,12 +6,13 @@ import ../../src/pot { Details }
 import ../../src/pots { OwnPot }
 import ./pot_fields { PotFields }
 
-pub type OpenForm = adding(like: Details?) | editing(ticket: Int)
+pub type OpenForm = adding(like: Details?) | glazing(bisqued: Details) | editing(ticket: Int)
 
 // The screen holds this, and not a pot's card, so that a form stays open if its pot moves on.
 pub view PotDialog(edit open_form: OpenForm?, mine: List<OwnPot>) {
   match @open_form {
     some(:adding(like)) => <NewPotDialog like={like} on.close={@open_form = none}/>
+    some(:glazing(bisqued)) => <NewPotDialog like={bisqued} is_for_glazing={true} on.close={@open_form = none}/>
     some(:editing(ticket)) => if mine.first_where(it => it.ticket == ticket) is some(own) {
       <EditPotDialog ticket={ticket} details={own.details} on.close={@open_form = none}/>
     }
@@ -19,15 +20,23 @@ pub view PotDialog(edit open_form: OpenForm?, mine: List<OwnPot>) {
   }
 }
 
-// The form can begin `like` another pot. Its temperature isn't copied, since a glaze firing at the
-// bisque's would be an easy slip.
-view NewPotDialog(like: Details?, on.close) {
+// The form can begin `like` another pot. If it's for glazing that one, the temperatures aren't
+// copied, since a glaze firing at the bisque's would be an easy slip.
+view NewPotDialog(like: Details?, is_for_glazing: Bool = false, on.close) {
   var draft = Draft<Details>.blank().preset((edit new) => if like is some(other) {
     new.name.set(other.name)
     new.shape.set(other.shape)
     new.color.set(other.color)
     new.height.set(other.height)
     new.area.set(other.area)
+    if is_for_glazing {
+      new.kind.set(:glaze)
+    } else {
+      new.kind.set(other.kind)
+      new.temperature.set(other.temperature)
+      new.lowest.set(other.lowest)
+      new.highest.set(other.highest)
+    }
   })
 
   <dialog.Dialog aria-label="List a pot" class="form-dialog" on.close={on.close()}>
