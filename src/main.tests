@@ -10,7 +10,7 @@ import ./shelf_list
 // Starts the server and runs a scene. Put any settings that the server needs here, as in "LIMIT=5".
 pub fn play(scene: fn()) { scenarios.run(main, settings: test_settings(), scene) }
 
-fn test_settings() -> List<Text> {
+pub fn test_settings() -> List<Text> {
   [
     "ADMIN_EMAIL=admin@example.com",
     "ADMIN_PASSWORD=a-password",
