@@ -2,7 +2,7 @@
 // each person is told after every step.
 import calls { Edit, Seen }
 import server/scenarios { TestClient, kill, start }
-import ../share/measures { Kiln }
+import ../share/measures { Kiln, Kind }
 import ./account { joined, signed_in }
 import ./firings
 import ./kiln { set_kiln, small_kiln, technician_with_kiln }
@@ -19,11 +19,14 @@ import ./whereabouts { Whereabouts }
 type Person = ann | bo | tess  // Tess is the technician.
 type Ticket = Int where 1 <= it <= 6
 
-table Sample | height: Int | area: Int | temperature: Int {
-  cup        | 8           | 60        | 1000
-  plate      | 3           | 250       | 1220
-  vase       | 24          | 200       | 1220
-  urn        | 39          | 400       | 1220
+table Sample | height: Int | area: Int | kind: Kind | temperature: Int | lowest: Int
+    | highest: Int {
+  cup   | 8  | 60  | :bisque | 1000 | 1000 | 1000
+  tile  | 2  | 100 | :glaze  | 1000 | 980  | 1220
+  plate | 3  | 250 | :glaze  | 1220 | 1220 | 1220
+  bowl  | 6  | 100 | :glaze  | 1280 | 1250 | 1300
+  vase  | 24 | 200 | :glaze  | 1240 | 1200 | 1260
+  urn   | 39 | 400 | :glaze  | 1220 | 1220 | 1220
 }
 
 type Step =
@@ -51,6 +54,7 @@ data PlainPot {
   place: Place = :queue,
   reason: Text = "",
   has_seen_a_load: Bool = false,
+  firing: (Kind, Int)? = none,  // that of the last loading which started with it
 }
 
 // A pot's ticket is its position, counted from 1.
@@ -62,7 +66,11 @@ data PlainStudio {
 }
 
 fn details_of(sample: Sample) -> Details {
-  sized(sample.name, sample.height, sample.area, sample.temperature)
+  Details {
+    ..sized(sample.name, sample.height, sample.area, sample.temperature, sample.kind),
+    lowest: sample.lowest,
+    highest: sample.highest,
+  }
 }
 
 fn PlainStudio.client(self, who: Person) -> TestClient { @clients[Int(who)] }
@@ -157,6 +165,7 @@ fn PlainStudio.take_step(edit self, step: Step) {
       accepted = accepts(() => start_next(@client(:tess)))
       for ticket in tickets {
         @move(ticket, :held, not is_loaded and not is_loading, accepted)
+        if accepted { @pots[ticket - 1].firing = @firing_for(tickets) }
       }
     }
     :stop => if is_loading {
@@ -194,10 +203,30 @@ fn PlainStudio.take_step(edit self, step: Step) {
   }
 }
 
+// Tries every temperature, and returns none if these pots can't be fired together.
+fn PlainStudio.firing_for(self, tickets: [Int]) -> (Kind, Int)? {
+  oldest = @pots[(try tickets.min()) - 1].details
+  together = tickets.map(ticket => @pots[ticket - 1].details)
+  var accepted = List<Int>()
+  for temperature in 500..=1400 {
+    if together.all(
+      it => it.kind == oldest.kind
+        and (it.lowest else it.temperature) <= temperature <= (it.highest else it.temperature)
+    ) {
+      accepted.push(temperature)
+    }
+  }
+
+  (oldest.kind, try accepted.min_by(it => (it - oldest.temperature).abs()))
+}
+
+fn firing_of(plan: Plan?) -> (Kind, Int)? { plan.map(it => (it.kind, Int(it.temperature))) }
+
 // Returns the proposal's tickets. Which of the newer pots it takes is left to the planner.
 fn PlainStudio.proposed(self) -> List<Int> {
   oldest = @pots.find_where(pot => pot.place is :queue and @fits(pot.details))
-  shelves = @client(:ann).send(Server.loads.proposal())?.shelves else []
+  plan = @client(:ann).send(Server.loads.proposal())
+  shelves = plan?.shelves else []
   shown = shelves.flat_map(shelf => shelf.pots)
   expect shown.map(it => it.ticket - 1).min() == oldest
   expect shelves.sum(shelf => (shelf.pots.map(it => it.details.height).max() else 0) + 2)
@@ -205,9 +234,9 @@ fn PlainStudio.proposed(self) -> List<Int> {
   expect shelves.all(shelf => shelf.pots.sum(it => it.details.area) <= 400)
   for it in shown {
     expect @pots[it.ticket - 1].place is :queue and @pots[it.ticket - 1].details == it.details
-    expect it.details.temperature == shown[0].details.temperature
   }
 
+  expect firing_of(plan) == @firing_for(shown.map(it => it.ticket))
   shown.map(it => it.ticket)
 }
 
@@ -241,6 +270,13 @@ fn PlainStudio.compare(self) {
       pot = @pots[it.ticket - 1]
       expect it.details == pot.details and place_of(it.place) == pot.place
       if it.place is :set_aside(reason) { expect reason == pot.reason }
+      fired_at = if pot.place is :queue | :aside {
+        none
+      } else {
+        pot.firing.map(firing => firing.1)
+      }
+
+      expect it.load_temperature.map(degrees => Int(degrees)) == fired_at
       expect it.may_change == (pot.place is :queue | :aside)
       expect (it.place == :due(1)) == next.has(it.ticket)
     }
@@ -254,10 +290,13 @@ fn PlainStudio.compare(self) {
       and (it.place == :due(1)) == next.has(it.ticket)
   )
 
-  expect tickets_in(@client(:ann).send(Server.loads.upcoming()).held?.plan)
-    == @tickets(pot => pot.place is :held)
-  expect tickets_in(@client(:ann).send(Server.firings.in_kiln())?.plan)
-    == @tickets(pot => pot.place is :kiln)
+  @compare_load(@client(:ann).send(Server.loads.upcoming()).held?.plan, :held)
+  @compare_load(@client(:ann).send(Server.firings.in_kiln())?.plan, :kiln)
+}
+
+fn PlainStudio.compare_load(self, plan: Plan?, place: Place) {
+  expect tickets_in(plan) == @tickets(pot => pot.place == place)
+  expect @pots.all(pot => pot.place != place or pot.firing == firing_of(plan))
 }
 
 fn tickets_in(plan: Plan?) -> List<Int> {
