@@ -5,12 +5,12 @@ import ./load_rules {
   includes_the_oldest, can_share_a_firing, accepts, all_accept, is_the_firing_for, is_oldest_first,
   lets_none_overtake, stays_within, times_loaded,
 }
-import ./shelves { Piece, Shelf, pieces_on }
+import ./shelves { Degrees, Piece, Shelf, pieces_on }
 
 part proofs/planner
 
 // The temperatures that suit all the pots in a load so far.
-data Range { lowest: Temperature = 500, highest: Temperature = 1400 } where lowest <= highest
+data Range { lowest: Degrees = 500, highest: Degrees = 1400 } where lowest <= highest
 
 fn range_of(piece: Piece) -> Range { Range { lowest: piece.lowest, highest: piece.highest } }
 

@@ -8,9 +8,9 @@ fn queue(pots: [(Int, Int, Int)]) -> List<Piece> {
       height: pots[i].0,
       area: pots[i].1,
       kind: :glaze,
-      temperature: pots[i].2,
-      lowest: pots[i].2,
-      highest: pots[i].2,
+      temperature: u16(pots[i].2),
+      lowest: u16(pots[i].2),
+      highest: u16(pots[i].2),
     }
   })
 }
@@ -87,7 +87,7 @@ test "it gets that room even if the newer pot is narrower" {
 }
 
 // Pots of these sizes that accept 1200 to 1260, but for those that are given their one temperature.
-fn ranged(sizes: [(Int, Int)], narrow: [(Int, Int)]) -> List<Piece> {
+fn ranged(sizes: [(Int, Int)], narrow: [(Int, u16)]) -> List<Piece> {
   var waiting = queue(sizes.map(((height, area)) => (height, area, 1220)))
   for edit piece in waiting { piece = Piece { ..piece, lowest: 1200, highest: 1260 } }
   for (ticket, only) in narrow {
@@ -169,8 +169,8 @@ pub fn sample_queue(samples: [Sample]) -> List<Piece> {
   var waiting = queue(samples.map(it => (it.height, it.width * it.width, 1200 + 10 * it.warmth)))
   for i, edit piece in waiting {
     if samples[i].is_bisque { piece.kind = :bisque }
-    piece.lowest -= 10 * samples[i].below
-    piece.highest += 10 * samples[i].above
+    piece.lowest -= u16(10 * samples[i].below)
+    piece.highest += u16(10 * samples[i].above)
   }
 
   waiting

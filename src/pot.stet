@@ -60,9 +60,9 @@ pub fn Pot.piece(self, ticket: Int) -> Piece {
     height: @details.height,
     area: @details.area,
     kind: @details.kind,
-    temperature: @details.temperature,
-    lowest: @details.lowest else @details.temperature,
-    highest: @details.highest else @details.temperature,
+    temperature: u16(@details.temperature),
+    lowest: u16(@details.lowest else @details.temperature),
+    highest: u16(@details.highest else @details.temperature),
   }
 }
 

@@ -4,29 +4,33 @@ import ../share/measures { Area, Height, Kiln, Kind, Temperature }
 import ./earlier { PieceV1, guess_kind }
 import ./load_rules { includes, is_as_tall_as_its_tallest, stays_within, times_loaded }
 
+// A Temperature in two bytes. The planner spends most of its time copying pieces.
+pub type Degrees = u16 where 500 <= it <= 1400
+
 // All that matters about a pot when a load is planned. `temperature` is the one that it prefers.
 pub data Piece {
   ticket: Int,
   height: Height,
   area: Area,
   kind: Kind,
-  temperature: Temperature,
-  lowest: Temperature,
-  highest: Temperature,
+  temperature: Degrees,
+  lowest: Degrees,
+  highest: Degrees,
 } where lowest <= temperature <= highest
 
 pub Piece is store.Row {
   version = 2
   fn upgrade(take old: PieceV1) -> Piece {
     PieceV1 { ticket, height, area, temperature } = old
+    only = u16(temperature)
     Piece {
       ticket,
       height,
       area,
       kind: guess_kind(temperature),
-      temperature,
-      lowest: temperature,
-      highest: temperature,
+      temperature: only,
+      lowest: only,
+      highest: only,
     }
   }
 }

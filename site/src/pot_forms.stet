@@ -12,7 +12,11 @@ pub type OpenForm = adding(like: Details?) | glazing(bisqued: Details) | editing
 pub view PotDialog(edit open_form: OpenForm?, mine: List<OwnPot>) {
   match @open_form {
     some(:adding(like)) => <NewPotDialog like={like} on.close={@open_form = none}/>
-    some(:glazing(bisqued)) => <NewPotDialog like={bisqued} is_for_glazing={true} on.close={@open_form = none}/>
+    some(:glazing(bisqued)) => <NewPotDialog
+      like={bisqued}
+      is_for_glazing={true}
+      on.close={@open_form = none}
+    />
     some(:editing(ticket)) => if mine.first_where(it => it.ticket == ticket) is some(own) {
       <EditPotDialog ticket={ticket} details={own.details} on.close={@open_form = none}/>
     }
