@@ -24,9 +24,17 @@ pub fn all_accept(kind: Kind, temperature: Int, shelves: [Shelf]) -> Bool {
   shelves.all(shelf => shelf.pieces.all(piece => accepts(piece, kind, temperature)))
 }
 
+// No firing suits them both.
+pub spec fn clashes(piece: Piece, other: Piece) -> Bool {
+  piece.kind != other.kind or piece.highest < other.lowest or other.highest < piece.lowest
+}
+
+// Ranges that all meet each other have a temperature in common.
 pub spec fn can_share_a_firing(shelves: [Shelf]) -> Bool {
-  any kind: Kind {
-    any temperature: Int { all_accept(kind, temperature, shelves) }
+  every piece: Piece {
+    every other: Piece {
+      if includes(shelves, piece) and includes(shelves, other) { not clashes(piece, other) }
+    }
   }
 }
 
@@ -90,14 +98,12 @@ pub fn has_a_gap_for(kiln: Kiln, shelves: [Shelf], piece: Piece) -> Bool {
   })
 }
 
-// Each waiting piece is in the load, or has no gap, or no firing suits both it and the load.
+// Each waiting piece is in the load, or has no gap, or can't be fired with one that's in.
 pub spec fn leaves_no_gap(kiln: Kiln, waiting: [Piece], shelves: [Shelf]) -> Bool {
   every piece in waiting {
-    every temperature: Int {
-      if accepts(piece, piece.kind, temperature) and all_accept(piece.kind, temperature, shelves) {
-        includes(shelves, piece) or not has_a_gap_for(kiln, shelves, piece)
-      }
-    }
+    includes(shelves, piece)
+      or not has_a_gap_for(kiln, shelves, piece)
+      or any other: Piece { includes(shelves, other) and clashes(piece, other) }
   }
 }
 

@@ -26,6 +26,13 @@ export query proposal(user: User, db: State) -> Plan? {
       and labels_its_pots(plan, db, user.id)
   }
 
+  // No pot is proposed for a firing that its maker didn't ask for.
+  claim if succeeds and result is some(plan) {
+    every shelf in plan.shelves {
+      every shown in shelf.pots { records.suits(shown.details, plan.kind, plan.temperature) }
+    }
+  }
+
   kiln = try db.kiln
   describe_next(db, user.id, kiln, next_shelves(db, kiln))
 }

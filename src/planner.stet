@@ -2,8 +2,8 @@
 import ../share/measures { Kiln, Kind, Temperature }
 import ./load_rules {
   fits_by_itself, goes_before, has_a_gap_for, includes, leaves_no_gap, has_the_tallest_on_top,
-  includes_the_oldest, can_share_a_firing, accepts, all_accept, is_the_firing_for, is_oldest_first,
-  lets_none_overtake, stays_within, times_loaded,
+  includes_the_oldest, can_share_a_firing, clashes, accepts, all_accept, is_the_firing_for,
+  is_oldest_first, lets_none_overtake, stays_within, times_loaded,
 }
 import ./shelves { Degrees, Piece, Shelf, pieces_on }
 
@@ -20,6 +20,27 @@ fn Range.narrowed_by(self, piece: Piece) -> Range {
   proved require @meets(piece)
 
   Range { lowest: max(@lowest, piece.lowest), highest: min(@highest, piece.highest) }
+}
+
+spec fn could_join(kiln: Kiln, shelves: [Shelf], range: Range, piece: Piece) -> Bool {
+  range.meets(piece) and has_a_gap_for(kiln, shelves, piece)
+}
+
+// The range has been narrowed by the pieces that were added to the shelves, and by no others.
+spec fn is_narrowed(was: Range, range: Range, before: [Shelf], shelves: [Shelf]) -> Bool {
+  was.lowest <= range.lowest
+    and range.highest <= was.highest
+    and (every it: Piece {
+      if times_loaded(shelves, it) > times_loaded(before, it) {
+        it.lowest <= range.lowest and range.highest <= it.highest
+      }
+    })
+    and (range.lowest == was.lowest or any it: Piece {
+      times_loaded(shelves, it) > times_loaded(before, it) and it.lowest == range.lowest
+    })
+    and (range.highest == was.highest or any it: Piece {
+      times_loaded(shelves, it) > times_loaded(before, it) and it.highest == range.highest
+    })
 }
 
 pub type Misfit = too_tall | too_wide
@@ -44,22 +65,40 @@ pub fn propose(kiln: Kiln, waiting: [Piece]) -> List<Shelf> {
 
   candidates = candidates_in(kiln, waiting)
   oldest = candidates.first() else return []
-  shelves = tallest_first(kiln, fill(kiln, candidates))
+  filled = fill(kiln, candidates)
+  shelves = tallest_first(kiln, filled)
 
   // So whatever is on a shelf was a candidate, and is of the oldest's kind.
   prove every shelf in shelves {
     every piece in shelf.pieces { times_loaded(shelves, piece) > 0 }
   }
 
+  prove every it: Piece { includes(shelves, it) == (times_loaded(shelves, it) > 0) }
+  prove every it: Piece {
+    if includes(shelves, it) { candidates.has(it) and it.kind == oldest.kind }
+  }
+
   prove includes(shelves, oldest)
 
-  // A candidate that was left out has no gap, and nor has a piece that's too big for the kiln.
-  prove leaves_no_gap(kiln, candidates, shelves)
+  // A candidate that was left out has no gap or clashes. Any other piece is too big for the kiln,
+  // or clashes with the oldest.
+  prove every it in candidates {
+    includes(shelves, it)
+      or not has_a_gap_for(kiln, shelves, it)
+      or any other: Piece { includes(shelves, other) and clashes(it, other) }
+  }
 
   prove every it in waiting {
     if has_a_gap_for(kiln, shelves, it) { fits_by_itself(kiln, it) }
   }
 
+  prove every it in waiting {
+    if fits_by_itself(kiln, it) and it.kind == oldest.kind and range_of(oldest).meets(it) {
+      candidates.has(it)
+    }
+  }
+
+  prove every it: Piece { includes(filled, it) == (times_loaded(filled, it) > 0) }
   prove if is_oldest_first(waiting) { lets_none_overtake(candidates, shelves) }
 
   shelves
@@ -74,7 +113,15 @@ pub fn firing_for(shelves: [Shelf]) -> (Kind, Temperature)? {
   pieces = pieces_on(shelves)
   oldest = try pieces.min_by(piece => piece.ticket)
   var nearest = oldest.temperature
-  for piece in pieces { nearest = nearest.clamp(piece.lowest, piece.highest) }
+  prove every it: Piece { pieces.has(it) == includes(shelves, it) }
+  for done, piece in pieces {
+    invariant every it in pieces[..done] { it.lowest <= nearest <= it.highest }
+    invariant nearest <= oldest.temperature or any it in pieces { it.lowest == nearest }
+    invariant nearest >= oldest.temperature or any it in pieces { it.highest == nearest }
+
+    nearest = nearest.clamp(piece.lowest, piece.highest)
+  }
+
   (oldest.kind, nearest)
 }
 
@@ -117,20 +164,31 @@ fn fill(kiln: Kiln, candidates: [Piece]) -> List<Shelf> {
   proved require candidates.size > 0 and fits_by_itself(kiln, candidates[0])
   claim stays_within(kiln, result) and times_loaded(result, candidates[0]) > 0
   claim every it: Piece { times_loaded(result, it) <= candidates.count_of(it) }
+  claim every it: Piece {
+    every other: Piece {
+      if times_loaded(result, it) > 0 and times_loaded(result, other) > 0 {
+        it.lowest <= other.highest
+      }
+    }
+  }
+
   claim every it in candidates {
-    times_loaded(result, it) > 0 or not has_a_gap_for(kiln, result, it)
+    times_loaded(result, it) > 0 or not has_a_gap_for(kiln, result, it) or any other: Piece {
+      times_loaded(result, other) > 0 and (other.highest < it.lowest or it.highest < other.lowest)
+    }
   }
 
   claim if is_oldest_first(candidates) { lets_none_overtake(candidates, result) }
 
   var shelves = List<Shelf>(), range = Range {}, left_out = List<Piece>()
   for done, piece in candidates {
+    invariant is_narrowed(Range {}, range, [], shelves)
     invariant if done == 0 { shelves.is_empty() } else { times_loaded(shelves, candidates[0]) > 0 }
     invariant every it: Piece {
       times_loaded(shelves, it) + left_out.count_of(it) == candidates[..done].count_of(it)
     }
 
-    invariant every it in left_out { not has_a_gap_for(kiln, shelves, it) }
+    invariant every it in left_out { not could_join(kiln, shelves, range, it) }
     invariant if is_oldest_first(candidates) { were_left_in_turn(candidates[..done], left_out) }
 
     prove every it in left_out { candidates[..done].has(it) }
@@ -172,10 +230,11 @@ fn offer(
 ) -> List<Piece> {
   spec offered = (old passed_over) + [newest]
   spec had_no_gap = stays_within(kiln, old shelves)
-    and every it in old passed_over { not has_a_gap_for(kiln, old shelves, it) }
+    and every it in old passed_over { not could_join(kiln, old shelves, old range, it) }
+  claim is_narrowed(old range, range, old shelves, shelves)
   claim if stays_within(kiln, old shelves) { stays_within(kiln, shelves) }
   claim if had_no_gap {
-    every it in result { not has_a_gap_for(kiln, shelves, it) }
+    every it in result { not could_join(kiln, shelves, range, it) }
   }
 
   claim every it: Piece {
@@ -185,6 +244,7 @@ fn offer(
 
   claim if (old shelves).is_empty()
       and (old passed_over).is_empty()
+      and (old range).meets(newest)
       and fits_by_itself(kiln, newest) {
     result.is_empty()
   }
@@ -209,6 +269,7 @@ fn offer(
   shelves = restacked
   still_out = place_each(kiln, edit shelves, edit range, passed_over)
   if still_out.is_empty() and range.meets(newest) {
+    prove times_loaded(shelves, newest) > times_loaded(old shelves, newest)
     range = range.narrowed_by(newest)
     return []
   }
@@ -219,7 +280,13 @@ fn offer(
   // The rest have waited longer than the newest, so they're offered its place too.
   var refilled = copy shelves
   take_off(edit refilled, newest)
+  prove is_narrowed(old range, range, old shelves, refilled)
   left_out = place_each(kiln, edit refilled, edit range, still_out + [newest])
+  prove is_narrowed(old range, range, old shelves, refilled)
+  prove if left_out == still_out {
+    every it: Piece { times_loaded(shelves, it) == times_loaded(refilled, it) }
+  }
+
   if left_out != still_out { shelves = refilled }
 
   // A piece that's out now was out at the first try too, along with all that it goes before.
@@ -290,16 +357,30 @@ fn place_each(
     added >= 0 and added + result.count_of(it) == pieces.count_of(it)
   }
 
-  claim every it in result { not has_a_gap_for(kiln, shelves, it) }
+  claim is_narrowed(old range, range, old shelves, shelves)
+  claim every it in result { not could_join(kiln, shelves, range, it) }
   claim if stays_within(kiln, old shelves) and is_oldest_first(pieces) {
     were_left_in_turn(pieces, result)
+  }
+
+  claim if stays_within(kiln, old shelves) and pieces.size == 1 and result.is_empty() {
+    every it: Piece {
+      if goes_before(it, pieces[0]) { has_a_gap_for(kiln, old shelves, it) }
+    }
   }
 
   var left_out = List<Piece>(), areas = shelves.map(shelf => shelf.area_used())
   for done, piece in pieces {
     invariant are_the_areas_used(areas, shelves)
+    invariant if done == 0 { shelves == old shelves }
+    invariant if stays_within(kiln, old shelves) and done == 1 and left_out.is_empty() {
+      every it: Piece {
+        if goes_before(it, pieces[0]) { has_a_gap_for(kiln, old shelves, it) }
+      }
+    }
+
     invariant every it in left_out {
-      pieces[..done].has(it) and not has_a_gap_for(kiln, shelves, it)
+      pieces[..done].has(it) and not could_join(kiln, shelves, range, it)
     }
 
     invariant if stays_within(kiln, old shelves) and is_oldest_first(pieces) {

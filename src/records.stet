@@ -1,6 +1,8 @@
 // What's always true of the saved data. Each rule in rules.stet is about one change, and these are
 // what all of them together have to prevent, however long the studio runs.
+import ../share/measures { Kind }
 import ./load_rules { includes, times_loaded }
+import ./pot { Details, Pot }
 import ./shelves { Piece }
 import ./state { State }
 
@@ -70,4 +72,22 @@ pub proof fn no_pot_is_fired_twice(db: State, first: Int, second: Int, piece: Pi
   require db.loads.row(first) is some(load) and includes(load.shelves, piece)
   require db.loads.row(second) is some(load) and includes(load.shelves, other)
   claim first == second
+}
+
+// Its maker asked for this kind of firing, and accepts this temperature.
+pub spec fn suits(pot: Details, kind: Kind, temperature: Int) -> Bool {
+  pot.kind == kind
+    and (pot.lowest else pot.temperature) <= temperature <= (pot.highest else pot.temperature)
+}
+
+pub proof fn no_pot_gets_the_wrong_firing(db: State, ticket: Int, pot: Pot) {
+  require are_sound(db) and db.pots.row(ticket) == pot
+  claim if pot.stage is :being_loaded {
+    db.loadings.row(db.loadings.size()) is some(held)
+      and suits(pot.details, held.kind, held.temperature)
+  }
+
+  claim if pot.stage is :loaded(number) | :collected(number) {
+    db.loads.row(number) is some(load) and suits(pot.details, load.kind, load.temperature)
+  }
 }

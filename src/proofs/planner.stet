@@ -58,6 +58,7 @@ proof fn fills_begin_alike(kiln: Kiln, older: [Piece], all: [Piece], done: Int) 
   require older.is_prefix_of(all) and 0 <= done <= older.size
   require fill.given(kiln, older).reaches(done) and fill.given(kiln, all).reaches(done)
   claim fill.given(kiln, older).after(done).shelves == fill.given(kiln, all).after(done).shelves
+  claim fill.given(kiln, older).after(done).range == fill.given(kiln, all).after(done).range
   claim fill.given(kiln, older).after(done).left_out == fill.given(kiln, all).after(done).left_out
 
   if done > 0 { fills_begin_alike(kiln, older, all, done - 1) }
