@@ -45,7 +45,7 @@ The kiln:
 - An edit keeps a pot's place, even if it changes the kind, the temperature or the range. If rule 7 refuses one, its maker is told to remove the pot and list it again.
 - A pot that can't be fired is set aside, with a reason that everyone sees. It isn't waiting then, and gets its old place when it's put back. Its maker is told to ask a technician for that, and can still edit or remove it.
 - The oldest pot sets the load's kind, and the others of that kind are offered a place, oldest first. One can join only if some temperature suits both it and every pot already in. Age decides, even if another choice would fill the kiln better.
-- A pot that there's no room for is passed over, and doesn't narrow the load's range. If the load is then restacked for a later pot, it's offered any gap that this opens, and then that pot's own place. Both offers come before the later pot narrows the range, so if their ranges don't meet, the older one goes in.
+- A pot that there's no room for is passed over, and doesn't narrow the load's range. If the load is then restacked for a later pot, it's offered any gap that this opens, and then that pot's own place. Both offers come before the later pot narrows the range, so an older pot that gets room keeps out a later one whose range doesn't meet its own.
 - No pot is left out of a gap that it fits, if it could join by kind and range. None is left waiting while a newer one of its kind goes in that's at least as tall and as wide, and whose range lies within its own.
 - Listing a pot never takes another out of the proposal, though it can change the temperature. But a pot can lose its place in it if another is edited, removed, set aside or put back.
 - Of the temperatures that all its pots accept, a proposal has the nearest to what its oldest pot prefers.

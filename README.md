@@ -1,6 +1,6 @@
 # Waiting for the Kiln
 
-A community pottery's shelf list. Members list their pots, and the app builds each kiln load in layers by height, starting with the pot that has waited longest. The technician starts loading, which holds the plan still, stacks the kiln from a drawing and a sheet, confirms the load, and later marks it unloaded. Members see when their turn will come and which shelf their pots are on, and get an email when they're out.
+A community pottery's shelf list. Members list their pots, and the app builds each kiln load in layers by height, starting with the pot that has waited longest. Pots share a load if they're of one kind, bisque or glaze, and their ranges of temperature meet. The technician starts loading, which holds the plan still, stacks the kiln from a drawing and a sheet, confirms the load, and later marks it unloaded. Members see when their turn will come and which shelf their pots are on, and get an email when they're out.
 
     ADMIN_EMAIL=you@example.com ADMIN_PASSWORD=a-long-password stet run --watch
 
@@ -8,27 +8,29 @@ Open http://127.0.0.1:8081, sign in as that admin, and measure the kiln. An admi
 
 **Fit goes by area alone.** Pots' areas are added up, and not laid out, so a tray of 60 by 6 cm is planned for a shelf of 400 cm², however narrow that is. The technician should enter the area that's really usable, and set aside a pot that won't go in.
 
+**The kinds of older pots and loads are a guess.** Those from before kinds were recorded count as bisque if they're at 1000 °C, and as glaze otherwise, and those pots accept only their own temperature. Makers of waiting pots can correct that by editing them. Take a backup before you upgrade, since an earlier release can't open the data afterward.
+
 [NOTES.md](NOTES.md) has the rules.
 
 ## What's proved
 `stet prove` shows these for calls that return, taking Stet's own libraries on trust, such as the store and signing in.
 
 **Of the planner, for any kiln and any queue** (src/planner.stet):
-- A proposal includes the oldest waiting pot that fits, and never mixes temperatures.
+- A proposal includes the oldest waiting pot that fits. Its pots are of one kind, and all accept its temperature. Of the temperatures that they share, that's the nearest to what the oldest prefers.
 - It stays within the kiln's height, its number of shelves and each shelf's area. Each shelf is as tall as its tallest pot, and no taller than those above it.
 - It has only pots that are waiting, each of them once.
-- No pot of its temperature is left out if it could join a shelf, or have a new one, with nothing else moved. A load still isn't always the fullest possible.
-- No pot is left waiting while a newer one of its temperature goes in that's at least as tall and needs at least as much area.
+- No pot that could be fired with all of its pots is left out if it could join a shelf, or have a new one, with nothing else moved. A load still isn't always the fullest possible.
+- No pot is left waiting while a newer one of its kind goes in that's at least as tall, needs at least as much area, and has a range that lies within its own.
 - Listing more pots never takes one out of the proposal. A change in the middle of the queue can.
 
 **Of proposing, loading and confirming** (src/loads.stet):
-- The proposal that people are sent has just the planner's shelves and pots, with each pot's saved name, measurements and maker. There is one whenever the kiln has been measured and a pot that fits is waiting.
-- The load that's held has just the shelves and pots of the plan that the technician sent back. That's accepted if the kiln is empty, nothing is being loaded and the plan is still the proposal, and otherwise refused.
-- The held load that people are sent has the shelves that loading started with, in their order, with just the pots that are still being loaded and no empty shelf.
+- The proposal that people are sent has just the planner's shelves and pots, with each pot's saved name, measurements and maker. Each pot's maker asked for its kind and accepts its temperature. There is one whenever the kiln has been measured and a pot that fits is waiting.
+- The load that's held has just the kind, temperature, shelves and pots of the plan that the technician sent back. That's accepted if the kiln is empty, nothing is being loaded and the plan is still the proposal, and otherwise refused.
+- The held load that people are sent has the kind and temperature that loading started with, and its shelves in their order, with just the pots that are still being loaded and no empty shelf.
 - The load that's confirmed is the one that the technician sent back. That's accepted just when it's the held load as it is now.
 - Stopping returns just the held pots to the queue, and records no firing. That it mails nobody is only tested.
 
-What the technician saw is proved of `loads.start_loading` and `loads.confirm`, so another way to load the kiln would need the same claims. That a large plan gets past the limit on a request's size is only tested.
+What the technician saw, and so the choice of temperature, is proved of `loads.start_loading` and `loads.confirm`, so another way to load the kiln would need the same claims. That a large plan gets past the limit on a request's size is only tested.
 
 **Of the other requests about pots** (src/pots.stet, src/shelf_list.stet, src/loads.stet, src/people.stet):
 - Listing, editing, removing, collecting, setting aside, putting back and unloading are accepted whenever the rules allow them and the screen was up to date, and each saves what was asked for.
@@ -36,32 +38,34 @@ What the technician saw is proved of `loads.start_loading` and `loads.confirm`, 
 - A member is refused a new pot just when they have 200 waiting, being loaded or set aside.
 - Disabling a member sets aside just their pots that are waiting or being loaded, as "Account disabled". Enabling them changes no pot.
 
-**Of what members are told** (src/firings.stet, src/whereabouts.stet, src/forecast.stet):
-- The load in the kiln and each past firing are sent with the saved load's shelves and pots.
+**Of what members are told** (src/firings.stet, src/pots.stet, src/whereabouts.stet, src/forecast.stet):
+- The load in the kiln and each past firing are sent with the saved load's kind, temperature, shelves and pots.
+- A member's own list has only their pots. Each comes with its load's temperature once it's being loaded or has been fired, and with none before.
 - A pot is said to be set aside, being loaded, in the kiln, ready or collected just when it is, and the shelf that's given for it is the one that it's on. The forecast puts a pot in the next load just when it's in the proposal. Passing these answers to the lists of pots is only tested, as is passing in the held load to find a pot's shelf.
 
 **Of every change to the saved data,** whichever route or job makes it (src/rules.stet). These are also checked each time that a change is saved:
 - Only its owner edits or removes a pot, and only while it's waiting or set aside.
 - A pot joins the back of the queue in its lister's name, and keeps its owner and its place. It isn't edited from not fitting to fitting once a load has been confirmed since it was listed. If the latest load is from a release that didn't record tickets, that goes by the clock.
-- Only a technician sets a pot aside, unless its maker is disabled, and only a technician puts one back. Only its owner collects it, once it's out of the kiln.
+- Only a technician sets a pot aside or puts one back. The one exception is a change that nobody signed in asks for, and that first records an already disabled account as such, as the server does when it starts. It may set that member's pots aside. Only its owner collects a pot, once it's out of the kiln.
 - A member is only recorded as disabled with none of their pots waiting or being loaded, and none is then put back. That they can't list more rests on their being signed out, which is only tested.
 - Only a technician measures, loads or unloads the kiln, and it holds one load at a time. It isn't measured while it's being loaded.
 - Loading starts with the oldest pot that fits, and only with pots that were waiting. No pot joins later, and one only leaves by being set aside, unless loading stops for them all.
-- A confirmed load is exactly what loading started with, less the pots set aside since. It then never changes, except to be unloaded once.
+- A confirmed load is exactly what loading started with, less the pots set aside since, and has the same kind and temperature. It then never changes, except to be unloaded once.
 
-**Of the saved data as a whole** (src/records.stet): no pot is in two loads or twice in one, only the latest load can be in the kiln, no pot is being loaded meanwhile, and a load's pots stay saved as they were measured. That's true of a new studio, and every change keeps it true. Data that another release saved isn't checked when the server starts, and the proofs about past firings, and that a held load is always shown, rely on this.
+**Of the saved data as a whole** (src/records.stet): no pot is in two loads or twice in one, only the latest load can be in the kiln, no pot is being loaded meanwhile, and a load's pots stay saved as they were measured. No pot is being loaded or has been fired as the other kind, or outside its range. That's true of a new studio, and every change keeps it true. Data that another release saved isn't checked when the server starts, and the proofs about past firings, and that a held load is always shown, rely on this.
 
 ## What's checked as it runs
-A load's temperature, height and area are checked each time that one is saved, by any route. So are the limits on each measurement, name and note.
+A load's kind, temperature, height and area are checked against its pots each time that one is saved, by any route. So are the limits on each measurement, name and note, and that a pot's preferred temperature is in its range.
 
 ## What's only tested
 `stet test --scripts` covers the rest:
-- That pots of a similar height share a shelf, that an older pot is offered the place of a newer one of another shape, why a pot is said not to fit, and each pot's turn beyond the next load.
+- That pots of a similar height share a shelf, that an older pot is offered the place of a newer one of another shape or range, that age decides between pots whose ranges don't meet, why a pot is said not to fit, and each pot's turn beyond the next load.
 - That a load of 7,000 tiny pots is planned quickly.
 - That the lists of pots have the right rows, and that the shelf list leaves out a disabled member's. One test runs drawn steps and crashes on both the server and a plain list of pots, and compares them after each step.
+- That data from before kinds opens with the guesses above. src/earlier_data has a store that the last release wrote.
 - The rows of the log of firings, measuring the kiln, accounts and roles, and setting aside the pots of members whom an earlier release disabled.
-- All that the page shows, including the area that it works out from a ruler's measurements, the step from the proposal to the drawing and the sheet, and that it sends back the plan that the technician saw.
-- That typed text wraps on each screen. Those tests need Chromium.
+- All that the page shows, including the area that it works out from a ruler's measurements, the range that a proposal's pots share, what a new form copies, the step from the proposal to the drawing and the sheet, and that it sends back the plan that the technician saw.
+- That typed text wraps on each screen, and that a pot's kind and range fit a phone. Those tests need Chromium.
 - The mail, including one that's delayed until its pots have been collected.
 - Lost replies, crashes, and people acting at once.
 - That every route but those for joining, signing in and resetting a password refuses visitors, and that no reply gives a member someone's email address. For signing in, that's only tried on an address that has been invited. Pots and firings are open to every member, so no table is private.

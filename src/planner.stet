@@ -2,8 +2,8 @@
 import ../share/measures { Kiln, Kind, Temperature }
 import ./load_rules {
   fits_by_itself, goes_before, has_a_gap_for, includes, leaves_no_gap, has_the_tallest_on_top,
-  includes_the_oldest, can_share_a_firing, clashes, accepts, all_accept, is_the_firing_for,
-  is_oldest_first, lets_none_overtake, stays_within, times_loaded,
+  includes_the_oldest, can_share_a_firing, clashes, is_the_firing_for, is_oldest_first,
+  lets_none_overtake, stays_within, times_loaded,
 }
 import ./shelves { Degrees, Piece, Shelf, pieces_on }
 
@@ -264,8 +264,8 @@ fn offer(
     return passed_over + refused
   }
 
-  // Restacking moves the gaps, so a piece that was passed over may fit now. The newest
-  // doesn't narrow the range yet, since it may still lose its place.
+  // Restacking moves the gaps, so a piece that was passed over may fit now. The newest doesn't
+  // narrow the range yet, since it may still lose its place.
   shelves = restacked
   still_out = place_each(kiln, edit shelves, edit range, passed_over)
   if still_out.is_empty() and range.meets(newest) {
