@@ -1,7 +1,7 @@
 # Notes
 
 ## Open questions about the spec
-None.
+- May a technician change a load to a temperature that one of its pots doesn't accept? The ticket for changing it gives no limit, but doesn't lift rule 2, so that's refused. A load with a pot that accepts only 999 °C therefore can't be changed to 1000 until that pot is set aside, or loading is stopped and its maker widens its range.
 
 ## Rules that must always hold
 A load, whether it's proposed, being loaded or confirmed:
@@ -20,10 +20,10 @@ A pot:
 
 The kiln:
 
-10. Is only measured, loaded and unloaded by a technician, and isn't measured while it's being loaded.
+10. Is only measured, loaded and unloaded by a technician, and isn't measured while it's being loaded. Only a technician changes a load's temperature, and only while it's being loaded.
 11. Holds one load at a time. Loading only starts when it's empty and nothing is being loaded.
-12. Is loaded with just what the technician saw, both when they start loading and when they confirm. If that has changed, they're asked to look again.
-13. Fires only a held load, which is exactly the proposal that loading started with, less the pots set aside since. No pot joins it, even one that's put back. Its kind and temperature are those that loading started with, whichever pots go.
+12. Is loaded with just what the technician saw, at the temperature that they saw, both when they start loading and when they confirm. If that has changed, they're asked to look again.
+13. Fires only a held load, which is exactly the proposal that loading started with, less the pots set aside since. No pot joins it, even one that's put back. Its kind is the one that loading started with, whichever pots go. So is its temperature, unless a technician changes that.
 14. Keeps its record: a confirmed load never changes, except to be marked unloaded, once.
 
 ## Who may see and do what
@@ -49,12 +49,15 @@ The kiln:
 - No pot is left out of a gap that it fits, if it could join by kind and range. None is left waiting while a newer one of its kind goes in that's at least as tall and as wide, and whose range lies within its own.
 - Listing a pot never takes another out of the proposal, though it can change the temperature. But a pot can lose its place in it if another is edited, removed, set aside or put back.
 - Of the temperatures that all its pots accept, a proposal has the nearest to what its oldest pot prefers.
-- Cards, the shelf list and a load's sheet give each pot's kind, temperature and any range. The shelf list can be searched by kind. It sorts, filters and counts temperatures by the preferred one.
+- Cards, the shelf list and a load's sheet give each pot's kind, temperature and any range. The shelf list can be searched by kind. It sorts and filters temperatures by the preferred one.
+- The shelf list counts its pots that aren't set aside, by kind: bisque and then glaze, leaving out a kind that has none.
 - Every load gives its kind and temperature, as do the question before confirming, the log and the mail. A proposal also gives the range that its pots share, if that's more than one temperature. Once a pot is being loaded or has been fired, its card gives its load's temperature too.
 - A load has no more shelves than the studio owns. They're numbered from the bottom, and the tall pots go on top: no shelf of a proposal is taller than one above it. A load that's on record keeps the order that it was confirmed in.
 - Everyone sees a held load as "Being loaded". Its pots stay on the shelf list, with their shelves, and the next load is proposed from the others.
 - Setting aside a pot that's being loaded takes just that one off, even the oldest. The shelves keep their order, and each is as tall as its tallest remaining pot. An emptied shelf goes, and those above are renumbered. If no pot is left, loading stops.
-- Any technician can confirm a held load, or stop loading. Stopping asks first, returns its pots to their old places, uses no firing number and mails nobody. A screen that's behind can't stop or confirm a later loading, even of the same pots.
+- Any technician can change a held load's temperature, any number of times, to one that all the pots still in it accept. A pot that has been set aside has no say, even once it's put back. Nothing else changes, and nobody is mailed. A refusal names a pot that doesn't accept it.
+- A change of temperature is refused if the load's has changed since the technician saw it, and they're asked to look again. A pot that's set aside meanwhile doesn't stop it.
+- Any technician can confirm a held load, or stop loading. Stopping asks first, returns its pots to their old places, forgets any change of temperature, uses no firing number and mails nobody. A screen that's behind can't stop, change or confirm a later loading, even of the same pots.
 - A waiting pot's turn is estimated up to 8 loads ahead, as if nothing else were listed.
 - A second firing is a new pot, with a new ticket.
 - When the kiln is unloaded, each maker gets one email that lists their pots, unless they've been disabled. After a crash it may come twice.
