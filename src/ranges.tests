@@ -16,18 +16,18 @@ with scenarios
 
 fn at(name: Str, temperature: Int) -> Details { sized(name, 10, 100, temperature) }
 
-fn ranged(name: Str, temperature: Int, lowest: Int, highest: Int) -> Details {
+pub fn ranged(name: Str, temperature: Int, lowest: Int, highest: Int) -> Details {
   Details { ..at(name, temperature), lowest, highest }
 }
 
-fn for_bisque(pot: Details) -> Details { Details { ..pot, kind: :bisque } }
+pub fn for_bisque(pot: Details) -> Details { Details { ..pot, kind: :bisque } }
 
 fn list_all(maker: TestClient, listed: [Details]) {
   for details in listed { _ = maker.send(Server.pots.add(details)) }
 }
 
 // Ann lists the pots.
-fn studio_with(listed: [Details]) -> Studio {
+pub fn studio_with(listed: [Details]) -> Studio {
   ((tess, _), ann, bo) = (invited("tess", :technician), joined("ann"), joined("bo"))
   set_kiln(tess, plain_kiln)
   list_all(ann, listed)

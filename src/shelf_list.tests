@@ -13,13 +13,11 @@ import ./pots { list_pot, seen_pot, sized }
 
 with scenarios
 
-test "the list has every unfired pot, oldest first, with a count for each temperature"
-    with test_tabs {
+test "the list has every unfired pot, oldest first, with a count for each kind" with test_tabs {
   play(() => {
     Studio { tess, bo, .. } = busy_studio()
     tab = bo.open_tab("/shelf")
-    expect tab.texts(css(".stats dt, .stats dd"))
-      == ["1000 °C", "1 pot", "1220 °C", "5 pots", "1280 °C", "1 pot"]
+    expect tab.texts(css(".stats dt, .stats dd")) == ["Glaze", "7 pots"]
     confirm_next(tess)
     tab.reload()
     expect tab.texts(css(".pot-name")) == ["#1 Urn", "#3 Cup", "#7 Planter"]
@@ -72,7 +70,7 @@ test "a pot that's set aside leaves the load, and a technician puts it back in i
 
     onlooker = ann.open_tab("/shelf")
     expect onlooker.is_visible("Still damp") and not onlooker.is_visible("Put back Vase #2")
-    expect onlooker.texts(css(".stats dd")) == ["1 pot", "4 pots", "1 pot"]
+    expect onlooker.texts(css(".stats dd")) == ["6 pots"]
     expect not ann.open_tab("/kiln").is_visible("Set aside Cup #3")
 
     maker = bo.open_tab("/")

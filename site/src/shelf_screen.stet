@@ -2,6 +2,7 @@
 import fields
 import extra/data_table { DataTable }
 import widgets/relative_time { RelativeTime }
+import ../../share/measures { Kind }
 import ../../src/pots { SeenPot }
 import ../../src/shelf_list { ListedPot, SeenAside }
 import ./firing_words { temperatures }
@@ -65,19 +66,11 @@ view ShelfScreen() at "/shelf" in Studio {
   />
 }
 
-fn count_by_temperature(waiting: [ListedPot]) -> Map<Int, Int> {
-  var counts = Map<Int, Int>()
-  for temperature in waiting.map(pot => pot.details.temperature).sorted() {
-    counts.get_or_insert(temperature, 0) += 1
-  }
-
-  counts
-}
-
 view Totals(waiting: List<ListedPot>) {
   <dl class="stats">
-    for temperature, count in count_by_temperature(waiting) {
-      <div><dt>"{temperature} °C"</dt><dd>{count.with_noun("pot", "pots")}</dd></div>
+    for kind in Kind.all {
+      count = waiting.count(pot => pot.details.kind == kind)
+      if count > 0 { <div><dt>{kind.label}</dt><dd>{count.with_noun("pot", "pots")}</dd></div> }
     }
   </dl>
 }
