@@ -4,7 +4,7 @@ import server/scenarios { Reply, TestClient, anonymous }
 import server/two_worlds
 import ./account { joined, signed_in }
 import ./kiln { set_kiln, small_kiln }
-import ./loads { confirm_held, confirm_next, fire_next, seen_held, start_next }
+import ./loads { confirm_held, confirm_next, fire_next, seen_held, set_temperature, start_next }
 import ./main { play }
 import ./people { invited }
 import ./pot { Details }
@@ -45,6 +45,7 @@ test "only staff can tell what a member's email address is" with scenarios {
     set_kiln(admin, small_kiln)
     expect start_next(bo) fails e and e.kind is :forbidden
     start_next(admin)
+    expect set_temperature(bo, 1220) fails e and e.kind is :forbidden
     expect confirm_held(bo) fails e and e.kind is :forbidden
   })
 }
@@ -68,6 +69,8 @@ test "a maker's pots don't give away their email address" with scenarios {
 
       use_each_pot_route(bo, "bo")
       expect bo.send(Server.loads.stop_loading(3)) fails e and e.kind is :forbidden
+      expect bo.send(Server.loads.change_temperature(3, Edit.of(1220, 1230))) fails e
+        and e.kind is :forbidden
       for ticket in 1..=5 {
         expect return_to_queue(bo, ticket, "Damp") fails e and e.kind is :forbidden
         expect bo.send(Server.pots.collect(ticket)) fails e and e.kind is :forbidden
@@ -111,6 +114,7 @@ fn set_up_users(name: Str) -> Customer {
   use_each_pot_route(user, name)
   _ = list_pot(leaver, "Left by {name}", 10, 100)
   start_next(clerk)
+  set_temperature(clerk, 1220)
   clerk.send(Server.loads.stop_loading(seen_held(clerk).value.number))
   while clerk.send(Server.loads.proposal()) is not none { fire_next(clerk) }
   user.send(Server.pots.collect(user.send(Server.pots.mine())[0].ticket))
@@ -121,8 +125,8 @@ fn set_up_users(name: Str) -> Customer {
     staff: [copy admin, copy clerk],  // They may see every user's data.
     staff_only: [
       "/_calls/people/*", "/_calls/kiln/measure", "/_calls/loads/start_loading",
-      "/_calls/loads/stop_loading", "/_calls/loads/confirm", "/_calls/loads/unload",
-      "/_calls/shelf_list/set_aside", "/_calls/shelf_list/put_back",
+      "/_calls/loads/change_temperature", "/_calls/loads/stop_loading", "/_calls/loads/confirm",
+      "/_calls/loads/unload", "/_calls/shelf_list/set_aside", "/_calls/shelf_list/put_back",
     ],
     refused: [
       (signed_out, not_for_visitors),

@@ -6,8 +6,8 @@ import ./load_rules { all_accept, stays_within }
 import ./pot { Note }
 import ./shelves { Shelf }
 
-// The proposal that loading started with. It never changes: a pot that's taken off just moves to
-// another stage.
+// The proposal that loading started with. A pot that's taken off just moves to another stage, and
+// stays on these shelves until the temperature is changed, since it needn't accept the new one.
 pub data Loading { kiln: Kiln, kind: Kind, temperature: Temperature, shelves: List<Shelf> }
   where can_be_fired(kiln, kind, temperature, shelves)
 

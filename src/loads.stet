@@ -1,7 +1,7 @@
 // Proposing a load, holding it while it's stacked, confirming it and unloading it.
-import calls { Seen }
+import calls { Edit, Seen }
 import server/backend { Staff, Tx, User }
-import ../share/measures { Kiln }
+import ../share/measures { Kiln, Temperature }
 import ./load { Load, Loading, Unloading }
 import ./load_rules { includes, is_the_firing_for, times_loaded }
 import ./plan_rules { is_up_to_date, labels_its_pots, shows }
@@ -158,12 +158,47 @@ export mutation stop_loading(_: Staff, edit db: State, number: Int) {
 
   claim identical(db.loads, old db.loads)
 
+  check_is_held(db, number)
+  tickets = db.pots.all_with_key(it => it.being_loaded, true).keys()
+  move_all(edit db.pots, tickets, :waiting)
+}
+
+fn check_is_held(db: State, number: Int) {
   if not db.is_loading() or number != db.loadings.size() {
     fail calls.invalid("That load is no longer being loaded.")
   }
+}
 
-  tickets = db.pots.all_with_key(it => it.being_loaded, true).keys()
-  move_all(edit db.pots, tickets, :waiting)
+const temperature_has_changed =
+  "The load's temperature has changed since you saw it. Check the new one, and try again."
+
+// This names its loading too. Only the pots that are still being loaded have to accept the change.
+export mutation change_temperature(
+  _: Staff,
+  edit db: State,
+  number: Int,
+  change: Edit<Temperature>,
+) -> Temperature {
+  check_is_held(db, number)
+  Loading { kiln, kind, temperature: was, .. } =
+    db.loadings.get(number) else panic("a loading is never removed")
+  temperature = change.over(was, message: temperature_has_changed)
+
+  stacked = db.held_shelves()
+  pieces = pieces_on(stacked)
+  if pieces.first_where(it => temperature < it.lowest or temperature > it.highest) is some(piece) {
+    fail calls.invalid(why_not_at(db, piece, temperature))
+  }
+
+  db.loadings.put(number, Loading { kiln, kind, temperature, shelves: stacked })
+  temperature
+}
+
+fn why_not_at(db: State, piece: Piece, temperature: Temperature) -> Text {
+  pot = db.pots.get(piece.ticket) else panic("a load's pots are never removed")
+  range =
+    if piece.lowest == piece.highest { "{piece.lowest}" } else { "{piece.lowest}–{piece.highest}" }
+  "#{piece.ticket} {pot.details.name} can't be fired at {temperature} °C. It only accepts {range} °C."
 }
 
 // allow(mass-assignment): the Kiln in `seen` is only compared.

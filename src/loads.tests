@@ -95,6 +95,11 @@ pub fn seen_held(viewer: TestClient) -> Seen<HeldLoad> {
   Seen.of(viewer.send(Server.loads.upcoming()).held else panic("nothing is being loaded"))
 }
 
+pub fn set_temperature(technician: TestClient, temperature: Int) {
+  HeldLoad { number, plan } = seen_held(technician).value
+  _ = technician.send(Server.loads.change_temperature(number, Edit.of(plan.temperature, temperature)))
+}
+
 pub fn confirm_held(technician: TestClient) {
   technician.send(Server.loads.confirm(seen_held(technician)))
 }

@@ -136,9 +136,19 @@ pub fn loads_stay_on_record(before: State, after: State) -> Bool {
 
 pub fn loadings_hold_still(before: State, after: State) -> Bool {
   (after.kiln == before.kiln or not (before.is_loading() or after.is_loading()))
-    and after.loadings.all_changes(before.loadings, (number, old_loading, _) => {
-      old_loading is none
-        and number == before.loadings.size() + 1
+    and after.loadings.all_changes(before.loadings, (number, old_loading, new_loading) => {
+      loading = new_loading else return false
+      if old_loading is some(was) {
+        // Only the held load's temperature changes.
+        return number == before.loadings.size()
+          and before.is_loading()
+          and after.is_loading()
+          and loading.kiln == was.kiln
+          and loading.kind == was.kind
+          and loading.shelves == before.held_shelves()
+      }
+
+      number == before.loadings.size() + 1
         and not before.is_loading()
         and before.load_in_kiln() is none
     })
@@ -175,9 +185,9 @@ pub fn loads_are_what_was_held(before: State, after: State) -> Bool {
     (none, some(load)) = (old_load, new_load) else return true
     before.kiln == load.kiln
       and load.last_ticket == before.last_ticket
-      and before.loadings.get(before.loadings.size()) is some(started)
-      and load.kind == started.kind
-      and load.temperature == started.temperature
+      and before.loadings.get(before.loadings.size()) is some(held)
+      and load.kind == held.kind
+      and load.temperature == held.temperature
       and load.shelves == before.held_shelves()
       and pieces_on(load.shelves)
         .all(piece => after.pots.get(piece.ticket)?.stage == :loaded(number))

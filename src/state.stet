@@ -120,7 +120,7 @@ pub fn State.held_shelves(self) -> List<Shelf> {
   left
 }
 
-// The kind and temperature that the latest loading started with, whichever pots are left.
+// The latest loading's kind and temperature, whichever pots are left.
 pub fn State.held_firing(self) -> (Kind, Temperature)? {
   @loadings.read(@loadings.size(), latest => (latest.kind, latest.temperature))
 }
@@ -227,7 +227,7 @@ pub State is saved_state.Stored {
     proved require kept_waiting
 
     kept_still = tx.keeps_rule(
-      "loading starts in an empty kiln, and its plan and the kiln then stay as they are",
+      "loading starts in an empty kiln, and only its temperature changes while it's held",
       loadings_hold_still(before, after),
     )
     proved require kept_still

@@ -157,7 +157,7 @@ test "a load has only waiting pots, once each, and they all leave the queue" {
 }
 
 test "loading starts in a free kiln, and the plan, its pots and the kiln then hold still" {
-  rule = "loading starts in an empty kiln, and its plan and the kiln then stay as they are"
+  rule = "loading starts in an empty kiln, and only its temperature changes while it's held"
   held = holding(two_mugs(), [2])
   expect tess_breaks(each(firing(), copy held), db => force_start(edit db, 2, [3])) == rule
   expect tess_breaks(held, db => force_start(edit db, 1, [2], bigger)) == rule
@@ -194,12 +194,60 @@ test "only the held load is confirmed, less the pots that have been set aside" {
   expect tess_breaks(held, db => force_load(edit db, 1, [3])) == "nothing"
 }
 
-test "a load is confirmed at the temperature that it was held at, even if its pots accept another" {
-  var db = studio()
-  _ = db.pots.update(2, pot => { pot.details.highest = 1260 })
+// Both mugs accept 1220 to 1260 °C, and are being loaded.
+fn held_at_1240() -> State {
+  var db = two_mugs()
+  for ticket in [2, 3] {
+    _ = db.pots.update(ticket, pot => { pot.details.highest = 1260 })
+  }
+
   shelves = [Shelf { height: 10, pieces: db.waiting() }]
   db.loadings.put(1, Loading { kiln: small_kiln, kind: :glaze, temperature: 1240, shelves })
-  move_to(edit db, 2, :being_loaded)
+  for ticket in [2, 3] { move_to(edit db, ticket, :being_loaded) }
+  db
+}
+
+fn force_temperature(edit db: State, number: Int, shelves: [Shelf], kiln: Kiln = small_kiln) {
+  db.loadings.put(number, Loading { kiln, kind: :glaze, temperature: 1250, shelves })
+}
+
+test "only a technician changes a loading, and only its temperature" {
+  rule = "loading starts in an empty kiln, and only its temperature changes while it's held"
+  var db = held_at_1240()
+  both = db.held_shelves()
+  expect tess_breaks(db, after => force_temperature(edit after, 1, both)) == "nothing"
+  expect refusal(db, each("ann", ""), :member, after => force_temperature(edit after, 1, both))
+    == "only a technician runs the kiln"
+  expect tess_breaks(db, after => force_temperature(edit after, 1, both, bigger)) == rule
+
+  // A pot only leaves by being set aside.
+  one = [Shelf { height: 10, pieces: [both[0].pieces[0]] }]
+  expect tess_breaks(db, after => force_temperature(edit after, 1, one)) == rule
+  move_to(edit db, 3, :set_aside("Damp"))
+  expect tess_breaks(db, after => force_temperature(edit after, 1, one)) == "nothing"
+}
+
+test "a loading's temperature doesn't change once it has ended, or as it ends" {
+  rule = "loading starts in an empty kiln, and only its temperature changes while it's held"
+  var db = held_at_1240()
+  both = db.held_shelves()
+  expect tess_breaks(db, after => {
+    force_temperature(edit after, 1, both)
+    for ticket in [2, 3] { move_to(edit after, ticket, :waiting) }
+  }) == rule
+
+  // The same pots are being loaded again.
+  force_temperature(edit db, 2, both)
+  expect tess_breaks(db, after => force_temperature(edit after, 1, both)) == rule
+
+  for ticket in [2, 3] { move_to(edit db, ticket, :loaded(1)) }
+  expect tess_breaks(db, after => _ = after.loadings.update(2, it => { it.temperature = 1230 }))
+    == rule
+}
+
+test "a load is confirmed at the temperature that it was held at, even if its pots accept another" {
+  db = held_at_1240()
+  shelves = db.held_shelves()
   (temperature, rule) = each((1240, "nothing"), (1220, "only the held load is confirmed"))
   expect tess_breaks(db, after => {
     after.loads.put(1, Load {
@@ -208,10 +256,10 @@ test "a load is confirmed at the temperature that it was held at, even if its po
       temperature,
       shelves,
       confirmed_at: Moment.epoch(),
-      last_ticket: 2,
+      last_ticket: 3,
     })
 
-    move_to(edit after, 2, :loaded(1))
+    for ticket in [2, 3] { move_to(edit after, ticket, :loaded(1)) }
   }) == rule
 }
 
