@@ -196,8 +196,12 @@ export mutation change_temperature(
 
 fn why_not_at(db: State, piece: Piece, temperature: Temperature) -> Text {
   pot = db.pots.get(piece.ticket) else panic("a load's pots are never removed")
-  range =
-    if piece.lowest == piece.highest { "{piece.lowest}" } else { "{piece.lowest}–{piece.highest}" }
+  range = if piece.lowest == piece.highest {
+    "{piece.lowest}"
+  } else {
+    "{piece.lowest}–{piece.highest}"
+  }
+
   "#{piece.ticket} {pot.details.name} can't be fired at {temperature} °C. It only accepts {range} °C."
 }
 

@@ -97,7 +97,9 @@ pub fn seen_held(viewer: TestClient) -> Seen<HeldLoad> {
 
 pub fn set_temperature(technician: TestClient, temperature: Int) {
   HeldLoad { number, plan } = seen_held(technician).value
-  _ = technician.send(Server.loads.change_temperature(number, Edit.of(plan.temperature, temperature)))
+  _ = technician.send(
+    Server.loads.change_temperature(number, Edit.of(plan.temperature, temperature))
+  )
 }
 
 pub fn confirm_held(technician: TestClient) {

@@ -7,7 +7,7 @@ import ./account { joined, signed_in }
 import ./firings
 import ./kiln { set_kiln, small_kiln, technician_with_kiln }
 import ./loading { stop_held }
-import ./loads { confirm_held, start_next, unload_kiln }
+import ./loads { confirm_held, set_temperature, start_next, unload_kiln }
 import ./main { play }
 import ./people { id_of }
 import ./plans { Plan }
@@ -29,6 +29,16 @@ table Sample | height: Int | area: Int | kind: Kind | temperature: Int | lowest:
   urn   | 39 | 400 | :glaze  | 1220 | 1220 | 1220
 }
 
+// What the kiln's controller offers. These are at, between and just past the samples' ends.
+table Program | temperature: Int {
+  bisque      | 1000
+  low         | 1199
+  stoneware   | 1220
+  middle      | 1250
+  high        | 1260
+  highest     | 1300
+}
+
 type Step =
   | list(Person, Sample)
   | correct(Person, Ticket, Sample)
@@ -38,6 +48,7 @@ type Step =
   | collect(Person, Ticket)
   | measure(is_tall: Bool)
   | start
+  | change_temperature(Person, Program)
   | stop
   | confirm
   | unload
@@ -54,7 +65,7 @@ data PlainPot {
   place: Place = :queue,
   reason: Text = "",
   has_seen_a_load: Bool = false,
-  firing: (Kind, Int)? = none,  // that of the last loading which started with it
+  firing: (Kind, Int)? = none,  // that of the last loading which it was in
 }
 
 // A pot's ticket is its position, counted from 1.
@@ -168,6 +179,15 @@ fn PlainStudio.take_step(edit self, step: Step) {
         if accepted { @pots[ticket - 1].firing = @firing_for(tickets) }
       }
     }
+    :change_temperature(who, program) => if is_loading and who != @disabled {
+      accepted = accepts(() => set_temperature(@client(who), program.temperature))
+      suits_all =
+        @pots.all(pot => pot.place is not :held or is_in_range(pot.details, program.temperature))
+      expect accepted == (who is :tess and suits_all)
+      for edit pot in @pots {
+        if accepted and pot.place is :held { pot.firing = (pot.details.kind, program.temperature) }
+      }
+    }
     :stop => if is_loading {
       stop_held(@client(:tess))
       @move_all(:held, :queue)
@@ -203,16 +223,17 @@ fn PlainStudio.take_step(edit self, step: Step) {
   }
 }
 
+fn is_in_range(pot: Details, temperature: Int) -> Bool {
+  (pot.lowest else pot.temperature) <= temperature <= (pot.highest else pot.temperature)
+}
+
 // Tries every temperature, and returns none if these pots can't be fired together.
 fn PlainStudio.firing_for(self, tickets: [Int]) -> (Kind, Int)? {
   oldest = @pots[(try tickets.min()) - 1].details
   together = tickets.map(ticket => @pots[ticket - 1].details)
   var accepted = List<Int>()
   for temperature in 500..=1400 {
-    if together.all(
-      it => it.kind == oldest.kind
-        and (it.lowest else it.temperature) <= temperature <= (it.highest else it.temperature)
-    ) {
+    if together.all(it => it.kind == oldest.kind and is_in_range(it, temperature)) {
       accepted.push(temperature)
     }
   }
@@ -311,8 +332,11 @@ const opening: List<Step> = [
   :correct(:tess, 4, :cup),
 ]
 
-test "the server agrees with a plain list of pots" (starts_loading: Bool, steps: Steps)
-    with scenarios {
+test "the server agrees with a plain list of pots" (
+  starts_loading: Bool,
+  program: Program?,
+  steps: Steps,
+) with scenarios {
   set_time_limit(3m)
   play(() => {
     var studio = PlainStudio { clients: [joined("ann"), joined("bo"), technician_with_kiln()] }
@@ -322,6 +346,14 @@ test "the server agrees with a plain list of pots" (starts_loading: Bool, steps:
     // Few draws would get as far as loading by themselves.
     if starts_loading {
       for step in [Step.unload, :put_back(:tess, 5), :start] { studio.take_step(step) }
+
+      // Without the plate, which accepts only 1220 °C, the vase can have another temperature.
+      if program is some(chosen) {
+        for step in [Step.set_aside(:tess, 5), :change_temperature(:tess, chosen)] {
+          studio.take_step(step)
+          studio.compare()
+        }
+      }
     }
 
     for step in steps {

@@ -1,12 +1,12 @@
 // Scenes of changing a held load's temperature, in a kiln of 40 cm with 3 shelves of 400 cm².
 import calls { Edit }
 import tasks
-import test_tabs { css }
-import server/scenarios { TestClient }
+import test_tabs { BrowserTab, css }
+import server/scenarios { TestClient, checkpoint, kill, last_as_reply, start, wait }
 import server/scenarios
 import ./firings
 import ./loading { stop_held }
-import ./loads { Studio, confirm_held, seen_held, set_temperature, start_next }
+import ./loads { Studio, confirm_held, seen_held, set_temperature, start_next, unload_kiln }
 import ./main { play }
 import ./people { invited }
 import ./pots { seen_pot, sized }
@@ -36,6 +36,154 @@ fn held_at(viewer: TestClient) -> Int { seen_held(viewer).value.plan.temperature
 fn fired_at(viewer: TestClient) -> Int { viewer.send(Server.firings.one(1)).plan.temperature }
 
 const has_ended = "That load is no longer being loaded."
+
+const field = "Temperature (°C)"
+
+fn save_temperature(tab: BrowserTab, typed: Str) {
+  tab.click("Change temperature")
+  tab.type(field, typed)
+  tab.click("Save")
+}
+
+test "a changed temperature is the load's for everyone, and nothing else changes" with test_tabs {
+  play(() => {
+    Studio { tess, ann, .. } = held_at_1222()
+    (tab, onlooker, since) = (tess.open_tab("/kiln"), ann.open_tab("/kiln"), checkpoint())
+    tab.click("Change temperature")
+    expect tab.value(field) == "1222" and tab.is_visible("Its pots share 1210–1260 °C.")
+    tab.type(field, "1220")
+    tab.set_network(each(:ok, :lost_reply(1), :repeat(5s)))
+    tab.click("Save")
+    wait(1m)
+    expect not tab.is_visible("Save") and since.outgoing_calls("MAIL").is_empty()
+
+    expect load_in(onlooker, ".being-loaded") == "Glaze at 1220 °C | #1 Vase | #2 Bowl"
+    expect onlooker.texts(css(".being-loaded .shelf h3")) == ["Shelf 1 (bottom)"]
+    expect load_in(onlooker, ".next-load") == "Bisque at 1000 °C | #3 Jug"
+    onlooker.click("My pots")
+    expect onlooker.texts(css(".pot :is(.firing, .fired-at)")) == [
+      "Glaze, 1222 °C (1200–1260)", "Its load is fired at 1220 °C",
+      "Glaze, 1230 °C (1210–1280)", "Its load is fired at 1220 °C", "Bisque, 1000 °C",
+    ]
+  })
+}
+
+test "the last change lasts through a restart, and reaches the log, the mail and the cards"
+    with test_tabs {
+  play(() => {
+    Studio { tess, ann, .. } = held_at_1222()
+    save_temperature(tess.open_tab("/kiln"), "1240")
+    save_temperature(invited("tom", :technician).0.open_tab("/kiln"), "1220")
+    kill()
+    start([])
+    tab = tess.open_tab("/kiln")
+    tab.click("Confirm this load")
+    expect tab.is_visible("Fire 2 pots as glaze at 1220 °C?")
+    tab.click("Confirm")
+
+    since = checkpoint()
+    unload_kiln(tess)
+    wait(1m)
+    expect last_as_reply(since.outgoing_calls("MAIL ann@example.com")).contains("glaze at 1220 °C")
+    tab.visit("/firings")
+    expect tab.texts(css("tbody tr > *"))[2..4] == ["Glaze", "1220 °C"]
+    tab.click("Firing 1")
+    expect load_in(tab, "main") == "Glaze at 1220 °C | #1 Vase | #2 Bowl"
+    expect ann.open_tab("/").texts(css(".fired-at")) == ["Fired at 1220 °C", "Fired at 1220 °C"]
+  })
+}
+
+test "a technician can change the temperature twice, and then confirm at once" with test_tabs {
+  play(() => {
+    tess = held_at_1222().tess
+    tab = tess.open_tab("/kiln")
+    for typed in ["1240", "1220"] { save_temperature(tab, typed) }
+    wait(each(0s, 1m))
+    for button in ["Confirm this load", "Confirm"] { tab.click(button) }
+    expect fired_at(tess) == 1220
+  })
+}
+
+// After a minute the page has had the change, and refuses without asking the server.
+test "a load isn't confirmed at a temperature that the technician hasn't seen" with test_tabs {
+  play(() => {
+    tess = held_at_1222().tess
+    tab = invited("tom", :technician).0.open_tab("/kiln")
+    tab.click("Confirm this load")
+    set_temperature(tess, 1220)
+    (delay, refusal) = each((0s, "Check the new one"), (1m, "this has changed since you opened it"))
+    wait(delay)
+    expect tab.is_visible("Fire 2 pots as glaze at 1222 °C?")
+    tab.click("Confirm")
+    expect tab.screen().contains(refusal) and held_at(tess) == 1220
+
+    tab.click("Confirm this load")
+    expect tab.is_visible("Fire 2 pots as glaze at 1220 °C?")
+    tab.click("Confirm")
+    expect fired_at(tess) == 1220
+  })
+}
+
+// The page takes a technician's own change as seen, so it mustn't come while they're being asked.
+test "the form stays until a slow change is saved, so the question has the new temperature"
+    with test_tabs {
+  play(() => {
+    tess = held_at_1222().tess
+    tab = tess.open_tab("/kiln")
+    tab.set_network(:late_request(5s))
+    save_temperature(tab, "1240")
+    tab.press("escape")
+    expect tab.is_visible("Save") and held_at(tess) == 1222
+    tab.click("Confirm this load")
+    expect tab.is_visible("Fire 2 pots as glaze at 1240 °C?")
+    wait(1m)
+    tab.click("Confirm")
+    expect fired_at(tess) == 1240
+  })
+}
+
+test "a form doesn't save over another technician's change until it has shown it" with test_tabs {
+  play(() => {
+    tess = held_at_1222().tess
+    tab = invited("tom", :technician).0.open_tab("/kiln")
+    tab.click("Change temperature")
+    tab.type(field, "1240")
+    set_temperature(tess, 1220)
+    wait(each(0s, 1m))
+    tab.click("Save")
+    expect tab.screen().contains("This changed to “1220”") and held_at(tess) == 1220
+    for button in ["Keep mine", "Save"] { tab.click(button) }
+    expect held_at(tess) == 1240
+  })
+}
+
+test "the form says why it refuses a temperature, and changes nothing" with test_tabs {
+  play(() => {
+    tess = held_at_1222().tess
+    tab = tess.open_tab("/kiln")
+    (typed, why) = each(
+      ("", "required"),
+      ("1220.5", "whole number"),
+      ("1401", "Enter a temperature from 500 to 1400 °C."),
+      ("1270", "#1 Vase can't be fired at 1270 °C."),
+    )
+
+    save_temperature(tab, typed)
+    expect tab.has_text(css("form"), why) and held_at(tess) == 1222
+    for button in ["Cancel", "Change temperature"] { tab.click(button) }
+    expect tab.value(field) == "1222"
+  })
+}
+
+test "only a technician has the button, and only on the load that's being loaded" with test_tabs {
+  play(() => {
+    Studio { tess, ann, .. } = held_at_1222()
+    button = css("button", text: "Change temperature")
+    expect ann.open_tab("/kiln").count(button) == 0 and tess.open_tab("/kiln").count(button) == 1
+    if each(false, true) { stop_held(tess) } else { confirm_held(tess) }
+    expect tess.open_tab("/kiln").count(button) == 0
+  })
+}
 
 test "setting a pot aside keeps the changed temperature" with test_tabs {
   play(() => {
@@ -100,12 +248,14 @@ test "the new temperature has to be in every pot's range, whose ends are include
   })
 }
 
-test "a pot with no range keeps its load at its own temperature" {
+test "a pot with no range keeps its load at its own temperature" with test_tabs {
   play(() => {
     tess = studio_with([sized("Mug", 10, 100, 999)]).tess
     start_next(tess)
-    expect set_temperature(tess, 1000) fails e
-      and e.message == "#1 Mug can't be fired at 1000 °C. It only accepts 999 °C."
+    tab = tess.open_tab("/kiln")
+    save_temperature(tab, "1000")
+    expect tab.is_visible("Its pots share only 999 °C.") and held_at(tess) == 999
+    expect tab.is_visible("#1 Mug can't be fired at 1000 °C. It only accepts 999 °C.")
   })
 }
 

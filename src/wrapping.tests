@@ -75,6 +75,13 @@ test "whatever people type wraps, on every screen and in every dialog" with test
         tab.press("escape")
       }
 
+      tab.click("Change temperature")
+      tab.type("Temperature (°C)", "1300")
+      tab.click("Save")
+      expect tab.has_text(css("form"), pot_name)
+      for kind in spills(tab, width) { found.push("a refused temperature at {width}: {kind}") }
+      tab.click("Cancel")
+
       tab.visit("/firings/1")
       tab.resize(width, 2000)
       tab.hover(css("g[data-tip]"))

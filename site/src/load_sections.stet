@@ -8,6 +8,7 @@ import ../../src/loads { HeldLoad }
 import ../../src/plans { Plan }
 import ./layout { Field }
 import ./plan_view { PlanView, pot_count }
+import ./temperature_form { TemperatureDialog }
 
 pub view LoadInKiln(load: Firing, may_unload: Bool) {
   var is_unloading = false
@@ -59,17 +60,28 @@ view UnloadDialog(number: Int, on.close) {
 }
 
 pub view BeingLoaded(held: HeldLoad, is_technician: Bool, on.set_aside: Int) {
+  var is_changing_temperature = false
+
   <section class="being-loaded">
     <header>
       <hgroup>
         <h2>"Being loaded"</h2>
-        <p>"It's held as it is until it's confirmed, except for pots that are set aside."</p>
+        <p>
+          "Its pots and shelves are held until it's confirmed, except for pots that are set aside."
+        </p>
       </hgroup>
       if is_technician {
-        <div class="row"><StopButton number={held.number}/><ConfirmButton held={held}/></div>
+        <div class="row">
+          <button on.click={@is_changing_temperature = true}>"Change temperature"</button>
+          <StopButton number={held.number}/>
+          <ConfirmButton held={held}/>
+        </div>
       }
     </header>
     <PlanView plan={held.plan} may_set_aside={is_technician} on.set_aside={on.set_aside(value)}/>
+    if @is_changing_temperature {
+      <TemperatureDialog held={held} on.close={@is_changing_temperature = false}/>
+    }
   </section>
 }
 

@@ -36,7 +36,7 @@ pub view PlanView(
 }
 
 // Returns none if the pots have only one temperature in common.
-fn shared_range(plan: Plan) -> (Int, Int)? {
+pub fn shared_range(plan: Plan) -> (Int, Int)? {
   ranges = plan.shelves.flat_map(shelf => shelf.pots.map(pot => range_of(pot.details)))
   (lowest, highest) = (try ranges.map(it => it.0).max(), try ranges.map(it => it.1).min())
   if lowest < highest { (lowest, highest) } else { none }

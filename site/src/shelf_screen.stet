@@ -70,7 +70,9 @@ view Totals(waiting: List<ListedPot>) {
   <dl class="stats">
     for kind in Kind.all {
       count = waiting.count(pot => pot.details.kind == kind)
-      if count > 0 { <div><dt>{kind.label}</dt><dd>{count.with_noun("pot", "pots")}</dd></div> }
+      if count > 0 {
+        <div><dt>{kind.label}</dt><dd>{count.with_noun("pot", "pots")}</dd></div>
+      }
     }
   </dl>
 }
