@@ -179,6 +179,40 @@ export mutation change_temperature(
   number: Int,
   change: Edit<Temperature>,
 ) -> Temperature {
+  // It's accepted just when they saw the held load's temperature, and its pots accept the new one.
+  claim every was: Temperature {
+    every now: Temperature {
+      if change == Edit.of(was, now) {
+        succeeds
+            == (old db.is_loading()
+              and number == old db.loadings.size()
+              and (old db).loadings.row(number) is some(held)
+              and held.temperature == was
+              and load_rules.all_accept(held.kind, now, old db.held_shelves()))
+          and if succeeds { result == now }
+      }
+    }
+  }
+
+  // The held load has the new temperature, and nothing else changes.
+  claim if succeeds {
+    (old db).held_firing() is some((kind, _))
+      and db.held_firing() == some((kind, result))
+      and db.held_shelves() == old db.held_shelves()
+  }
+
+  claim identical(db, State { ..old db, loadings: db.loadings })
+  claim if fails { identical(db.loadings, old db.loadings) }
+
+  // No pot is left in the kiln for a temperature that its maker didn't allow.
+  claim if succeeds and records.are_sound(old db) {
+    every ticket: Int {
+      if db.pots.row(ticket) is some(pot) and pot.stage is :being_loaded {
+        records.suits(pot.details, pot.details.kind, result)
+      }
+    }
+  }
+
   check_is_held(db, number)
   Loading { kiln, kind, temperature: was, .. } =
     db.loadings.get(number) else panic("a loading is never removed")
@@ -186,8 +220,21 @@ export mutation change_temperature(
 
   stacked = db.held_shelves()
   pieces = pieces_on(stacked)
+  prove every it: Piece { pieces.has(it) == includes(stacked, it) }
+  prove every shelf in stacked {
+    every piece in shelf.pieces { includes(stacked, piece) and pieces.has(piece) }
+  }
+
   if pieces.first_where(it => temperature < it.lowest or temperature > it.highest) is some(piece) {
     fail calls.invalid(why_not_at(db, piece, temperature))
+  }
+
+  prove if records.are_sound(db) {
+    every ticket: Int {
+      if db.pots.row(ticket) is some(pot) and pot.stage is :being_loaded {
+        includes(stacked, pot.piece(ticket))
+      }
+    }
   }
 
   db.loadings.put(number, Loading { kiln, kind, temperature, shelves: stacked })

@@ -71,6 +71,10 @@ pub fn keep_only(shelves: [Shelf], stays: fn(Piece) -> Bool) -> List<Shelf> {
     includes(result, it) == (stays(it) and includes(shelves, it))
   }
 
+  claim if shelves.all(shelf => is_as_tall_as_its_tallest(shelf) and shelf.pieces.all(stays)) {
+    result == shelves
+  }
+
   // So taking pots off never leaves a load that can't be fired.
   claim every kiln: Kiln {
     if stays_within(kiln, shelves) { stays_within(kiln, result) }
@@ -79,6 +83,8 @@ pub fn keep_only(shelves: [Shelf], stays: fn(Piece) -> Bool) -> List<Shelf> {
   var kept = List<Shelf>()
   for done, shelf in shelves {
     invariant kept.size <= done
+    invariant kept == shelves[..done]
+      or not shelves.all(it => is_as_tall_as_its_tallest(it) and it.pieces.all(stays))
     invariant kept.sum(it => i128(it.height)) <= shelves[..done].sum(it => i128(it.height))
       or not shelves.all(is_as_tall_as_its_tallest)
     invariant every it in kept {
