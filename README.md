@@ -1,6 +1,6 @@
 # Waiting for the Kiln
 
-A community pottery's shelf list. Members list their pots, and the app builds each kiln load in layers by height, starting with the pot that has waited longest. Pots share a load if they're of one kind, bisque or glaze, and their ranges of temperature meet. The technician starts loading, which holds the plan still, stacks the kiln from a drawing and a sheet, confirms the load, and later marks it unloaded. Members see when their turn will come and which shelf their pots are on, and get an email when they're out.
+A community pottery's shelf list. Members list their pots, and the app builds each kiln load in layers by height, starting with the pot that has waited longest. Pots share a load if they're of one kind, bisque or glaze, and their ranges of temperature meet. The technician starts loading, which holds the plan still, stacks the kiln from a drawing and a sheet, can change its temperature to another that its pots accept, confirms the load, and later marks it unloaded. Members see when their turn will come and which shelf their pots are on, and get an email when they're out.
 
     ADMIN_EMAIL=you@example.com ADMIN_PASSWORD=a-long-password stet run --watch
 
@@ -26,11 +26,12 @@ Open http://127.0.0.1:8081, sign in as that admin, and measure the kiln. An admi
 **Of proposing, loading and confirming** (src/loads.stet):
 - The proposal that people are sent has just the planner's shelves and pots, with each pot's saved name, measurements and maker. Each pot's maker asked for its kind and accepts its temperature. There is one whenever the kiln has been measured and a pot that fits is waiting.
 - The load that's held has just the kind, temperature, shelves and pots of the plan that the technician sent back. That's accepted if the kiln is empty, nothing is being loaded and the plan is still the proposal, and otherwise refused.
-- The held load that people are sent has the kind and temperature that loading started with, and its shelves in their order, with just the pots that are still being loaded and no empty shelf.
-- The load that's confirmed is the one that the technician sent back. That's accepted just when it's the held load as it is now.
+- The held load that people are sent has its saved kind and temperature, and its shelves in their order, with just the pots that are still being loaded and no empty shelf.
+- A technician's change of temperature is accepted just when it names the held load and that load's present temperature, and all the pots still in it accept the new one. The load then has the new temperature, with the same kind, shelves and pots. No pot or firing changes, and a refused change leaves the load as it was. That it mails nobody is only tested.
+- The load that's confirmed is the one that the technician sent back, at that temperature. That's accepted just when it's the held load as it is now.
 - Stopping returns just the held pots to the queue, and records no firing. That it mails nobody is only tested.
 
-What the technician saw, and so the choice of temperature, is proved of `loads.start_loading` and `loads.confirm`, so another way to load the kiln would need the same claims. That a large plan gets past the limit on a request's size is only tested.
+What the technician saw, and so the choice of temperature, is proved of `loads.start_loading`, `loads.change_temperature` and `loads.confirm`, so another way to load the kiln would need the same claims. That a large plan gets past the limit on a request's size is only tested.
 
 **Of the other requests about pots** (src/pots.stet, src/shelf_list.stet, src/loads.stet, src/people.stet):
 - Listing, editing, removing, collecting, setting aside, putting back and unloading are accepted whenever the rules allow them and the screen was up to date, and each saves what was asked for.
@@ -50,7 +51,8 @@ What the technician saw, and so the choice of temperature, is proved of `loads.s
 - A member is only recorded as disabled with none of their pots waiting or being loaded, and none is then put back. That they can't list more rests on their being signed out, which is only tested.
 - Only a technician measures, loads or unloads the kiln, and it holds one load at a time. It isn't measured while it's being loaded.
 - Loading starts with the oldest pot that fits, and only with pots that were waiting. No pot joins later, and one only leaves by being set aside, unless loading stops for them all.
-- A confirmed load is exactly what loading started with, less the pots set aside since, and has the same kind and temperature. It then never changes, except to be unloaded once.
+- Only a technician changes a load's temperature, and only while it's being loaded.
+- A confirmed load is exactly what loading started with, less the pots set aside since. It has the same kind, and the temperature that it was last held at. It then never changes, except to be unloaded once.
 
 **Of the saved data as a whole** (src/records.stet): no pot is in two loads or twice in one, only the latest load can be in the kiln, no pot is being loaded meanwhile, and a load's pots stay saved as they were measured. No pot is being loaded or has been fired as the other kind, or outside its range. That's true of a new studio, and every change keeps it true. Data that another release saved isn't checked when the server starts, and the proofs about past firings, and that a held load is always shown, rely on this.
 
@@ -64,7 +66,7 @@ A load's kind, temperature, height and area are checked against its pots each ti
 - That the lists of pots have the right rows, and that the shelf list leaves out a disabled member's. One test runs drawn steps and crashes on both the server and a plain list of pots, and compares them after each step.
 - That data from before kinds opens with the guesses above. src/earlier_data has a store that the last release wrote.
 - The rows of the log of firings, measuring the kiln, accounts and roles, and setting aside the pots of members whom an earlier release disabled.
-- All that the page shows, including the area that it works out from a ruler's measurements, the range that a proposal's pots share, what a new form copies, the step from the proposal to the drawing and the sheet, and that it sends back the plan that the technician saw.
+- All that the page shows, including the area that it works out from a ruler's measurements, the range that a load's pots share, the shelf list's counts, what a new form copies, the step from the proposal to the drawing and the sheet, and that it sends back the plan and the temperature that the technician saw.
 - That typed text wraps on each screen, and that a pot's kind and range fit a phone. Those tests need Chromium.
 - The mail, including one that's delayed until its pots have been collected.
 - Lost replies, crashes, and people acting at once.
