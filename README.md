@@ -13,25 +13,29 @@ Open http://127.0.0.1:8081, sign in as that admin, and measure the kiln. An admi
 [NOTES.md](NOTES.md) has the rules.
 
 ## What's proved
-`stet prove` shows these for calls that return, taking Stet's own libraries on trust, such as the store and signing in.
+`stet prove` shows these, with four limits:
+- **They're about the server, and go by the numbers that it was sent.** The page is only tested. That includes working out an area from a width and a depth, and sending back the load that the technician was looking at.
+- **They don't rule out a request that crashes.** One that does saves nothing.
+- **They take the saved data to be in order when the server starts.** It isn't checked then, even if another release saved it.
+- **They take Stet's own libraries on trust,** such as the store and signing in. That each person has the right role is only tested.
 
 **Of the planner, for any kiln and any queue** (src/planner.stet):
 - A proposal includes the oldest waiting pot that fits. Its pots are of one kind, and all accept its temperature. Of the temperatures that they share, that's the nearest to what the oldest prefers.
 - It stays within the kiln's height, its number of shelves and each shelf's area. Each shelf is as tall as its tallest pot, and no taller than those above it.
 - It has only pots that are waiting, each of them once.
-- No pot that could be fired with all of its pots is left out if it could join a shelf, or have a new one, with nothing else moved. A load still isn't always the fullest possible.
+- No pot is left out if it suits the load's kind and range, and could join a shelf, or have a new one, with nothing else moved. A load still isn't always the fullest possible.
 - No pot is left waiting while a newer one of its kind goes in that's at least as tall, needs at least as much area, and has a range that lies within its own.
 - Listing more pots never takes one out of the proposal. A change in the middle of the queue can.
 
 **Of proposing, loading and confirming** (src/loads.stet):
 - The proposal that people are sent has just the planner's shelves and pots, with each pot's saved name, measurements and maker. Each pot's maker asked for its kind and accepts its temperature. There is one whenever the kiln has been measured and a pot that fits is waiting.
-- The load that's held has just the kind, temperature, shelves and pots of the plan that the technician sent back. That's accepted if the kiln is empty, nothing is being loaded and the plan is still the proposal, and otherwise refused.
+- Starting to load holds just the plan that the technician saw, with its kind, temperature, shelves and pots. It's accepted if the kiln is empty, nothing is being loaded and that plan is still the proposal, and otherwise refused.
 - The held load that people are sent has its saved kind and temperature, and its shelves in their order, with just the pots that are still being loaded and no empty shelf.
-- A technician's change of temperature is accepted just when it names the held load and that load's present temperature, and all the pots still in it accept the new one. The load then has the new temperature, with the same kind, shelves and pots. No pot or firing changes, and a refused change leaves the load as it was. That it mails nobody is only tested.
-- The load that's confirmed is the one that the technician sent back, at that temperature. That's accepted just when it's the held load as it is now.
-- Stopping returns just the held pots to the queue, and records no firing. That it mails nobody is only tested.
+- A technician's change of temperature is accepted just when the load that they saw is still held, at the temperature that they saw, and all the pots still in it accept the new one. The load then has the new temperature, with the same kind, shelves and pots. No pot or firing changes, and a refused change leaves the load as it was.
+- Confirming records the load that the technician saw, at the temperature that they saw. It's accepted just when that's the held load as it is now.
+- Stopping returns just the held pots to the queue, and records no firing.
 
-What the technician saw, and so the choice of temperature, is proved of `loads.start_loading`, `loads.change_temperature` and `loads.confirm`, so another way to load the kiln would need the same claims. That a large plan gets past the limit on a request's size is only tested.
+These are proved of today's requests, so a new way to load the kiln would need the same claims. It's only tested that changing the temperature and stopping mail nobody, and that a large plan gets past the limit on a request's size.
 
 **Of the other requests about pots** (src/pots.stet, src/shelf_list.stet, src/loads.stet, src/people.stet):
 - Listing, editing, removing, collecting, setting aside, putting back and unloading are accepted whenever the rules allow them and the screen was up to date, and each saves what was asked for.
@@ -40,21 +44,26 @@ What the technician saw, and so the choice of temperature, is proved of `loads.s
 - Disabling a member sets aside just their pots that are waiting or being loaded, as "Account disabled". Enabling them changes no pot.
 
 **Of what members are told** (src/firings.stet, src/pots.stet, src/whereabouts.stet, src/forecast.stet):
-- The load in the kiln and each past firing are sent with the saved load's kind, temperature, shelves and pots.
+- The load in the kiln and each firing's own page are sent the saved load's kind, temperature, shelves and pots. The log's rows and the mail are only tested.
 - A member's own list has only their pots. Each comes with its load's temperature once it's being loaded or has been fired, and with none before.
-- A pot is said to be set aside, being loaded, in the kiln, ready or collected just when it is, and the shelf that's given for it is the one that it's on. The forecast puts a pot in the next load just when it's in the proposal. Passing these answers to the lists of pots is only tested, as is passing in the held load to find a pot's shelf.
+- A pot is said to be set aside, being loaded, in the kiln, ready or collected just when it is, and the shelf that's given for it is the one that it's on. The forecast puts a pot in the next load just when it's in the proposal. That's proved of the code that works these answers out. That the lists give it the right load and show its answers is only tested.
 
 **Of every change to the saved data,** whichever route or job makes it (src/rules.stet). These are also checked each time that a change is saved:
 - Only its owner edits or removes a pot, and only while it's waiting or set aside.
 - A pot joins the back of the queue in its lister's name, and keeps its owner and its place. It isn't edited from not fitting to fitting once a load has been confirmed since it was listed. If the latest load is from a release that didn't record tickets, that goes by the clock.
-- Only a technician sets a pot aside or puts one back. The one exception is a change that nobody signed in asks for, and that first records an already disabled account as such, as the server does when it starts. It may set that member's pots aside. Only its owner collects a pot, once it's out of the kiln.
+- Only a technician sets a pot aside or puts one back. The one exception is that the server may itself set aside the pots of a member whom an earlier release disabled, once.
+- Only its owner collects a pot, once it's out of the kiln.
 - A member is only recorded as disabled with none of their pots waiting or being loaded, and none is then put back. That they can't list more rests on their being signed out, which is only tested.
 - Only a technician measures, loads or unloads the kiln, and it holds one load at a time. It isn't measured while it's being loaded.
 - Loading starts with the oldest pot that fits, and only with pots that were waiting. No pot joins later, and one only leaves by being set aside, unless loading stops for them all.
 - Only a technician changes a load's temperature, and only while it's being loaded.
 - A confirmed load is exactly what loading started with, less the pots set aside since. It has the same kind, and the temperature that it was last held at. It then never changes, except to be unloaded once.
 
-**Of the saved data as a whole** (src/records.stet): no pot is in two loads or twice in one, only the latest load can be in the kiln, no pot is being loaded meanwhile, and a load's pots stay saved as they were measured. No pot is being loaded or has been fired as the other kind, or outside its range. That's true of a new studio, and every change keeps it true. Data that another release saved isn't checked when the server starts, and the proofs about past firings, and that a held load is always shown, rely on this.
+**Of the saved data as a whole** (src/records.stet). These are true of a new studio, and every change keeps them true:
+- No pot is in two loads, or twice in one.
+- Only the latest load can be in the kiln, and no pot is being loaded meanwhile.
+- A load's pots stay saved as they were measured.
+- No pot is held or recorded in a load of the other kind, or at a temperature outside its range. This rests on the check below, which is made each time that a load is saved.
 
 ## What's checked as it runs
 A load's kind, temperature, height and area are checked against its pots each time that one is saved, by any route. So are the limits on each measurement, name and note, and that a pot's preferred temperature is in its range.
