@@ -15,7 +15,7 @@ Open http://127.0.0.1:8081, sign in as that admin, and measure the kiln. An admi
 ## What's proved
 `stet prove` shows these, with four limits:
 - **They're about the server, and go by the numbers that it was sent.** The page is only tested. That includes working out an area from a width and a depth, and sending back the load that the technician was looking at.
-- **They don't rule out a request that crashes.** One that does saves nothing.
+- **They don't rule out a crash.** They're about the requests that the server answers.
 - **They take the saved data to be in order when the server starts.** It isn't checked then, even if another release saved it.
 - **They take Stet's own libraries on trust,** such as the store and signing in. That each person has the right role is only tested.
 
