@@ -1,7 +1,7 @@
 # Notes
 
 ## Open questions about the spec
-- May a technician change a load to a temperature that one of its pots doesn't accept? The ticket for changing it gives no limit, but doesn't lift rule 2, so that's refused. A load with a pot that accepts only 999 °C therefore can't be changed to 1000 until that pot is set aside, or loading is stopped and its maker widens its range.
+None.
 
 ## Rules that must always hold
 A load, whether it's proposed, being loaded or confirmed:
@@ -55,7 +55,7 @@ The kiln:
 - A load has no more shelves than the studio owns. They're numbered from the bottom, and the tall pots go on top: no shelf of a proposal is taller than one above it. A load that's on record keeps the order that it was confirmed in.
 - Everyone sees a held load as "Being loaded". Its pots stay on the shelf list, with their shelves, and the next load is proposed from the others.
 - Setting aside a pot that's being loaded takes just that one off, even the oldest. The shelves keep their order, and each is as tall as its tallest remaining pot. An emptied shelf goes, and those above are renumbered. If no pot is left, loading stops.
-- Any technician can change a held load's temperature, any number of times, to one that all the pots still in it accept. A pot that has been set aside has no say, even once it's put back. Nothing else changes, and nobody is mailed. A refusal names a pot that doesn't accept it.
+- Any technician can change a held load's temperature, any number of times, to one that all the pots still in it accept, since the maker knows what the clay and glaze can take. A pot that has been set aside has no say, even once it's put back. Nothing else changes, and nobody is mailed. A refusal names a pot that doesn't accept it.
 - A change of temperature is refused if the load's has changed since the technician saw it, and they're asked to look again. A pot that's set aside meanwhile doesn't stop it.
 - Any technician can confirm a held load, or stop loading. Stopping asks first, returns its pots to their old places, forgets any change of temperature, uses no firing number and mails nobody. A screen that's behind can't stop, change or confirm a later loading, even of the same pots.
 - A waiting pot's turn is estimated up to 8 loads ahead, as if nothing else were listed.
