@@ -26,6 +26,10 @@ The kiln:
 13. Fires only a held load, which is exactly the proposal that loading started with, less the pots set aside since. No pot joins it, even one that's put back. Its kind is the one that loading started with, whichever pots go. So is its temperature, unless a technician changes that.
 14. Keeps its record: a confirmed load never changes, except to be marked unloaded, once.
 
+The page:
+
+15. Works an area out from just the measurements that were typed.
+
 ## Who may see and do what
 - **A visitor** sees only the forms to join and sign in.
 - **A member** sees the shelf list, the kiln and past firings, with each pot's maker and note. They list, edit, remove and collect their own pots. They never see anyone's email address.
@@ -39,7 +43,8 @@ The kiln:
 - The form's Bisque button chooses bisque, and the other three choose glaze. Each sets its temperature and clears the range.
 - "List another" and "Fire again" copy a pot's kind, temperature and range. But "Fire again" on a bisque pot chooses glaze, and leaves the temperatures blank.
 - Each pot gets the next ticket number, and the lowest ticket is the oldest. A number is never used again.
-- The forms can work an area out from a width and a depth, or a shelf's from its diameter, each to two decimals. A pot's is rounded up and a shelf's down. Changing one of those replaces the area, and blanks it if there's none to work out.
+- The forms can work an area out from a width and a depth, or a shelf's from its diameter, each to two decimals. A pot's is rounded up and a shelf's down. Changing one of those replaces the area, and blanks it if there's none to work out. A blank depth means the same as the width.
+- A width, depth or diameter that's typed but can't be used blanks the area, and none is worked out until it's changed. Its text stays, the form isn't saved even if an area is typed by hand, and trying to save says at the field what it takes.
 - Each shelf takes up the kiln's spacing as well as its tallest pot's height. The spacing can be 0.
 - A pot that doesn't fit the empty kiln keeps its place, holds nobody up, and its owner is told why.
 - An edit keeps a pot's place, even if it changes the kind, the temperature or the range. If rule 7 refuses one, its maker is told to remove the pot and list it again.

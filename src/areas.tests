@@ -12,7 +12,7 @@ with scenarios
 
 const area_field = "Shelf area (cm²)"
 
-const what_it_takes =
+pub const what_it_takes =
   "Enter a number such as 30.5, over 0 and up to 100,000, with at most two decimals."
 
 fn message_at(tab: BrowserTab, field: Str) -> List<Text> {

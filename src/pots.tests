@@ -3,6 +3,7 @@ import test_tabs { BrowserTab, css }
 import server/scenarios { TestClient, anonymous, kill, start, wait }
 import ../share/measures { Kiln, Kind }
 import ./account { joined, signed_in }
+import ./areas { what_it_takes }
 import ./kiln { set_kiln, technician_with_kiln }
 import ./loading { four_pots, plain_kiln }
 import ./loads { Studio, confirm_held, confirm_next, seen_proposal, start_next }
@@ -115,7 +116,7 @@ test "a pot's area is the least that covers its width and depth, and a shelf's t
     tab.type("Depth (cm)", in_centimeters(depth))
     if width <= 0 or depth <= 0 {
       tab.press_in("Depth (cm)", "enter")
-      expect tab.is_visible("This isn't valid.")
+      expect tab.is_visible(what_it_takes) and tab.value("Shelf area (cm²)") == ""
       return
     }
 

@@ -1,10 +1,13 @@
 // The form where a technician enters the kiln's dimensions.
+import calls { Edit }
 import editing { Draft }
 import widgets/dialog
 import ../../share/measures { Kiln }
 import ../../src/kiln
-import ./area_fields { AreaFields, DiameterField }
+import ./area_fields { AreaFields, Lengths }
 import ./layout { Field }
+
+fn save(change: Edit<Kiln?>, _lengths: Lengths) { await Server.kiln.measure(change) }
 
 pub view KilnDialog(dimensions: Kiln?, on.close) {
   var draft = Draft.of(dimensions)
@@ -14,7 +17,7 @@ pub view KilnDialog(dimensions: Kiln?, on.close) {
       edits={edit @draft}
       key={1}
       on.submit={
-        await Server.kiln.measure(form)
+        await save(form)
         await on.close()
       }
     >
@@ -44,8 +47,7 @@ pub view KilnDialog(dimensions: Kiln?, on.close) {
         "Spacing is one shelf's thickness, plus the air above its tallest pot."
       </small>
       <div class="field-row">
-        <DiameterField area={edit @draft.shelf_area}/>
-        <AreaFields area={edit @draft.shelf_area} rounding={:down}/>
+        <AreaFields area={edit @draft.shelf_area} rounding={:down} may_be_round={true}/>
       </div>
       <small class="muted">
         "Enter a shelf's diameter, or its width and depth. Then lower its area to leave room for props and gaps."

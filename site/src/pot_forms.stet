@@ -1,9 +1,11 @@
 // The forms that list a pot and edit one.
+import calls { Edit }
 import editing { Draft }
 import widgets/dialog
 import widgets/toasts
 import ../../src/pot { Details }
 import ../../src/pots { OwnPot }
+import ./area_fields { Lengths }
 import ./pot_fields { PotFields }
 
 pub type OpenForm = adding(like: Details?) | glazing(bisqued: Details) | editing(ticket: Int)
@@ -23,6 +25,8 @@ pub view PotDialog(edit open_form: OpenForm?, mine: List<OwnPot>) {
     none => {}
   }
 }
+
+fn add(details: Details, _lengths: Lengths) -> Int { await Server.pots.add(details) }
 
 // The form can begin `like` another pot. If it's for glazing that one, the temperatures aren't
 // copied, since a glaze firing at the bisque's would be an easy slip.
@@ -48,7 +52,7 @@ view NewPotDialog(like: Details?, is_for_glazing: Bool = false, on.close) {
       edits={edit @draft}
       key={1}
       on.submit={
-        ticket = await Server.pots.add(form)
+        ticket = await add(form)
         toasts.show("Listed. Put ticket #{ticket} with your pot.", kind: :success, duration: 10s)
         await on.close()
       }
@@ -63,6 +67,10 @@ view NewPotDialog(like: Details?, is_for_glazing: Bool = false, on.close) {
   </dialog.Dialog>
 }
 
+fn save(ticket: Int, change: Edit<Details>, _lengths: Lengths) {
+  await Server.pots.update(ticket, change)
+}
+
 view EditPotDialog(ticket: Int, details: Details, on.close) {
   var draft = Draft.of(details)
 
@@ -71,7 +79,7 @@ view EditPotDialog(ticket: Int, details: Details, on.close) {
       edits={edit @draft}
       key={ticket}
       on.submit={
-        await Server.pots.update(ticket, form)
+        await save(ticket, form)
         await on.close()
       }
     >
