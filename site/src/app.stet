@@ -1,6 +1,8 @@
 // The page. Each screen is a view with an address. Its file has to be imported here.
 import calls { CallError }
 import site
+import widgets/dialog
+import ../../src/people
 import ./layout { Layout }
 import ./account_screen
 import ./firings_screens
@@ -10,6 +12,11 @@ import ./people_screen
 import ./reset_screens
 import ./shelf_screen
 import ./welcome { Welcome }
+
+// Disabling someone takes their pots off a held load for good, so no screen does it without asking.
+claim before Server.people.set_disabled(_, is_disabled) {
+  not is_disabled or dialog.confirm returned true
+}
 
 // The page's settings, which an ordinary app leaves as they are.
 const config = site.Config {}
