@@ -29,6 +29,7 @@ The kiln:
 The page:
 
 15. Works an area out from just the measurements that were typed.
+16. Never disables anyone without a question first.
 
 ## Who may see and do what
 - **A visitor** sees only the forms to join and sign in.
@@ -67,6 +68,7 @@ The page:
 - A second firing is a new pot, with a new ticket.
 - When the kiln is unloaded, each maker gets one email that lists their pots, unless they've been disabled. After a crash it may come twice.
 - A mail that can't be sent is tried again for three days, unless the relay refuses it for good, as it may for a full mailbox. It lists only the pots that haven't been collected by then, and isn't sent if that's none.
+- Disable always asks first, with the person's name and email address, and says what it does to their pots and that enabling them won't undo that. Enable doesn't ask.
 - Disabling a member sets aside their pots that are waiting or being loaded, as "Account disabled". Those already set aside keep their reasons, and confirmed loads are untouched. Their pots are left off the shelf list until they're enabled, and are still set aside then. If an earlier release disabled them, this is done when the server starts.
 - A member can have up to 200 pots waiting, being loaded or set aside, so that one account can't slow the planner down for everyone.
 - A load can be started and confirmed if its plan is under 30 MB, which has room for 10,000 pots with the longest names and notes.

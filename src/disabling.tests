@@ -1,12 +1,12 @@
 // The question that comes before anyone is disabled.
 import test_tabs { css }
-import server/scenarios
-import ./account { joined }
+import server/scenarios { wait }
+import ./account { joined, signed_in }
 import ./kiln { set_kiln }
 import ./loading { plain_kiln }
 import ./loads { start_next }
 import ./main { play }
-import ./people { invited }
+import ./people { id_of, invited }
 import ./pots { list_pot }
 import ./shelf_list
 import ./whereabouts { Whereabouts }
@@ -38,5 +38,19 @@ test "Disable asks before it takes a member's pots off the load, and Enable does
     expect tab.count(css("dialog")) == 0
     expect tess.send(Server.shelf_list.everything()).map(pot => pot.place)
       == [held, held, aside, aside]
+  })
+}
+
+test "a yes still disables someone whom another technician disabled while the question was open"
+    with test_tabs {
+  play(() => {
+    ((tess, _), admin, _) = (invited("tess", :technician), signed_in("admin"), joined("bo"))
+    tab = tess.open_tab("/people")
+    tab.click("Disable bo@example.com")
+    admin.send(Server.people.set_disabled(id_of(admin, "bo"), true))
+    wait(15s)
+    tab.click("Disable")
+    expect admin.send(Server.people.list()).filter(it => it.is_disabled).map(it => it.name)
+      == ["bo"]
   })
 }

@@ -68,6 +68,11 @@ test "whatever people type wraps, on every screen and in every dialog" with test
         for kind in spills(tab, width) { found.push("{address} at {width}: {kind}") }
       }
 
+      tab.visit("/people")
+      tab.click("Disable {unbroken(64)}@example.com")
+      for kind in spills(tab, width) { found.push("Disable at {width}: {kind}") }
+      tab.press("escape")
+
       for (address, button) in [("/", "Remove"), ("/", "Edit"), ("/kiln", "Set aside")] {
         tab.visit(address)
         tab.click("{button} {pot_name} #4")

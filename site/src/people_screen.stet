@@ -1,4 +1,5 @@
 // The staff's list of accounts. For anyone else the query is refused, and they get the error page.
+import widgets/dialog
 import ../../src/account
 import ../../src/people { Person }
 import ../../src/roles { Role }
@@ -45,6 +46,16 @@ view PeopleScreen() at "/people" in Studio {
   </form>
 }
 
+fn ask_to_disable(person: Person) {
+  is_sure = await dialog.confirm(
+    "Disable {person.name} ({person.email})?",
+    detail: "Their waiting pots will be set aside, and any that are being loaded will come off that load. Enabling them again won't undo this.",
+    accept: "Disable",
+    is_destructive: true,
+  )
+  if is_sure { await Server.people.set_disabled(person.id, true) }
+}
+
 view PersonRow(person: Person, is_admin: Bool) {
   <li tabindex="-1">
     <div>
@@ -66,7 +77,13 @@ view PersonRow(person: Person, is_admin: Bool) {
       verb = if person.is_disabled { "Enable" } else { "Disable" }
       <button
         aria-label="{verb} {person.email}"
-        on.click={await Server.people.set_disabled(person.id, not person.is_disabled)}
+        on.click={
+          if person.is_disabled {
+            await Server.people.set_disabled(person.id, false)
+          } else {
+            await ask_to_disable(person)
+          }
+        }
       >
         {verb}
       </button>
