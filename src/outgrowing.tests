@@ -1,0 +1,101 @@
+// The question that comes before an edit stops a pot from fitting the kiln.
+import test_tabs { BrowserTab, css }
+import server/scenarios { TestClient }
+import ../share/measures { Kiln }
+import ./account { joined }
+import ./kiln { set_kiln }
+import ./loading { plain_kiln }
+import ./loads { fire_next }
+import ./main { play }
+import ./people { invited }
+import ./pots { list_pot, seen_pot, sized }
+import ./shelf_list
+
+with scenarios
+
+const warning =
+  "This pot can't be edited to fit again once any load has been confirmed since it was listed."
+
+// What the question says, if one is open.
+fn question(tab: BrowserTab) -> Text? { tab.texts(css("[role=alertdialog] p")).first() }
+
+fn edit_mug(tab: BrowserTab, ticket: Int, field: Str, typed: Str) {
+  tab.click("Edit Mug #{ticket}")
+  tab.type(field, typed)
+  tab.click("Save")
+}
+
+// Returns Ann, whose Mug is #2.
+fn after_a_firing() -> TestClient {
+  ((tess, _), ann) = (invited("tess", :technician), joined("ann"))
+  set_kiln(tess, plain_kiln)
+  _ = ann.send(Server.pots.add(sized("Jug", 10, 100, 1000, :bisque)))
+  _ = list_pot(ann, "Mug", 10, 100)
+  fire_next(tess)
+  ann
+}
+
+test "an edit that stops a pot from fitting asks, and declining keeps the pot and the form"
+    with test_tabs {
+  play(() => {
+    ann = after_a_firing()
+    tab = ann.open_tab("/")
+    edit_mug(tab, 2, "Height (cm)", "100")
+    expect question(tab) == "The kiln takes pots of up to 40 cm. {warning}"
+    if each(true, false) { tab.click("Keep editing") } else { tab.press("escape") }
+    mug = ann.send(Server.pots.mine())[1]
+    expect mug.details.height == 10 and mug.place == :due(1)
+    expect tab.value("Height (cm)") == "100" and tab.count(css(".form-error")) == 0
+
+    tab.type("Height (cm)", "40")
+    tab.click("Save")
+    edit_mug(tab, 2, "Shelf area (cm²)", "400")
+    expect seen_pot(ann, 2).value.details == sized("Mug", 40, 400)
+    edit_mug(tab, 2, "Shelf area (cm²)", "401")
+    expect question(tab) == "A kiln shelf has 400 cm². {warning}"
+  })
+}
+
+test "accepting saves it, and neither a later edit nor listing a pot asks" with test_tabs {
+  play(() => {
+    ann = after_a_firing()
+    tab = ann.open_tab("/")
+    edit_mug(tab, 2, "Height (cm)", "100")
+    tab.click("Save anyway")
+    expect tab.is_visible("Too tall") and tab.count(css("dialog")) == 0
+
+    edit_mug(tab, 2, "Height (cm)", "90")
+    edit_mug(tab, 2, "Height (cm)", "10")
+    expect tab.has_text(css("form"), "Remove it and list it again.") and question(tab) is none
+    tab.click("Cancel")
+
+    tab.click("Fire again: Jug #1")
+    tab.type("Height (cm)", "100")
+    tab.click("Stoneware")
+    tab.click("Add to the queue")
+    expect ann.send(Server.pots.mine()).map(own => own.details.height) == [10, 90, 100]
+  })
+}
+
+test "a pot that's set aside asks too, before any load, and the limit allows for the spacing"
+    with test_tabs {
+  play(() => {
+    ((tess, _), ann) = (invited("tess", :technician), joined("ann"))
+    set_kiln(tess, Kiln { ..plain_kiln, spacing: 3 })
+    tess.send(Server.shelf_list.set_aside(seen_pot(ann, list_pot(ann, "Mug", 10, 100)), "Damp"))
+    tab = ann.open_tab("/")
+    edit_mug(tab, 1, "Height (cm)", "37")
+    expect seen_pot(ann, 1).value.details.height == 37
+    edit_mug(tab, 1, "Height (cm)", "38")
+    expect question(tab) == "The kiln takes pots of up to 37 cm. {warning}"
+  })
+}
+
+test "no edit asks if the kiln hasn't been measured" with test_tabs {
+  play(() => {
+    ann = joined("ann")
+    _ = list_pot(ann, "Mug", 10, 100)
+    edit_mug(ann.open_tab("/"), 1, "Height (cm)", "300")
+    expect seen_pot(ann, 1).value.details.height == 300
+  })
+}
