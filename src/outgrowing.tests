@@ -1,8 +1,8 @@
 // The question that comes before an edit stops a pot from fitting the kiln.
 import test_tabs { BrowserTab, css }
-import server/scenarios { TestClient }
+import server/scenarios { TestClient, wait }
 import ../share/measures { Kiln }
-import ./account { joined }
+import ./account { joined, signed_in }
 import ./kiln { set_kiln }
 import ./loading { plain_kiln }
 import ./loads { fire_next }
@@ -97,5 +97,67 @@ test "no edit asks if the kiln hasn't been measured" with test_tabs {
     _ = list_pot(ann, "Mug", 10, 100)
     edit_mug(ann.open_tab("/"), 1, "Height (cm)", "300")
     expect seen_pot(ann, 1).value.details.height == 300
+  })
+}
+
+// ## Any pot, edit and kiln
+
+// These are close together, so that a pot is often just at a limit or just over it.
+type NearHeight = Int where 37 <= it <= 41
+type NearArea = Int where 399 <= it <= 401
+type NearSpacing = Int where 0 <= it <= 2
+data PotSize { height: NearHeight, area: NearArea }
+data Room { height: NearHeight, area: NearArea, spacing: NearSpacing }
+
+fn kiln_with(room: Room) -> Kiln {
+  Kiln { height: room.height + 1, shelf_area: room.area, spacing: room.spacing }
+}
+
+fn limits_over(kiln: Kiln, size: PotSize) -> List<Text> {
+  tallest = kiln.height - kiln.spacing
+  var over = List<Text>()
+  if size.height > tallest { over.push("The kiln takes pots of up to {tallest} cm.") }
+  if size.area > kiln.shelf_area { over.push("A kiln shelf has {kiln.shelf_area} cm².") }
+  over
+}
+
+// The kiln is measured again while the edit is on its way, so the page can't know what it is.
+test "an edit asks just when it stops a pot from fitting the kiln as it is then" (
+  was: PotSize,
+  now: PotSize,
+  first: Room?,
+  latest: Room,
+  is_set_aside: Bool,
+  is_accepted: Bool,
+) with test_tabs {
+  play(() => {
+    (admin, ann) = (signed_in("admin"), joined("ann"))
+    if first is some(room) { set_kiln(admin, kiln_with(room)) }
+    mug = seen_pot(ann, list_pot(ann, "Mug", was.height, was.area))
+    if is_set_aside { admin.send(Server.shelf_list.set_aside(mug, "Damp")) }
+
+    tab = ann.open_tab("/")
+    tab.click("Edit Mug #1")
+    tab.type("Height (cm)", "{now.height}")
+    tab.type("Shelf area (cm²)", "{now.area}")
+    tab.set_network(:late_request(5s))
+    tab.click("Save")
+    kiln = kiln_with(latest)
+    set_kiln(admin, kiln)
+    wait(10s)
+
+    over = limits_over(kiln, now)
+    should_ask = limits_over(kiln, was).is_empty() and not over.is_empty()
+    expect question(tab) == if should_ask { some("{over.join(" ")} {warning}") } else { none }
+    if should_ask {
+      expect seen_pot(ann, 1).value == mug.value
+      tab.click(if is_accepted { "Save anyway" } else { "Keep editing" })
+      wait(10s)
+    }
+
+    is_saved = is_accepted or not should_ask
+    size = if is_saved { now } else { was }
+    expect seen_pot(ann, 1).value.details == sized("Mug", size.height, size.area)
+    expect tab.count(css("form")) == if is_saved { 0 } else { 1 }
   })
 }
