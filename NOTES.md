@@ -30,6 +30,7 @@ The page:
 
 15. Works an area out from just the measurements that were typed.
 16. Never disables anyone without a question first.
+17. Never edits a pot from fitting the kiln to not fitting without a question first. That goes by the kiln as it is when the edit reaches the server.
 
 ## Who may see and do what
 - **A visitor** sees only the forms to join and sign in.
@@ -49,6 +50,7 @@ The page:
 - Each shelf takes up the kiln's spacing as well as its tallest pot's height. The spacing can be 0.
 - A pot that doesn't fit the empty kiln keeps its place, holds nobody up, and its owner is told why.
 - An edit keeps a pot's place, even if it changes the kind, the temperature or the range. If rule 7 refuses one, its maker is told to remove the pot and list it again.
+- Saving an edit that stops a pot from fitting asks first, whether it's waiting or set aside, and even if no load has been confirmed. The question gives each limit that it's over, and warns of rule 7. Declining saves nothing, and leaves the form as it was typed. No other edit asks, and nor does listing a pot.
 - A pot that can't be fired is set aside, with a reason that everyone sees. It isn't waiting then, and gets its old place when it's put back. Its maker is told to ask a technician for that, and can still edit or remove it.
 - The oldest pot sets the load's kind, and the others of that kind are offered a place, oldest first. One can join only if some temperature suits both it and every pot already in. Age decides, even if another choice would fill the kiln better.
 - A pot that there's no room for is passed over, and doesn't narrow the load's range. If the load is then restacked for a later pot, it's offered any gap that this opens, and then that pot's own place. Both offers come before the later pot narrows the range, so an older pot that gets room keeps out a later one whose range doesn't meet its own.

@@ -1,4 +1,5 @@
 // The question that comes before an edit stops a pot from fitting the kiln.
+import calls { Edit }
 import test_tabs { BrowserTab, css }
 import server/scenarios { TestClient, wait }
 import ../share/measures { Kiln }
@@ -159,5 +160,42 @@ test "an edit asks just when it stops a pot from fitting the kiln as it is then"
     size = if is_saved { now } else { was }
     expect seen_pot(ann, 1).value.details == sized("Mug", size.height, size.area)
     expect tab.count(css("form")) == if is_saved { 0 } else { 1 }
+  })
+}
+
+test "a yes doesn't save over an edit that was made elsewhere while the question was open"
+    with test_tabs {
+  play(() => {
+    ann = after_a_firing()
+    tab = ann.open_tab("/")
+    edit_mug(tab, 2, "Height (cm)", "100")
+    was = seen_pot(ann, 2).value.details
+    _ = ann.send(Server.pots.update(2, Edit.of(was, sized("Mug", 10, 150))))
+    wait(each(0s, 15s))
+    tab.click("Save anyway")
+    expect seen_pot(ann, 2).value.details == sized("Mug", 10, 150)
+    expect tab.value("Height (cm)") == "100" and tab.value("Shelf area (cm²)") == "150"
+
+    // The form stops one press to mark the other change.
+    tab.click("Save")
+    expect tab.is_visible("This changed while you were editing.")
+    tab.click("Save")
+    tab.click("Save anyway")
+    expect seen_pot(ann, 2).value.details == sized("Mug", 100, 150)
+  })
+}
+
+test "the question is asked once, and a yes is saved, whatever the network does" with test_tabs {
+  play(() => {
+    ann = after_a_firing()
+    tab = ann.open_tab("/")
+    tab.set_network(each(:lost_request(1), :lost_reply(1), :repeat(5s)))
+    edit_mug(tab, 2, "Height (cm)", "100")
+    wait(45s)
+    expect seen_pot(ann, 2).value.details.height == 10
+    tab.set_network(each(:lost_request(1), :lost_reply(1), :repeat(5s)))
+    tab.click("Save anyway")
+    wait(45s)
+    expect seen_pot(ann, 2).value.details.height == 100 and tab.count(css("dialog")) == 0
   })
 }

@@ -1,8 +1,10 @@
 // What a member does with their own pots.
 import calls { Edit, Seen }
 import server/backend { Tx, User }
-import ../share/measures { Temperature }
+import ../share/limits { area_limit, height_limit, would_not_fit }
+import ../share/measures { Kiln, Temperature }
 import ./access
+import ./load_rules { fits_by_itself }
 import ./planner
 import ./pot { Details, Pot }
 import ./rules { reserves_a_place }
@@ -81,8 +83,28 @@ fn fits(db: State, piece: Piece) -> Bool {
   db.kiln is some(kiln) and planner.misfit(kiln, piece) is none
 }
 
-// An edited pot keeps its place in the queue.
-export mutation update(user: User, edit db: State, ticket: Int, change: Edit<Details>) -> Details {
+spec fn stops_fitting(db: State, ticket: Int, was: Pot, edited: Pot) -> Bool {
+  db.kiln is some(kiln)
+    and fits_by_itself(kiln, was.piece(ticket))
+    and not fits_by_itself(kiln, edited.piece(ticket))
+}
+
+fn limits_exceeded(kiln: Kiln, details: Details) -> Text {
+  var exceeded = List<Text>()
+  if details.height > kiln.tallest_pot() { exceeded.push(height_limit(kiln.tallest_pot())) }
+  if details.area > kiln.shelf_area { exceeded.push(area_limit(kiln.shelf_area)) }
+  exceeded.join(" ")
+}
+
+// An edited pot keeps its place in the queue. The page says `must_still_fit` until it has asked the
+// maker. That's judged here, since the kiln may have been measured since the page last heard.
+export mutation update(
+  user: User,
+  edit db: State,
+  ticket: Int,
+  change: Edit<Details>,
+  must_still_fit: Bool = false,
+) -> Details {
   claim db.pots.differs_only_at(old db.pots, ticket)
   claim if succeeds {
     (old db).pots.row(ticket) is some(was) and db.pots.row(ticket) == Pot { ..was, details: result }
@@ -92,10 +114,18 @@ export mutation update(user: User, edit db: State, ticket: Int, change: Edit<Det
     every now: Details {
       if change == Edit.of(was, now) and may_change(old db, user, ticket, was) {
         (old db).pots.row(ticket) is some(pot)
-          and fails == reserves_a_place(old db, ticket, pot, Pot { ..pot, details: now })
+          and fails
+            == (reserves_a_place(old db, ticket, pot, Pot { ..pot, details: now })
+              or (must_still_fit
+                and stops_fitting(old db, ticket, pot, Pot { ..pot, details: now })))
           and if succeeds { result == now }
       }
     }
+  }
+
+  // Whatever is sent with `must_still_fit`, a pot that fitted the kiln still does.
+  claim if must_still_fit and (old db).pots.row(ticket) is some(was) {
+    db.pots.row(ticket) is some(pot) and not stops_fitting(db, ticket, was, pot)
   }
 
   // An edit from a screen that's behind never overwrites a newer one.
@@ -116,6 +146,13 @@ export mutation update(user: User, edit db: State, ticket: Int, change: Edit<Det
     fail calls.invalid(
       "A load has been confirmed since you listed this pot, so it can't be edited to fit the kiln. Remove it and list it again."
     )
+  }
+
+  if must_still_fit
+      and db.kiln is some(kiln)
+      and fits(db, saved.piece(ticket))
+      and not fits(db, edited.piece(ticket)) {
+    fail calls.invalid(limits_exceeded(kiln, details)).with_code(would_not_fit)
   }
 
   db.pots.put(ticket, edited)

@@ -3,6 +3,7 @@ import calls { CallError }
 import site
 import widgets/dialog
 import ../../src/people
+import ../../src/pots
 import ./layout { Layout }
 import ./account_screen
 import ./firings_screens
@@ -16,6 +17,11 @@ import ./welcome { Welcome }
 // Disabling someone takes their pots off a held load for good, so no screen does it without asking.
 claim before Server.people.set_disabled(_, is_disabled) {
   not is_disabled or dialog.confirm returned true
+}
+
+// A pot that stops fitting may lose its place for good, so no screen allows that without asking.
+claim before Server.pots.update(_, _, must_still_fit) {
+  must_still_fit or dialog.confirm returned true
 }
 
 // The page's settings, which an ordinary app leaves as they are.

@@ -3,6 +3,7 @@ import calls { Edit }
 import editing { Draft }
 import widgets/dialog
 import widgets/toasts
+import ../../share/limits { would_not_fit }
 import ../../src/pot { Details }
 import ../../src/pots { OwnPot }
 import ./area_fields { Lengths }
@@ -67,8 +68,22 @@ view NewPotDialog(like: Details?, is_for_glazing: Bool = false, on.close) {
   </dialog.Dialog>
 }
 
-fn save(ticket: Int, change: Edit<Details>, _lengths: Lengths) {
-  await Server.pots.update(ticket, change)
+// Returns false if the pot would no longer fit the kiln, and its maker would rather not save that.
+fn save(ticket: Int, change: Edit<Details>, _lengths: Lengths) -> Bool {
+  await Server.pots.update(ticket, change, must_still_fit: true) catch refusal {
+    if refusal.code != would_not_fit { fail refusal }
+    is_sure = await dialog.confirm(
+      "Save #{ticket}, though it won't fit the kiln?",
+      detail: "{refusal.message} This pot can't be edited to fit again once any load has been confirmed since it was listed.",
+      accept: "Save anyway",
+      decline: "Keep editing",
+      is_destructive: true,
+    )
+    if not is_sure { return false }
+    await Server.pots.update(ticket, change, must_still_fit: false)
+  }
+
+  true
 }
 
 view EditPotDialog(ticket: Int, details: Details, on.close) {
@@ -78,10 +93,7 @@ view EditPotDialog(ticket: Int, details: Details, on.close) {
     <form
       edits={edit @draft}
       key={ticket}
-      on.submit={
-        await save(ticket, form)
-        await on.close()
-      }
+      on.submit={if await save(ticket, form) { await on.close() }}
     >
       <hgroup><h2>"Edit #{ticket}"</h2><p>"It keeps its place in the queue."</p></hgroup>
       <PotFields pot={edit @draft}/>

@@ -1,4 +1,5 @@
 // The words for where a pot is.
+import ../../share/limits { area_limit, height_limit }
 import ../../src/whereabouts { Whereabouts }
 
 // The parts of a member's screen, in the order that they're shown.
@@ -39,8 +40,8 @@ pub fn summary(place: Whereabouts) -> Text {
 // Says what's holding a pot up, if anything is.
 pub fn explanation(place: Whereabouts) -> Text? {
   match place {
-    :too_tall(limit) => "The kiln takes pots of up to {limit} cm."
-    :too_wide(limit) => "A kiln shelf has {limit} cm²."
+    :too_tall(limit) => height_limit(limit)
+    :too_wide(limit) => area_limit(limit)
     :set_aside(reason) => reason
     else => none
   }
