@@ -87,7 +87,9 @@ view PotLine(pot: PlacedPot, is_oldest: Bool, may_set_aside: Bool, on.set_aside:
     <PotPicture shape={pot.details.shape} color={pot.details.color}/>
     <div class="words">
       <span class="name">"#{pot.ticket} {pot.details.name}"</span>
-      <small class="muted">"{pot.maker} · {pot.details.height} cm"</small>
+      <small class="muted">
+        <span>{pot.maker}</span>" · "<span>"{pot.details.height} cm"</span>
+      </small>
       if not pot.details.note.is_blank() { <small class="note">{pot.details.note}</small> }
     </div>
     if is_oldest { <span class="badge warning">"Waited longest"</span> }
