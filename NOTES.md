@@ -74,4 +74,5 @@ The page:
 - Disabling a member sets aside their pots that are waiting or being loaded, as "Account disabled". Those already set aside keep their reasons, and confirmed loads are untouched. Their pots are left off the shelf list until they're enabled, and are still set aside then. If an earlier release disabled them, this is done when the server starts.
 - A member can have up to 200 pots waiting, being loaded or set aside, so that one account can't slow the planner down for everyone.
 - A load can be started and confirmed if its plan is under 30 MB, which has room for 10,000 pots with the longest names and notes.
+- A person's or a pot's name never reorders a ticket number or a measurement beside it, whatever its script. That goes for the mail too.
 - Whatever people type wraps to fit the screen, even if it has no spaces.

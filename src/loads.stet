@@ -2,6 +2,7 @@
 import calls { Edit, Seen }
 import server/backend { Staff, Tx, User }
 import ../share/measures { Kiln, Temperature }
+import ../share/names { isolated }
 import ./load { Load, Loading, Unloading }
 import ./load_rules { includes, is_the_firing_for, times_loaded }
 import ./plan_rules { is_up_to_date, labels_its_pots, shows }
@@ -249,7 +250,7 @@ fn why_not_at(db: State, piece: Piece, temperature: Temperature) -> Text {
     "{piece.lowest}–{piece.highest}"
   }
 
-  "#{piece.ticket} {pot.details.name} can't be fired at {temperature} °C. It only accepts {range} °C."
+  "#{piece.ticket} {isolated(pot.details.name)} can't be fired at {temperature} °C. It only accepts {range} °C."
 }
 
 // allow(mass-assignment): the Kiln in `seen` is only compared.

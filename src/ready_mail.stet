@@ -5,6 +5,7 @@ import smtp
 import server/jobs
 import server/mail
 import server/saved_state { Tx }
+import ../share/names { isolated }
 import ./mail_settings { Mailer }
 import ./pot { Pot }
 import ./state { database, State }
@@ -42,7 +43,7 @@ fn send(mailer: Mailer, site_url: Href, notice: Notice) {
   maker = database.members().get(notice.maker_id) else return
   lines = uncollected(database.state(), notice.firing)
     .filter(((_, pot)) => pot.owner_id == maker.id)
-    .map(((ticket, pot)) => "#{ticket} {pot.details.name}\n")
+    .map(((ticket, pot)) => "#{ticket} {isolated(pot.details.name)}\n")
   if maker.disabled or lines.is_empty() { return }
 
   address = smtp.Address.parse_international(maker.name)

@@ -1,4 +1,5 @@
 // The kiln, cut open. Heights are to scale, and a pot's width is its share of the shelf's area.
+import ../../share/names { isolated }
 import ../../src/plans { PlacedPot, Plan, PlanShelf }
 import ./pot_picture { PotOutline }
 
@@ -64,7 +65,10 @@ view ShelfPicture(shelf: PlanShelf, per_cm: F64, thickness: F64, area: Int, has_
 }
 
 view StandingPot(pot: PlacedPot, across: F64, tall: F64) {
-  <g transform="translate(0 {-tall})" data-tip="#{pot.ticket} {pot.details.name}, by {pot.maker}">
+  <g
+    transform="translate(0 {-tall})"
+    data-tip="#{pot.ticket} {isolated(pot.details.name)}, by {isolated(pot.maker)}"
+  >
     <PotOutline shape={pot.details.shape} color={pot.details.color} width={across} height={tall}/>
   </g>
 

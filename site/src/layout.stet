@@ -5,6 +5,7 @@ import router
 import widgets/dialog
 import widgets/toasts
 import widgets/tooltips
+import ../../share/names { contained }
 import ../../src/account
 import ./sign_in { SignInAgain }
 
@@ -66,6 +67,9 @@ view NavLink(to: Href, section: Str, icon: icons.Drawing, children: view()) {
     children()
   </a>
 }
+
+// A person's or a pot's name, which can't reorder what's beside it.
+pub view Name(name: Str) { <bdi>{contained(name)}</bdi> }
 
 // An input and its label. If what's typed is refused, Stet puts the reason after the label, inside
 // the div.

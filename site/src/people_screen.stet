@@ -1,9 +1,10 @@
 // The staff's list of accounts. For anyone else the query is refused, and they get the error page.
 import widgets/dialog
+import ../../share/names { isolated }
 import ../../src/account
 import ../../src/people { Person }
 import ../../src/roles { Role }
-import ./layout { Field, Studio }
+import ./layout { Field, Name, Studio }
 
 view PeopleScreen() at "/people" in Studio {
   live everyone = await Server.people.list()
@@ -48,7 +49,7 @@ view PeopleScreen() at "/people" in Studio {
 
 fn ask_to_disable(person: Person) {
   is_sure = await dialog.confirm(
-    "Disable {person.name} ({person.email})?",
+    "Disable {isolated(person.name)} ({person.email})?",
     detail: "Their waiting pots will be set aside, and any that are being loaded will come off that load. Enabling them again won't undo this.",
     accept: "Disable",
     is_destructive: true,
@@ -59,7 +60,7 @@ fn ask_to_disable(person: Person) {
 view PersonRow(person: Person, is_admin: Bool) {
   <li tabindex="-1">
     <div>
-      "{person.name} ({person.email})"
+      <Name name={person.name}/>" ({person.email})"
       <small>
         {person.role.name}
         if person.is_invited { ", invited" }

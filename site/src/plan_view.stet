@@ -2,6 +2,7 @@
 import ../../src/plans { PlacedPot, Plan, PlanShelf }
 import ./firing_words { pot_firing, range_of }
 import ./kiln_picture { KilnPicture }
+import ./layout { Name }
 import ./pot_picture { PotPicture }
 import ./set_aside { SetAsideButton }
 
@@ -86,9 +87,9 @@ view PotLine(pot: PlacedPot, is_oldest: Bool, may_set_aside: Bool, on.set_aside:
   <li>
     <PotPicture shape={pot.details.shape} color={pot.details.color}/>
     <div class="words">
-      <span class="name">"#{pot.ticket} {pot.details.name}"</span>
+      <span class="name">"#{pot.ticket} "<Name name={pot.details.name}/></span>
       <small class="muted">
-        <span>{pot.maker}</span>" · "<span>"{pot.details.height} cm"</span>
+        <Name name={pot.maker}/>" · "<span>"{pot.details.height} cm"</span>
       </small>
       if not pot.details.note.is_blank() { <small class="note">{pot.details.note}</small> }
     </div>

@@ -3,9 +3,11 @@ import calls
 import icons { Icon }
 import widgets/dialog
 import widgets/relative_time { RelativeTime }
+import ../../share/names { isolated }
 import ../../src/pots { OwnPot, SeenPot }
 import ../../src/shelf_list { SeenAside }
 import ./firing_words { pot_firing }
+import ./layout { Name }
 import ./pot_forms { OpenForm }
 import ./pot_picture { PotPicture }
 import ./pot_status { Phase, StatusBadge, explanation, phase_of }
@@ -18,7 +20,7 @@ pub view PotCard(own: OwnPot, on.open: OpenForm) {
     <div class="heading">
       <PotPicture shape={@details.shape} color={@details.color}/>
       <div>
-        <h3>{@details.name}</h3>
+        <h3><Name name={@details.name}/></h3>
         <p class="measures muted">
           "#{own.ticket} · {@details.height} cm tall · {@details.area} cm²"
         </p>
@@ -113,7 +115,7 @@ view RemoveButton(pot: SeenPot, label: Str) {
     aria-label="Remove {label}"
     on.click={
       is_sure = await dialog.confirm(
-        "Remove {label}?",
+        "Remove {isolated(pot.details.name)} #{pot.ticket}?",
         detail: "If you list it again, it goes to the back of the queue.",
         accept: "Remove it",
         decline: "Keep it",

@@ -4,7 +4,7 @@ import icons { Icon }
 import widgets/dialog
 import ../../src/pots { SeenPot }
 import ../../src/shelf_list { SeenAside }
-import ./layout { Field }
+import ./layout { Field, Name }
 
 pub view SetAsideButton(ticket: Int, name: Str, on.ask) {
   <button
@@ -49,7 +49,7 @@ view SetAsideDialog(pot: SeenPot, is_open: Bool, on.close) {
       }
     >
       <hgroup>
-        <h2>"Set aside {pot.details.name} #{pot.ticket}"</h2>
+        <h2>"Set aside "<Name name={pot.details.name}/>" #{pot.ticket}"</h2>
         <p>"It's left out of every load until a technician puts it back, in its old place."</p>
       </hgroup>
       <Field

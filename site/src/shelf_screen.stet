@@ -6,7 +6,7 @@ import ../../share/measures { Kind }
 import ../../src/pots { SeenPot }
 import ../../src/shelf_list { ListedPot, SeenAside }
 import ./firing_words { temperatures }
-import ./layout { Studio }
+import ./layout { Name, Studio }
 import ./pot_picture { PotPicture }
 import ./pot_status { StatusBadge, explanation, summary }
 import ./set_aside { PutBackButton, SetAsideButton, SetAsideDialogs }
@@ -81,9 +81,9 @@ view PotCell(pot: ListedPot, field: Str, edit setting_aside: Int?) {
   match field {
     "pot.details.name" => <span class="pot-name">
       <PotPicture shape={pot.details.shape} color={pot.details.color}/>
-      "#{pot.ticket} {pot.details.name}"
+      <span>"#{pot.ticket} "<Name name={pot.details.name}/></span>
     </span>
-    "pot.maker" => "{pot.maker}"
+    "pot.maker" => <Name name={pot.maker}/>
     "kind" => "{pot.details.kind.label}"
     "pot.details.temperature" => "{temperatures(pot.details)}"
     "pot.details.height" => "{pot.details.height} cm"
