@@ -171,6 +171,7 @@ test "a form's area is for just what its fields show, and it's only saved if the
     expect rulers.filter(ruler => message_at(tab, ruler.label) == [what_it_takes]) == refused
 
     saved = if refused.is_empty() { area } else { none }
+    if form is :edited_pot and (saved else 400) > plain_kiln.shelf_area { tab.click("Save anyway") }
     pot_areas = admin.send(Server.pots.mine()).map(own => own.details.area)
     match form {
       :new_pot => { expect pot_areas.get(1) == saved }
