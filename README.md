@@ -14,7 +14,7 @@ Open http://127.0.0.1:8081, sign in as that admin, and measure the kiln. An admi
 
 ## What's proved
 `stet prove` shows these, with four limits:
-- **They're about the server, and go by the numbers that it was sent.** The page is only tested. That includes working out an area from a width and a depth, and sending back the load that the technician was looking at.
+- **They're about the server, and go by the numbers that it was sent.** Apart from its two questions below, the page is only tested. That includes working out an area from a width and a depth, and sending back the load that the technician was looking at.
 - **They don't rule out a crash.** They're about the requests that the server answers.
 - **They take the saved data to be in order when the server starts.** It isn't checked then, even if another release saved it.
 - **They take Stet's own libraries on trust,** such as the store and signing in. That each person has the right role is only tested.
@@ -38,10 +38,16 @@ Open http://127.0.0.1:8081, sign in as that admin, and measure the kiln. An admi
 These are proved of today's requests, so a new way to load the kiln would need the same claims. It's only tested that changing the temperature and stopping mail nobody, and that a large plan gets past the limit on a request's size.
 
 **Of the other requests about pots** (src/pots.stet, src/shelf_list.stet, src/loads.stet, src/people.stet):
-- Listing, editing, removing, collecting, setting aside, putting back and unloading are accepted whenever the rules allow them and the screen was up to date, and each saves what was asked for.
+- Listing, editing, removing, collecting, setting aside, putting back and unloading are accepted whenever the rules allow them and the screen was up to date, and each saves what was asked for. The exception is an edit that says that the pot must still fit. That's also refused just when it would take the pot from fitting the kiln to not fitting.
 - An edit never overwrites a newer one, and a pot is only put back if the request has the reason that it's now set aside for.
 - A member is refused a new pot just when they have 200 waiting, being loaded or set aside.
 - Disabling a member sets aside just their pots that are waiting or being loaded, as "Account disabled". Enabling them changes no pot.
+
+**Of the page's questions,** on every screen (site/src/app.stet):
+- It never asks the server to disable someone unless a question has been answered yes since the press.
+- Every edit that it sends says that the pot must still fit, unless a question has been answered yes since the press. So no pot is edited there from fitting to not fitting without one.
+
+What the questions say, that they're about the right person or pot, and that nothing else asks are only tested. Someone who calls the server without the page isn't asked.
 
 **Of what members are told** (src/firings.stet, src/pots.stet, src/whereabouts.stet, src/forecast.stet):
 - The load in the kiln and each firing's own page are sent the saved load's kind, temperature, shelves and pots. The log's rows and the mail are only tested.
@@ -76,6 +82,8 @@ A load's kind, temperature, height and area are checked against its pots each ti
 - That data from before kinds opens with the guesses above. src/earlier_data has a store that the last release wrote.
 - The rows of the log of firings, measuring the kiln, accounts and roles, and setting aside the pots of members whom an earlier release disabled.
 - All that the page shows, including the area that it works out from a ruler's measurements, the range that a load's pots share, the shelf list's counts, what a new form copies, the step from the proposal to the drawing and the sheet, and that it sends back the plan and the temperature that the technician saw.
+- That a width, depth or diameter that can't be used blanks the area, keeps its text and stops its form. One test draws what's typed and pressed in each form.
+- That a right-to-left name doesn't reorder the numbers beside it. The sheet is measured in Chromium. Elsewhere, and in the mail, it's tested that the name is marked as separate.
 - That typed text wraps on each screen, and that a pot's kind and range fit a phone. Those tests need Chromium.
 - The mail, including one that's delayed until its pots have been collected.
 - Lost replies, crashes, and people acting at once.
